@@ -1,0 +1,23 @@
+import shading { vec2 }
+
+fn seam_at(x: Int) -> Seam { Seam { from: vec2(F32(x), 0), to: vec2(F32(x), 1) } }
+
+test "freezing moves one speck from the reserve to the top of the ridges" {
+  var ledger = Ledger()
+  expect ledger.ice() == 18_000 and ledger.reserve == 9000
+  expect ledger.freeze(seam_at(1))
+  ledger.tick()
+  expect ledger.freeze(seam_at(2))
+  expect ledger.ice() == 18_002 and ledger.reserve == 8998
+  expect ledger.ridges.map(speck => speck.frozen_at) == [0, 1]
+}
+
+test "an empty reserve freezes nothing until the oldest ridges have sunk" {
+  var ledger = Ledger()
+  for x in 0..9000 { expect ledger.freeze(seam_at(x)) }
+  expect not ledger.freeze(seam_at(0))
+
+  ledger.sink_oldest()
+  expect ledger.reserve == 1000 and ledger.ridges[0].seam == seam_at(1000)
+  expect ledger.freeze(seam_at(0))
+}
