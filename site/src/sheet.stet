@@ -1,0 +1,145 @@
+// The sheet of ice: specks that are held together by springy bonds. A broken bond carries nothing,
+// so its load passes to its neighbors, and that's what gathers the strain at the tip of a crack.
+//
+// Other modules can only change a Sheet by these methods. Each claims what it does to the bonds,
+// and `snap` is the only one that breaks any.
+import shading { Vec2, mix, random, sqrt, vec2 }
+import ./lattice { BondId, Link }
+import ./tide { Pull }
+
+// Each bond can be stretched by a share of its length that's somewhere between these two.
+const least_limit: F32 = 0.036
+const greatest_limit: F32 = 0.044
+
+// A stiffer sheet passes its load on sooner, but a much stiffer one would shake itself apart.
+const stiffness: F32 = 0.16
+const speed_kept: F32 = 0.965
+
+// How far one blow of a wedge moves each of two specks.
+const wedge_blow: F32 = 0.04
+
+// `grip` is how hard the bond tugs for each unit that its ends have parted.
+data Bond { link: Link, limit: F32, grip: F32 }
+
+pub fn limit_of(bond: BondId) -> F32 { mix(least_limit, greatest_limit, random(-1 - bond)) }
+
+fn Bond.new(id: BondId) -> Bond {
+  link = lattice.link_of(id)
+  Bond { link, limit: limit_of(id), grip: stiffness / link.span.length() }
+}
+
+// `shifts` says how far each speck is from where the tide alone would put it.
+pub unique type Sheet {
+  shifts: List<Vec2>,
+  velocities: List<Vec2>,
+  bonds: List<Bond>,
+  is_whole: List<Bool>,
+  pull: Pull,
+}
+  where shifts.size == lattice.speck_count
+    and velocities.size == lattice.speck_count
+    and bonds.size == lattice.bond_count
+    and is_whole.size == lattice.bond_count
+
+export fn Sheet.new() -> Sheet {
+  claim every is_whole in result.is_whole { is_whole }
+
+  Sheet {
+    shifts: List.filled(lattice.speck_count, Vec2.zero()),
+    velocities: List.filled(lattice.speck_count, Vec2.zero()),
+    bonds: List.filled_by(lattice.bond_count, id => Bond(id)),
+    is_whole: List.filled(lattice.bond_count, true),
+    pull: Pull { axis: vec2(1, 0), strain: 0 },
+  }
+}
+
+// How far a bond's second end has moved, as seen from its first.
+export fn Sheet.parting(self, bond: BondId) -> Vec2 {
+  link = @bonds[bond].link
+  @shifts[link.to] - @shifts[link.from] + @pull.on(link.span)
+}
+
+// A bond is stretched by pulling its ends apart or sideways, but not by pressing them together.
+// The result is a share of its length.
+pub fn stretch_of(span: Vec2, parting: Vec2) -> F32 {
+  (apart, sideways) = (max(span.dot(parting), 0), span.cross(parting))
+  sqrt(apart * apart + sideways * sideways) / span.length_squared()
+}
+
+export fn Sheet.stretch(self, bond: BondId) -> F32 {
+  stretch_of(@bonds[bond].link.span, @parting(bond))
+}
+
+export fn Sheet.is_past_limit(self, bond: BondId) -> Bool { @stretch(bond) > @bonds[bond].limit }
+
+// Moves the specks on by one step under this pull.
+export fn Sheet.flex(edit self, pull: Pull) {
+  claim @is_whole == old @is_whole and identical(@bonds, old @bonds)
+
+  @pull = pull
+  for id, bond in @bonds {
+    if not @is_whole[id] { continue }
+    tug = @parting(id) * bond.grip
+    @velocities[bond.link.from] += tug
+    @velocities[bond.link.to] -= tug
+  }
+
+  for speck in 0..lattice.speck_count {
+    @velocities[speck] *= speed_kept
+    @shifts[speck] += @velocities[speck]
+  }
+}
+
+// Knocks a bond's two specks apart. That only stretches it, so even a nick has to go by `snap`.
+export fn Sheet.wedge(edit self, bond: BondId) {
+  claim @is_whole == old @is_whole and identical(@bonds, old @bonds)
+
+  link = @bonds[bond].link
+  blow = link.span.normalize_or_zero() * wedge_blow
+  @shifts[link.from] -= blow
+  @shifts[link.to] += blow
+}
+
+// Breaks a bond if it's stretched past its own limit, and returns whether it did.
+export fn Sheet.snap(edit self, bond: BondId) -> Bool {
+  spec before = old self
+
+  claim result == (before.is_whole[bond] and before.stretch(bond) > before.bonds[bond].limit)
+  claim @is_whole[bond] == (before.is_whole[bond] and not result)
+  claim every other: BondId { other == bond or @is_whole[other] == before.is_whole[other] }
+  claim identical(@bonds, before.bonds)
+
+  // Whichever bond is asked for, none that's within its limit is lost.
+  claim every held: BondId {
+    if before.is_whole[held] and before.stretch(held) <= before.bonds[held].limit {
+      @is_whole[held]
+    }
+  }
+
+  if not @is_whole[bond] or not @is_past_limit(bond) { return false }
+  @is_whole[bond] = false
+  true
+}
+
+export fn Sheet.mend(edit self, bond: BondId) {
+  claim every other: BondId {
+    @is_whole[other] == (other == bond or (old @is_whole)[other])
+  }
+
+  claim identical(@bonds, old @bonds)
+
+  @is_whole[bond] = true
+}
+
+pub data Obstacle { bond: BondId, distance: F32 }
+
+// The first whole bond on a line from `at`. It's none if there isn't one nearby.
+export fn Sheet.bond_ahead(self, at: Vec2, heading: Vec2) -> Obstacle? {
+  lattice.bonds_near(at)
+    .filter(bond => @is_whole[bond])
+    .filter_map(bond => Obstacle {
+      bond,
+      distance: try @bonds[bond].link.distance_from(at, heading),
+    })
+    .min_by(obstacle => obstacle.distance)
+}

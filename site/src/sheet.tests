@@ -1,0 +1,54 @@
+fn settle(edit sheet: Sheet, strain: F32) {
+  for _ in 0..200 { sheet.flex(Pull { axis: vec2(0, 1), strain }) }
+}
+
+// Breaks the next bond to the right of `at`, and returns where that bond crosses the line.
+fn cut_next(edit sheet: Sheet, at: Vec2) -> Vec2 {
+  ahead = sheet.bond_ahead(at, vec2(1, 0)) else panic("there's no bond ahead")
+  while not sheet.snap(ahead.bond) { sheet.wedge(ahead.bond) }
+  at + vec2(ahead.distance, 0)
+}
+
+expect stretch_of(vec2(2, 0), vec2(0.5, 0)) == 0.25
+expect stretch_of(vec2(2, 0), vec2(0, -0.5)) == 0.25
+expect stretch_of(vec2(2, 0), vec2(-0.5, 0)) == 0
+
+test "of two bonds that are stretched alike, only the one that's past its own limit breaks" {
+  var sheet = Sheet()
+  weak = sheet.bonds.find_where(bond => bond.limit < 0.038) else panic("no bond is weak")
+  strong = sheet.bonds.find_where(bond => bond.limit > 0.042) else panic("no bond is strong")
+  for bond in [weak, strong] {
+    sheet.pull = Pull { axis: sheet.bonds[bond].link.span.normalize_or_zero(), strain: 0.04 }
+    expect (sheet.stretch(bond) - 0.04).abs() < 0.0001
+    expect sheet.snap(bond) == (bond == weak)
+  }
+}
+
+test "a wedge stretches a bond until it can break, and a mended bond pulls shut again" {
+  var sheet = Sheet()
+  expect not sheet.snap(300)
+  sheet.wedge(300)
+  expect sheet.snap(300)
+
+  sheet.mend(300)
+  settle(edit sheet, 0)
+  expect sheet.is_whole[300] and sheet.stretch(300) < 0.002
+}
+
+test "strain gathers at the tip of a cut, and the ice beside the cut goes slack" {
+  var whole = Sheet(), cut = Sheet(), tip = vec2(50, 50.4)
+  while tip.x < 64 { tip = cut_next(edit cut, tip) }
+  settle(edit whole, 0.02)
+  settle(edit cut, 0.02)
+
+  ahead = cut.bond_ahead(tip, vec2(1, 0)) else panic("there's no bond ahead")
+  beside = lattice.speck_at(57, 52) * 3 + 1
+  expect cut.stretch(ahead.bond) > 2 * whole.stretch(ahead.bond)
+  expect cut.stretch(beside) < 0.5 * whole.stretch(beside)
+}
+
+test "the sheet settles under the strongest pull, and doesn't shake itself apart" {
+  var sheet = Sheet()
+  settle(edit sheet, tide.strongest_strain)
+  expect sheet.velocities.all(velocity => velocity.length() < 0.001)
+}
