@@ -15,8 +15,8 @@ const greatest_limit: F32 = 0.044
 const stiffness: F32 = 0.16
 const speed_kept: F32 = 0.965
 
-// How far one blow of a wedge moves each of two specks.
-const wedge_blow: F32 = 0.04
+// A wedge stretches a bond by this share of its length, however it was being pressed before.
+const wedge_stretch: F32 = 0.1
 
 // `grip` is how hard the bond tugs for each unit that its ends have parted.
 data Bond { link: Link, limit: F32, grip: F32 }
@@ -95,7 +95,7 @@ export fn Sheet.wedge(edit self, bond: BondId) {
   claim @is_whole == old @is_whole and identical(@bonds, old @bonds)
 
   link = @bonds[bond].link
-  blow = link.span.normalize_or_zero() * wedge_blow
+  blow = (link.span * wedge_stretch - @parting(bond)) / 2
   @shifts[link.from] -= blow
   @shifts[link.to] += blow
 }

@@ -1,3 +1,7 @@
+pub fn broken_bonds(sheet: Sheet) -> List<BondId> {
+  List.filled_by(lattice.bond_count, bond => BondId(bond)).filter(bond => not sheet.is_whole[bond])
+}
+
 fn settle(edit sheet: Sheet, strain: F32) {
   for _ in 0..200 { sheet.flex(Pull { axis: vec2(0, 1), strain }) }
 }

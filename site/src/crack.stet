@@ -1,0 +1,164 @@
+// A crack has one tip, which breaks the bonds that it meets, and a trail of openings, which freeze.
+import random { Rng }
+import shading { Vec2, direction, mix, noise, smoothstep }
+import ./lattice { BondId }
+import ./ledger { Ledger }
+import ./seam { Seam }
+import ./sheet { Sheet }
+import ./tide { Tide }
+
+// The tide works this many openings behind a tip too hard for them to freeze.
+const worked_openings = 34
+
+// An opening lasts for at least this many steps.
+const steps_to_freeze = 70
+
+// A crack that hasn't moved for this long freezes shut.
+const patience = tide.steps_per_day * 3 / 2
+
+// A crack runs square to the pull, so it has two ways to go.
+pub table Side | sign: F32 {
+  left         | -1
+  right        | 1
+}
+
+// What moves the tip. A wedge leaves off at its goal, and a hand waits there for a new one.
+pub type Drive = wedge(goal: Vec2) | hand(goal: Vec2) | tide(side: Side) | spent
+
+// What makes one crack unlike another. `pace` is how far the tide can move it in a step, and
+// `reach` is how much farther it can move it in all.
+pub data Nature { pace: F32, reach: F32, breadth: F32, rust: F32 }
+
+pub fn Nature.random(edit rng: Rng) -> Nature {
+  (vigor, luck) = rng.float32_pair()
+  Nature {
+    pace: mix(0.04, 0.075, vigor),
+    reach: mix(45, 110, (vigor + luck) / 2),
+    breadth: mix(0.42, 0.95, vigor * vigor),
+    rust: luck,
+  }
+}
+
+// The seam that carries a path on to a new place. A ridge tapers as its crack runs out of reach.
+pub fn Nature.seam_after(self, last: Seam, to: Vec2) -> Seam {
+  Seam {
+    from: last.to,
+    to,
+    approach: (last.to - last.from).normalize_or_zero(),
+    along: last.along + (last.to - last.from).length(),
+    breadth: @breadth * mix(0.25, 1, smoothstep(-2, 18, @reach)),
+    rust: @rust,
+  }
+}
+
+// The way that the tide sends a tip. The grain of the ice turns it a little.
+pub fn course(tide: Tide, at: Vec2, side: Side) -> Vec2 {
+  grain = (noise(at * 0.03) - 0.5) * 0.7 + (noise(at * 0.6) - 0.5) * 0.25
+  tide.pull().axis.perpendicular().rotate(direction(grain)) * side.sign
+}
+
+pub data Opening { bond: BondId, seam: Seam, opened_at: Int }
+
+// `last` is the newest seam, which ends at the last bond that the tip broke.
+pub type Crack {
+  pub readonly tip: Vec2,
+  pub readonly drive: Drive,
+  pub readonly openings: List<Opening> = [],
+  pub readonly last: Seam,
+  nature: Nature,
+  moved_at: Int,
+}
+
+pub fn Crack.new(at: Vec2, drive: Drive, nature: Nature, now: Int) -> Crack {
+  Crack { tip: at, drive, last: Seam { from: at, to: at }, nature, moved_at: now }
+}
+
+pub fn Crack.is_running(self, now: Int) -> Bool { now - @moved_at < 30 }
+
+pub fn Crack.is_healed(self) -> Bool { @drive is :spent and @openings.is_empty() }
+
+pub fn Crack.step(edit self, edit sheet: Sheet, edit ledger: Ledger, tide: Tide) {
+  match @drive {
+    :wedge(goal) => if @force_toward(goal, edit sheet, ledger.now) { @leave_to(tide) }
+    :hand(goal) => for _ in 0..8 { _ = @force_toward(goal, edit sheet, ledger.now) }
+    :tide(side) => @run(course(tide, @tip, side), edit sheet, ledger.now)
+    :spent => {}
+  }
+
+  if @nature.reach <= 0 or (@drive is :tide(_) and ledger.now - @moved_at > patience) {
+    @drive = :spent
+  }
+
+  if ledger.now % 3 == 0 or @openings.size > 2 * worked_openings {
+    @freeze_oldest(edit sheet, edit ledger)
+  }
+}
+
+// The tip only moves while the bond ahead of it is stretched past its limit.
+fn Crack.run(edit self, heading: Vec2, edit sheet: Sheet, now: Int) {
+  ahead = sheet.bond_ahead(@tip, heading) else return
+  if not sheet.is_past_limit(ahead.bond) { return }
+
+  stride = min(@nature.pace, ahead.distance)
+  @nature.reach -= stride
+  @move_by(heading * stride, now)
+  if stride == ahead.distance { @open(ahead.bond, edit sheet, now) }
+}
+
+// Takes one stride toward a goal, wedging apart a bond that's in the way. Returns whether the tip
+// was already there.
+fn Crack.force_toward(edit self, goal: Vec2, edit sheet: Sheet, now: Int) -> Bool {
+  stride: F32 = 0.5
+  if (goal - @tip).length() < stride { return true }
+
+  heading = (goal - @tip).normalize_or_zero()
+  if sheet.bond_ahead(@tip, heading) is some(ahead) and ahead.distance <= stride {
+    if not sheet.is_past_limit(ahead.bond) { sheet.wedge(ahead.bond) }
+    @move_by(heading * ahead.distance, now)
+    @open(ahead.bond, edit sheet, now)
+  } else {
+    @move_by(heading * stride, now)
+  }
+
+  false
+}
+
+fn Crack.move_by(edit self, offset: Vec2, now: Int) {
+  @tip += offset
+  @moved_at = now
+}
+
+fn Crack.open(edit self, bond: BondId, edit sheet: Sheet, now: Int) {
+  if not sheet.snap(bond) { return }
+  @last = @nature.seam_after(@last, @tip)
+  @openings.push(Opening { bond, seam: @last, opened_at: now })
+}
+
+// The tide carries the crack on to whichever side it was already going.
+fn Crack.leave_to(edit self, tide: Tide) {
+  goes_right = direction(tide.bearing).cross(@last.to - @last.from) >= 0
+  @drive = :tide(if goes_right { :right } else { :left })
+}
+
+fn Crack.freeze_oldest(edit self, edit sheet: Sheet, edit ledger: Ledger) {
+  // An opening only closes by taking one speck of water from the reserve.
+  claim old @openings.size - @openings.size == old ledger.reserve - ledger.reserve
+
+  oldest = @openings.first() else return
+  is_worked = @drive is not :spent and @openings.size <= worked_openings
+  if is_worked or ledger.now - oldest.opened_at < steps_to_freeze { return }
+
+  if ledger.freeze(oldest.seam) {
+    sheet.mend(oldest.bond)
+    _ = @openings.remove(0)
+  }
+}
+
+// These two do nothing to a crack that isn't in the viewer's hand.
+pub fn Crack.lead_to(edit self, goal: Vec2) {
+  if @drive is :hand(_) { @drive = :hand(@tip + lattice.way(@tip, goal)) }
+}
+
+pub fn Crack.let_go(edit self) {
+  if @drive is :hand(goal) { @drive = :wedge(goal) }
+}

@@ -1,0 +1,59 @@
+// The whole simulation, with nothing in it about drawing: the sheet, its cracks and its water.
+import random { Rng }
+import shading { Vec2, direction }
+import ./crack { Crack, Nature }
+import ./lattice
+import ./ledger { Ledger }
+import ./sheet { Sheet }
+import ./tide { Percent, Tide }
+
+pub const usual_strength = 60
+
+// A nick reaches this far each way. A much shorter one gathers too little strain to grow.
+const nick_reach: F32 = 5
+
+pub type Moon {
+  pub readonly sheet: Sheet,
+  pub readonly ledger: Ledger,
+  pub readonly cracks: List<Crack> = [],
+  pub strength: Percent = usual_strength,
+  rng: Rng,
+}
+
+pub fn Moon.new(seed: Int, take ledger: Ledger = Ledger()) -> Moon {
+  Moon { sheet: Sheet(), ledger, rng: random.new(seed) }
+}
+
+pub fn Moon.tide(self) -> Tide { Tide(@ledger.now, @strength) }
+
+pub fn Moon.step(edit self) {
+  @ledger.tick()
+  @ledger.sink_oldest()
+  tide_now = @tide()
+  @sheet.flex(tide_now.pull())
+  for edit crack in @cracks { crack.step(edit @sheet, edit @ledger, tide_now) }
+  @cracks.retain(crack => not crack.is_healed())
+}
+
+// Wedges open a short slit, across the day's strongest pull. Each of its ends is a crack.
+pub fn Moon.nick(edit self, at: Vec2) {
+  half = direction(@tide().bearing).perpendicular() * nick_reach
+  nature = Nature.random(edit @rng)
+  for goal in [at + half, at - half] { @cracks.push(Crack(at, :wedge(goal), nature, @ledger.now)) }
+}
+
+// Begins a scratch. One of its ends follows `scratch_to`, and the other is left to the tide.
+pub fn Moon.start_scratch(edit self, from: Vec2, toward: Vec2) {
+  ahead = lattice.way(from, toward)
+  nature = Nature.random(edit @rng)
+  @cracks.push(Crack(from, :hand(from + ahead), nature, @ledger.now))
+  @cracks.push(Crack(from, :wedge(from - ahead.normalize_or_zero() * 2), nature, @ledger.now))
+}
+
+pub fn Moon.scratch_to(edit self, at: Vec2) {
+  for edit crack in @cracks { crack.lead_to(at) }
+}
+
+pub fn Moon.end_scratch(edit self) {
+  for edit crack in @cracks { crack.let_go() }
+}

@@ -1,0 +1,106 @@
+import shading { vec2 }
+import ./sheet { broken_bonds }
+
+const middle = vec2(90, 50)
+
+fn run_until(edit moon: Moon, day: F64) {
+  while F64(moon.ledger.now) < day * tide.steps_per_day { moon.step() }
+}
+
+fn nicked(strength: Percent = usual_strength, seed: Int = 1, at: Vec2 = middle) -> Moon {
+  var moon = Moon(seed)
+  moon.strength = strength
+  moon.nick(at)
+  moon
+}
+
+fn heading(moon: Moon) -> Vec2 {
+  (moon.cracks[0].last.to - moon.cracks[0].last.from).normalize_or_zero()
+}
+
+test "a crack curves while the pull is strong, pauses as it eases, and sets off at a new angle" {
+  (seed, at) = each((1, middle), (2, vec2(31, 77)), (3, vec2(179, 99)))
+  var moon = nicked(seed: seed, at: at)
+  run_until(edit moon, 0.1)
+  nick_end = moon.cracks[0].tip
+  run_until(edit moon, 0.45)
+  early = heading(moon)
+
+  run_until(edit moon, 0.88)
+  (late, resting_place) = (heading(moon), moon.cracks[0].tip)
+  expect (resting_place - nick_end).length() > 8
+  expect early.cross(late) > 0.4
+
+  run_until(edit moon, 1.12)
+  expect moon.cracks[0].tip == resting_place
+
+  while (moon.cracks[0].tip - resting_place).length() < 2 { moon.step() }
+  expect late.cross(heading(moon)) < -0.5
+}
+
+test "a nick is cut to its full length, wherever it's made" {
+  var moon = Moon(1)
+  for k in 0..40 { moon.nick(vec2(F32(k) * 4.5, 50)) }
+  run_until(edit moon, 0.05)
+  expect moon.cracks.size == 80
+  expect moon.cracks.all(crack => crack.drive is :tide(_) and (crack.tip.y - 50).abs() > 4.4)
+}
+
+test "a stronger tide drives a crack farther in a day" {
+  var gentle = nicked(strength: 45), fierce = nicked(strength: 100)
+  run_until(edit gentle, 1)
+  run_until(edit fierce, 1)
+  expect fierce.cracks[0].last.along > gentle.cracks[0].last.along + 3
+}
+
+test "under a feeble tide a nick doesn't grow, and one speck freezes for each bond that it broke" {
+  var moon = nicked(strength: each(0, 5))
+  run_until(edit moon, 1)
+  broken = broken_bonds(moon.sheet).size
+  expect broken > 15 and moon.ledger.ridges.is_empty()
+
+  run_until(edit moon, 1.8)
+  expect moon.cracks.is_empty() and broken_bonds(moon.sheet).is_empty()
+  expect moon.ledger.ridges.size == broken and moon.ledger.reserve == 9000 - broken
+  expect moon.ledger.ridges.all(speck => (speck.seam.to - middle).length() <= 5)
+}
+
+test "a scratch follows the hand, and is left to the tide when it's let go" {
+  var moon = Moon(1)
+  moon.start_scratch(middle, middle + vec2(20, 0))
+  run_until(edit moon, 0.03)
+  moon.scratch_to(middle + vec2(20, 15))
+  run_until(edit moon, 0.06)
+  expect (moon.cracks[0].tip - (middle + vec2(20, 15))).length() < 0.5
+
+  moon.end_scratch()
+  run_until(edit moon, 1)
+  expect moon.cracks[0].tip.y > middle.y + 22
+}
+
+type Touch = nick(u8, u8) | start(u8, u8) | lead(u8, u8) | let_go | set_tide(Percent)
+
+// The touches are crowded together, so that cracks run into each other.
+fn crowded(x: u8, y: u8) -> Vec2 { vec2(F32(x), F32(y)) / 8 - 10 }
+
+test "whatever the viewer does, the broken bonds are just those that cracks will mend" (
+  touches: [Touch; 6],
+) {
+  set_time_limit(120s)
+  var moon = Moon(1)
+  for _ in 0..350 { moon.ledger.tick() }
+  for touch in touches {
+    match touch {
+      :nick(x, y) => moon.nick(crowded(x, y))
+      :start(x, y) => moon.start_scratch(crowded(x, y), crowded(y, x))
+      :lead(x, y) => moon.scratch_to(crowded(x, y))
+      :let_go => moon.end_scratch()
+      :set_tide(strength) => moon.strength = strength
+    }
+
+    for _ in 0..16 { moon.step() }
+  }
+
+  opened = moon.cracks.flat_map(crack => crack.openings.map(opening => opening.bond))
+  expect opened.sorted() == broken_bonds(moon.sheet)
+}
