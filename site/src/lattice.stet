@@ -27,10 +27,11 @@ pub fn speck_at(column: Int, row: Int) -> SpeckId {
   row.floor_mod(rows) * columns + column.floor_mod(columns)
 }
 
-// Each speck lies a little way off its point of a square grid.
+// Each speck lies a little way off its point of a grid, whose rows are staggered like bricks.
 pub fn home(speck: SpeckId) -> Vec2 {
   jitter = vec2(random(speck * 2), random(speck * 2 + 1)) - 0.5
-  vec2(F32(speck % columns), F32(speck / columns)) + jitter * 0.66
+  (column, row) = (speck % columns, speck / columns)
+  vec2(F32(column) + F32(row % 2) * 0.5 - 0.25, F32(row)) + jitter * vec2(0.56, 0.7)
 }
 
 fn link(from: SpeckId, to: SpeckId) -> Link { Link { from, to, span: way(home(from), home(to)) } }
@@ -50,6 +51,11 @@ fn shorter(a: Link, b: Link) -> Link {
   if a.span.length_squared() <= b.span.length_squared() { a } else { b }
 }
 
+pub fn bonds_of(speck: SpeckId) -> [BondId; bonds_per_speck] {
+  first = speck * bonds_per_speck
+  [first, first + 1, first + 2]
+}
+
 // Every bond that passes within 1.0 of a place, and some that are farther off.
 pub fn bonds_near(at: Vec2) -> List<BondId> {
   column = floor(at.x).to_int_clamped(-1_000_000, 1_000_000)
@@ -57,8 +63,7 @@ pub fn bonds_near(at: Vec2) -> List<BondId> {
   var bonds = List<BondId>()
   for down in -2..=2 {
     for across in -2..=2 {
-      first = speck_at(column + across, row + down) * bonds_per_speck
-      for k in 0..bonds_per_speck { bonds.push(first + k) }
+      bonds.extend(bonds_of(speck_at(column + across, row + down)))
     }
   }
 

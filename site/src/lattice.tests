@@ -3,15 +3,15 @@ expect way(vec2(179, 1), vec2(1, 99)) == vec2(2, -2)
 expect speck_at(-1, -1) == speck_count - 1
 
 test "every speck is bonded to between four and eight near neighbors" {
-  var bonds_of = List.filled(speck_count, 0)
+  var neighbors = List.filled(speck_count, 0)
   for bond in 0..bond_count {
     found = link_of(bond)
     expect 0.3 < found.span.length() < 2.4
-    bonds_of[found.from] += 1
-    bonds_of[found.to] += 1
+    neighbors[found.from] += 1
+    neighbors[found.to] += 1
   }
 
-  expect bonds_of.all(count => 4 <= count <= 8)
+  expect neighbors.all(count => 4 <= count <= 8)
 }
 
 test "a line meets a bond only if the bond lies across it, and ahead" {

@@ -21,11 +21,10 @@ const wedge_stretch: F32 = 0.1
 // `grip` is how hard the bond tugs for each unit that its ends have parted.
 data Bond { link: Link, limit: F32, grip: F32 }
 
-pub fn limit_of(bond: BondId) -> F32 { mix(least_limit, greatest_limit, random(-1 - bond)) }
-
 fn Bond.new(id: BondId) -> Bond {
   link = lattice.link_of(id)
-  Bond { link, limit: limit_of(id), grip: stiffness / link.span.length() }
+  limit = mix(least_limit, greatest_limit, random(-1 - id))
+  Bond { link, limit, grip: stiffness / link.span.length() }
 }
 
 // `shifts` says how far each speck is from where the tide alone would put it.
@@ -71,6 +70,14 @@ export fn Sheet.stretch(self, bond: BondId) -> F32 {
 }
 
 export fn Sheet.is_past_limit(self, bond: BondId) -> Bool { @stretch(bond) > @bonds[bond].limit }
+
+// Each bond's stretch as a share of its limit. It's negative for a broken bond.
+export fn Sheet.loads(self) -> List<F32> {
+  List.filled_by(lattice.bond_count, bond => {
+    load = @stretch(bond) / @bonds[bond].limit
+    if @is_whole[bond] { load } else { min(-load, -0.001) }
+  })
+}
 
 // Moves the specks on by one step under this pull.
 export fn Sheet.flex(edit self, pull: Pull) {

@@ -1,0 +1,18 @@
+// What every shader knows about the frame that's being drawn.
+import shading { smoothstep }
+import ./camera { Camera }
+import ./light { Light }
+import ./tide { Tide }
+
+// `pixel` is the size of one pixel, in window heights.
+pub data Scene { camera: Camera, tide: Tide, light: Light, pixel: F32 }
+
+pub fn Scene.new(camera: Camera, tide: Tide, rows_of_pixels: Int) -> Scene {
+  Scene { camera, tide, light: Light(tide), pixel: 1 / F32(rows_of_pixels) }
+}
+
+// How much of a pixel is inside a shape on the sheet, if its center is `distance` outside it.
+pub fn Scene.cover(self, distance: F32) -> F32 {
+  blur = @pixel * @camera.scale() * 0.8
+  smoothstep(blur, -blur, distance)
+}
