@@ -14,6 +14,18 @@ fn open_world() -> BrowserTab {
   tab
 }
 
+// Drawing is slow in a test, so this only draws the last two frames of the wait.
+fn run_for(tab: BrowserTab, time: Duration) {
+  tab.set_gpu_drawing(false)
+  wait(time - 200ms)
+  tab.set_gpu_drawing(true)
+  wait(200ms)
+}
+
+fn is_water(color: TestColor) -> Bool { color.r < 60 and color.b > color.r + 20 }
+
+fn is_rust(color: TestColor) -> Bool { color.r > color.g + 25 and color.r > color.b + 50 }
+
 test "a browser with no GPU is told so" {
   expect open_tab("/").is_visible("This page needs WebGPU.")
 }
@@ -23,4 +35,14 @@ test "pale ice lies under a black sky" {
   tab = open_world()
   expect tab.color_at(canvas, 300, 400).b > 100
   expect tab.color_at(canvas, 300, 20).b < 40
+}
+
+test "a nick shows dark water, which freezes into a rusty ridge" {
+  set_time_limit(120s)
+  tab = open_world()
+  y = F64(Camera {}.spot_of(Camera {}.center).y) * 600
+  run_for(tab, 4s)
+  expect is_water(tab.color_at(canvas, 480, y))
+  run_for(tab, 15s)
+  expect is_rust(tab.color_at(canvas, 480, y))
 }

@@ -45,7 +45,7 @@ pub fn Nature.seam_after(self, last: Seam, to: Vec2) -> Seam {
     from: last.to,
     to,
     approach: (last.to - last.from).normalize_or_zero(),
-    along: last.along + (last.to - last.from).length(),
+    along: last.along + last.length(),
     breadth: @breadth * mix(0.25, 1, smoothstep(-2, 18, @reach)),
     rust: @rust,
   }

@@ -22,7 +22,7 @@ pub fn Ice.update(self, loads: gpu.Buffer<F32>) {
     speck = lattice.speck_at(column, row)
     offset = lattice.home(speck) - vec2(F32(column), F32(row))
     var load: F32 = 0
-    for bond in lattice.bonds_of(speck) { load += loads.items()[bond].abs() / 3 }
+    for bond in lattice.bonds_of(speck) { load += max(loads.items()[bond], 0) / 3 }
     rgba(offset.x, offset.y, random(speck + 70_000), load)
   })
 }
@@ -53,10 +53,11 @@ fn Ice.facet_at(self, at: Vec2) -> (Facet, F32) {
 const blue_ice = rgb(0.36, 0.52, 0.66)
 const pale_ice = rgb(0.68, 0.7, 0.68)
 const tan_ice = rgb(0.6, 0.44, 0.29)
+const salts = rgb(0.45, 0.24, 0.11)
 const strained_ice = rgb(0.1, 0.72, 1.3)
 
-pub fn Ice.color_at(self, pixel: Fragment, scene: Scene) -> Rgb {
-  at = scene.camera.place_at(pixel.position_2d())
+pub fn Ice.color_at(self, pixel: Fragment, stain: F32, scene: Scene) -> Rgb {
+  at = scene.place_of(pixel)
   ground = pixel.sample(@terrain, at / lattice.size)
   (facet, inside) = @facet_at(at)
 
@@ -66,7 +67,8 @@ pub fn Ice.color_at(self, pixel: Fragment, scene: Scene) -> Rgb {
   plain = blue_ice
     .mix(pale_ice, smoothstep(0.2, 0.5, ground.b))
     .mix(tan_ice, smoothstep(0.52, 0.8, ground.b))
-  color = plain.mix(plain * blue_ice, seam * 0.4)
+  stained = plain.mix(salts, stain * stain * (0.75 + facet.luck * 0.25))
+  color = stained.mix(stained * blue_ice, seam * 0.4)
   lit = scene.light.on(color, ground.rg() + direction(facet.luck * 99) * (0.03 * detail))
   lit.mix(strained_ice, smoothstep(0.55, 1.5, facet.load) * (0.55 + seam * 0.45))
 }

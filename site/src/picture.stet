@@ -1,11 +1,13 @@
 // Draws a frame, from the ice up.
 import browser
 import gpu
-import graphics { Frame, RenderPass }
+import graphics { Frame, Texture }
 import shading { Rgb, black, exp, transparent }
 import ./camera { Camera }
 import ./ice { Ice }
 import ./moon { Moon }
+import ./openings
+import ./ridges
 import ./scene { Scene }
 
 pub fn draw(canvas: HTMLCanvasElement, ice: Ice, moon: Moon, camera: Camera) {
@@ -14,17 +16,31 @@ pub fn draw(canvas: HTMLCanvasElement, ice: Ice, moon: Moon, camera: Camera) {
 
   var frame = Frame.new(canvas)
   scene = Scene(camera, moon.tide(), frame.height)
-  ground = frame.render_to_texture(frame.width, frame.height, transparent, (edit pass) => {
-    pass.camera = camera.window()
-    pass.fill(pixel => ice.color_at(pixel, scene))
-  })
-
+  ground = draw_ground(edit frame, ice, moon, scene)
   frame.render_to_screen(black, (edit pass) => {
     pass.camera = camera.window()
     pass.fill(pixel => {
-      color = pixel.sample(ground, pixel.uv).rgb()
-      develop(if camera.depth(pixel.position_2d()) > 0 { color } else { black })
+      spot = pixel.position_2d()
+      color = pixel.sample(ground, pixel.uv).rgb() * scene.light.over_globe(pixel.uv)
+      develop(if camera.depth(spot) > 0 { color } else { black })
     })
+  })
+}
+
+fn draw_ground(edit frame: Frame, ice: Ice, moon: Moon, scene: Scene) -> Texture {
+  pieces = gpu.Buffer.of(ridges.pieces(moon.ledger))
+  marks = frame.render_to_texture(frame.width, frame.height, transparent, (edit pass) => {
+    pass.camera = scene.camera.window()
+    ridges.draw_stains(edit pass, pieces, scene)
+    openings.draw_gaps(edit pass, gpu.Buffer.of(openings.gaps(moon)), scene)
+  })
+
+  frame.render_to_texture(frame.width, frame.height, transparent, (edit pass) => {
+    pass.camera = scene.camera.window()
+    pass.fill(pixel => ice.color_at(pixel, pixel.sample(marks, pixel.uv).r, scene))
+    ridges.draw(edit pass, pieces, scene)
+    pass.fill_with_alpha(:alpha, pixel => openings.water(pixel.sample(marks, pixel.uv), scene))
+    openings.draw_tips(edit pass, moon, scene)
   })
 }
 

@@ -1,7 +1,9 @@
 // What every shader knows about the frame that's being drawn.
-import shading { smoothstep }
+import graphics { Fragment }
+import shading { Quad, Vec2, smoothstep }
 import ./camera { Camera }
 import ./light { Light }
+import ./seam { Seam }
 import ./tide { Tide }
 
 // `pixel` is the size of one pixel, in window heights.
@@ -15,4 +17,11 @@ pub fn Scene.new(camera: Camera, tide: Tide, rows_of_pixels: Int) -> Scene {
 pub fn Scene.cover(self, distance: F32) -> F32 {
   blur = @pixel * @camera.scale() * 0.8
   smoothstep(blur, -blur, distance)
+}
+
+pub fn Scene.place_of(self, pixel: Fragment) -> Vec2 { @camera.place_at(pixel.position_2d()) }
+
+// A quad that covers all of the sheet that's within `reach` of a seam.
+pub fn Scene.quad_along(self, seam: Seam, reach: F32) -> Quad {
+  @camera.quad_around(seam.middle(), seam.length() / 2 + reach)
 }

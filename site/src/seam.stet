@@ -1,6 +1,7 @@
 // A short piece of a crack's path, from one broken bond to the next. It's open at first, and later
 // holds one speck of ridge.
-import shading { Vec2 }
+import shading { Vec2, saturate }
+import ./lattice
 
 // `approach` is the direction of the piece before this one, and `along` is the length of the path
 // up to `from`. The ridge reaches `breadth` to each side, and `rust` runs from 0.0 to 1.0.
@@ -11,4 +12,20 @@ pub data Seam {
   along: F32 = 0,
   breadth: F32 = 0.7,
   rust: F32 = 1,
+}
+
+pub fn Seam.middle(self) -> Vec2 { @from.mix(@to, 0.5) }
+
+pub fn Seam.length(self) -> F32 { (@to - @from).length() }
+
+// The way to a place from the nearest point of the seam.
+pub fn Seam.way_to(self, at: Vec2) -> Vec2 {
+  (offset, span) = (lattice.way(@from, at), @to - @from)
+  offset - span * saturate(offset.dot(span) / max(span.length_squared(), 1e-9))
+}
+
+// Whether a place is left to the seam before this one. If both drew it, a ridge would look like a
+// string of beads.
+pub fn Seam.is_behind(self, at: Vec2) -> Bool {
+  lattice.way(@from, at).dot(@approach + (@to - @from).normalize_or_zero()) < -0.02
 }
