@@ -4,8 +4,8 @@ import gpu
 import graphics
 import site
 import ./camera { Camera }
+import ./history
 import ./ice { Ice }
-import ./moon { Moon }
 import ./picture
 
 // The springs are nearly all of a step's work, and run about ten times faster as Wasm.
@@ -32,7 +32,7 @@ task find_gpu {
 task play {
   run while @has_gpu == true and @screen is some(canvas)
 
-  var moon = Moon(1)
+  var moon = history.old_moon(1)
   moon.nick(Camera {}.center)
   ice = Ice()
   var last_frame = await Window.next_frame(), unspent = step_seconds / 4.0

@@ -30,11 +30,18 @@ test "a browser with no GPU is told so" {
   expect open_tab("/").is_visible("This page needs WebGPU.")
 }
 
-test "pale ice lies under a black sky" {
+test "pale ice lies under a dark sky, where Jupiter is full at high tide and then hides the sun" {
   set_time_limit(120s)
   tab = open_world()
-  expect tab.color_at(canvas, 300, 400).b > 100
+  run_for(tab, 4s)
+  noon_ice = tab.color_at(canvas, 300, 400)
+  expect noon_ice.b > 100
   expect tab.color_at(canvas, 300, 20).b < 40
+  expect tab.color_at(canvas, 700, 100).r > 150
+
+  run_for(tab, 7s)
+  expect tab.color_at(canvas, 700, 100).r < 60
+  expect 40 < tab.color_at(canvas, 300, 400).r < noon_ice.r - 50
 }
 
 test "a nick shows dark water, which freezes into a rusty ridge" {

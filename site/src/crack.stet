@@ -32,9 +32,9 @@ pub data Nature { pace: F32, reach: F32, breadth: F32, rust: F32 }
 pub fn Nature.random(edit rng: Rng) -> Nature {
   (vigor, luck) = rng.float32_pair()
   Nature {
-    pace: mix(0.04, 0.075, vigor),
+    pace: mix(0.032, 0.062, vigor),
     reach: mix(45, 110, (vigor + luck) / 2),
-    breadth: mix(0.42, 0.95, vigor * vigor),
+    breadth: mix(0.36, 0.9, vigor * vigor),
     rust: luck,
   }
 }

@@ -1,14 +1,15 @@
 // Draws a frame, from the ice up.
 import browser
 import gpu
-import graphics { Frame, Texture }
-import shading { Rgb, black, exp, transparent }
+import graphics { Fragment, Frame, Texture }
+import shading { Rgb, Vec2, black, exp, rgb, smoothstep, transparent }
 import ./camera { Camera }
 import ./ice { Ice }
 import ./moon { Moon }
 import ./openings
 import ./ridges
 import ./scene { Scene }
+import ./sky
 
 pub fn draw(canvas: HTMLCanvasElement, ice: Ice, moon: Moon, camera: Camera) {
   loads = gpu.Buffer.of(moon.sheet.loads())
@@ -19,11 +20,7 @@ pub fn draw(canvas: HTMLCanvasElement, ice: Ice, moon: Moon, camera: Camera) {
   ground = draw_ground(edit frame, ice, moon, scene)
   frame.render_to_screen(black, (edit pass) => {
     pass.camera = camera.window()
-    pass.fill(pixel => {
-      spot = pixel.position_2d()
-      color = pixel.sample(ground, pixel.uv).rgb() * scene.light.over_globe(pixel.uv)
-      develop(if camera.depth(spot) > 0 { color } else { black })
-    })
+    pass.fill(pixel => develop(under_sky(pixel, ground, scene)))
   })
 }
 
@@ -42,6 +39,17 @@ fn draw_ground(edit frame: Frame, ice: Ice, moon: Moon, scene: Scene) -> Texture
     pass.fill_with_alpha(:alpha, pixel => openings.water(pixel.sample(marks, pixel.uv), scene))
     openings.draw_tips(edit pass, moon, scene)
   })
+}
+
+// The ice gleams along the horizon, where it's seen edge on.
+fn under_sky(pixel: Fragment, ground: Texture, scene: Scene) -> Rgb {
+  depth = scene.camera.depth(pixel.position_2d())
+  lit = pixel.sample(ground, pixel.uv).rgb() * scene.light.over_globe(pixel.uv)
+  gleam = scene.light.on(rgb(0.7, 0.85, 1.05), Vec2.zero())
+  color = lit.mix(gleam, exp(max(depth, 0) * -90))
+  if depth > scene.pixel { return color }
+
+  sky.color_at(pixel.position_2d(), scene).mix(color, smoothstep(-scene.pixel, scene.pixel, depth))
 }
 
 // Lets bright colors fade gently to white, as film does.

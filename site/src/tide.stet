@@ -1,5 +1,5 @@
 // Jupiter's tide. Once a day it swells and eases, while its direction swings through half a turn.
-import math { pi }
+import math { pi, tau }
 import shading { Vec2, direction, sin, sqrt }
 
 // A day is one orbit. It takes 14 seconds at the usual speed.
@@ -30,10 +30,13 @@ pub fn Tide.new(step: Int, strength: Percent) -> Tide {
 }
 
 // This is 0.0 as a day begins and ends, and 1.0 in the middle, when Jupiter is nearest.
-pub fn Tide.swell(self) -> F32 { sin(@hour * pi).powi(2) }
+pub fn Tide.swell(self) -> F32 { sin(@hour * pi).abs().pow(1.5) }
 
 pub fn Tide.pull(self) -> Pull {
   // The root gives most of the viewer's range to tides that are strong enough to move a crack.
   peak = strongest_strain * sqrt(F32(@strength) / 100)
-  Pull { axis: direction(@bearing + (@hour - 0.5) * pi), strain: peak * @swell() }
+
+  // The moon moves fastest when it's nearest to Jupiter, and so does the direction of the pull.
+  swing = (@hour - 0.5) * pi - sin(@hour * tau) * 0.14
+  Pull { axis: direction(@bearing + swing), strain: peak * @swell() }
 }

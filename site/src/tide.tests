@@ -14,8 +14,9 @@ test "a stronger tide pulls harder, and no tide doesn't pull" {
   expect 0 < pull_at(420, strength: 30).strain < pull_at(420, strength: 60).strain
 }
 
-test "the pull swings through about a right angle in half a day" {
-  expect pull_at(210).axis.cross(pull_at(630).axis) > 0.99
+test "the pull swings through 112 degrees in the middle half of a day" {
+  (early, late) = (pull_at(210).axis, pull_at(630).axis)
+  expect (early.cross(late).atan2(early.dot(late)) * 180 / pi).round() == 112
 }
 
 test "in a week, the strongest pull comes to lie across where it was" {

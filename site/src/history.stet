@@ -1,0 +1,58 @@
+// The scars that the moon already has when the viewer arrives. Stepping the sheet through all those
+// days would take seconds, so these follow the tide's course without it. Their water comes from the
+// reserve like any other ridge's.
+import random { Rng }
+import shading { Vec2, vec2 }
+import ./crack { Nature, Side }
+import ./lattice
+import ./ledger { Ledger }
+import ./moon { Moon, usual_strength }
+import ./seam { Seam }
+import ./tide { Tide }
+
+// After this many days, the cracks run across the window.
+pub const days = 21
+
+const steps_per_seam = 12
+const steps_per_scar = 650
+
+data Scar { last: Seam, side: Side, nature: Nature }
+
+// A scarred moon on a rising tide, with a few fresh nicks that are about to run.
+pub fn old_moon(seed: Int) -> Moon {
+  var moon = Moon(seed, scarred_ledger(seed))
+  for at in [vec2(48, 52), vec2(128, 44), vec2(104, 72)] { moon.nick(at) }
+  moon
+}
+
+fn scarred_ledger(seed: Int) -> Ledger {
+  var ledger = Ledger(), scars = List<Scar>(), rng = random.stream(seed, 1)
+  for step in 0..days * tide.steps_per_day + tide.steps_per_day / 5 {
+    if step % steps_per_scar == 0 { scars.push(Scar.random(edit rng)) }
+    if step % steps_per_seam == 0 and step < (days - 1) * tide.steps_per_day {
+      for edit scar in scars { scar.grow(edit ledger) }
+    }
+
+    ledger.tick()
+  }
+
+  ledger
+}
+
+fn Scar.random(edit rng: Rng) -> Scar {
+  at = lattice.random_place(edit rng)
+  side = if rng.chance(0.5) { Side.left } else { Side.right }
+  Scar { last: Seam { from: at, to: at }, side, nature: Nature.random(edit rng) }
+}
+
+fn Scar.grow(edit self, edit ledger: Ledger) {
+  tide_then = Tide(ledger.now, usual_strength)
+  if tide_then.swell() < 0.72 or @nature.reach <= 0 { return }
+
+  stride = @nature.pace * steps_per_seam
+  @nature.reach -= stride
+  @last = @nature.seam_after(@last, @last.to + crack.course(tide_then, @last.to, @side) * stride)
+
+  // An old scar has no nick at its start, so it tapers there too.
+  _ = ledger.freeze(Seam { ..@last, breadth: min(@last.breadth, 0.15 + @last.along * 0.04) })
+}
