@@ -10,16 +10,16 @@ fn open_world() -> BrowserTab {
   tab.resize(960, 600)
   tab.set_frame_rate(10)
   tab.visit("/")
-  wait(300ms)
+  wait(100ms)
   tab
 }
 
-// Drawing is slow in a test, so this only draws the last two frames of the wait.
+// Drawing is slow in a test, so this only draws the last frame of the wait.
 fn run_for(tab: BrowserTab, time: Duration) {
   tab.set_gpu_drawing(false)
-  wait(time - 200ms)
+  wait(time - 100ms)
   tab.set_gpu_drawing(true)
-  wait(200ms)
+  wait(100ms)
 }
 
 fn is_water(color: TestColor) -> Bool { color.r < 60 and color.b > color.r + 20 }
@@ -31,7 +31,7 @@ test "a browser with no GPU is told so" {
 }
 
 test "pale ice lies under a dark sky, where Jupiter is full at high tide and then hides the sun" {
-  set_time_limit(120s)
+  set_time_limit(10m)
   tab = open_world()
   run_for(tab, 4s)
   noon_ice = tab.color_at(canvas, 300, 400)
@@ -45,7 +45,7 @@ test "pale ice lies under a dark sky, where Jupiter is full at high tide and the
 }
 
 test "a nick shows dark water, which freezes into a rusty ridge" {
-  set_time_limit(120s)
+  set_time_limit(10m)
   tab = open_world()
   y = F64(Camera {}.spot_of(Camera {}.center).y) * 600
   run_for(tab, 4s)

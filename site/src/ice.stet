@@ -50,10 +50,10 @@ fn Ice.facet_at(self, at: Vec2) -> (Facet, F32) {
   )
 }
 
-const blue_ice = rgb(0.36, 0.52, 0.66)
-const pale_ice = rgb(0.68, 0.7, 0.68)
-const tan_ice = rgb(0.6, 0.44, 0.29)
-const salts = rgb(0.45, 0.24, 0.11)
+const blue_ice = rgb(0.24, 0.4, 0.55)
+const pale_ice = rgb(0.58, 0.64, 0.66)
+const tan_ice = rgb(0.56, 0.43, 0.3)
+const salts = rgb(0.42, 0.25, 0.13)
 const strained_ice = rgb(0.1, 0.72, 1.3)
 
 pub fn Ice.color_at(self, pixel: Fragment, stain: F32, scene: Scene) -> Rgb {
@@ -65,10 +65,10 @@ pub fn Ice.color_at(self, pixel: Fragment, stain: F32, scene: Scene) -> Rgb {
   detail = smoothstep(0, 0.12, scene.camera.depth(pixel.position_2d()))
   seam = scene.cover(inside - 0.01 - min(facet.load, 2) * 0.025) * detail
   plain = blue_ice
-    .mix(pale_ice, smoothstep(0.2, 0.5, ground.b))
+    .mix(pale_ice, smoothstep(0.15, 0.54, ground.b))
     .mix(tan_ice, smoothstep(0.52, 0.8, ground.b))
-  stained = plain.mix(salts, stain * stain * (0.75 + facet.luck * 0.25))
+  stained = plain.mix(salts, stain.pow(1.3) * (0.85 + facet.luck * 0.3))
   color = stained.mix(stained * blue_ice, seam * 0.4)
-  lit = scene.light.on(color, ground.rg() + direction(facet.luck * 99) * (0.03 * detail))
-  lit.mix(strained_ice, smoothstep(0.55, 1.5, facet.load) * (0.55 + seam * 0.45))
+  lit = scene.light.on(color, ground.rg() + direction(facet.luck * 99) * (0.045 * detail))
+  lit.mix(strained_ice, smoothstep(0.5, 1.3, facet.load) * (0.55 + seam * 0.45))
 }

@@ -7,13 +7,13 @@ import ./tide { Tide }
 // `sunward` lies along the ice. `night` runs from 0.0 to 1.0, at the depth of the eclipse.
 pub data Light { sunward: Vec2, sun: Rgb, night: F32 }
 
-const skylight = rgb(0.11, 0.17, 0.3)
+const skylight = rgb(0.1, 0.18, 0.34)
 
 pub fn Light.new(tide: Tide) -> Light {
   from_midnight = min(tide.hour, 1 - tide.hour)
   night = smoothstep(0.13, 0.01, from_midnight)
-  color = rgb(1.0, 0.72, 0.52).mix(rgb(1.06, 0.98, 0.86), smoothstep(0.05, 0.3, from_midnight))
-  Light { sunward: direction((tide.hour - 0.25) * tau), sun: color * (1 - 0.86 * night), night }
+  color = rgb(1.0, 0.72, 0.52).mix(rgb(1.16, 1.04, 0.86), smoothstep(0.05, 0.3, from_midnight))
+  Light { sunward: direction((tide.hour - 0.25) * tau), sun: color * (1 - 0.93 * night), night }
 }
 
 // How a surface of this color looks, where the ground rises by `slope`.

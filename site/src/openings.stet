@@ -18,7 +18,7 @@ pub fn gaps(moon: Moon) -> List<Gap> {
 
     // Each gap is blended with those nearer the tip, which keeps the sides smooth.
     for opening in reverse crack.openings {
-      gape = mix(gape, 0.13 + moon.sheet.parting(opening.bond).length() * 0.6, 0.22)
+      gape = mix(gape, 0.11 + moon.sheet.parting(opening.bond).length() * 0.5, 0.22)
       all.push(Gap { seam: opening.seam, gape })
     }
   }
@@ -36,7 +36,9 @@ pub fn draw_gaps(edit pass: RenderPass, all: gpu.Buffer<Gap>, scene: Scene) {
     :max,
     gap => scene.quad_along(gap.seam, glow_reach),
     (pixel, gap) => {
-      distance = gap.seam.way_to(scene.place_of(pixel)).length()
+      at = scene.place_of(pixel)
+      jag = vec2(gap.seam.lumps(at, 1.9), gap.seam.lumps(at, -2.3)) - 0.5
+      distance = gap.seam.way_to(at + jag * 0.36).length()
       rgba(0, saturate(1 - distance / glow_reach), max(0.5 + gap.gape - distance, 0), 0)
     },
   )
@@ -51,7 +53,8 @@ pub fn water(marks: Rgba, scene: Scene) -> Rgba {
   (nearness, inside) = (marks.g, marks.b - 0.5)
   by_day = wet_ice.mix(deep_water, smoothstep(-0.05, 0.16, inside))
   cover = if marks.b > 0 { scene.cover(-inside) } else { 0 }
-  by_day.mix(sea_glow, scene.light.night.powi(2)).with_alpha(max(cover, nearness.powi(4) * 0.35))
+  by_night = sea_glow * mix(0.3, 1, cover)
+  by_day.mix(by_night, scene.light.night.powi(2)).with_alpha(max(cover, nearness.powi(3) * 0.4))
 }
 
 // The tips that are on the move.

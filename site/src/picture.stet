@@ -54,5 +54,5 @@ fn under_sky(pixel: Fragment, ground: Texture, scene: Scene) -> Rgb {
 
 // Lets bright colors fade gently to white, as film does.
 fn develop(color: Rgb) -> Rgb {
-  color.map(amount => (1 - exp(max(amount, 0) * -1.8)).pow(1.3))
+  color.map(amount => (1 - exp(max(amount, 0) * -2.1)).pow(1.45))
 }

@@ -2,8 +2,7 @@
 import gpu
 import graphics { RenderPass }
 import math { tau }
-import shading { Rgb, Rgba, Vec2, mix, noise, rgb, rgba, saturate, sin, smoothstep, vec2 }
-import ./lattice
+import shading { Rgb, Rgba, Vec2, exp, mix, rgb, rgba, saturate, sin, smoothstep }
 import ./ledger { Ledger, low_reserve }
 import ./scene { Scene }
 import ./seam { Seam }
@@ -34,7 +33,7 @@ pub fn draw(edit pass: RenderPass, all: gpu.Buffer<Piece>, scene: Scene) {
   pass.draw_quads(
     all,
     :alpha,
-    piece => scene.quad_along(piece.seam, piece.seam.breadth * 1.2 + 0.2),
+    piece => scene.quad_along(piece.seam, piece.seam.breadth * 1.4 + 0.2),
     (pixel, piece) => piece.color_at(scene.place_of(pixel), scene),
   )
 }
@@ -42,30 +41,40 @@ pub fn draw(edit pass: RenderPass, all: gpu.Buffer<Piece>, scene: Scene) {
 fn Piece.color_at(self, at: Vec2, scene: Scene) -> Rgba? {
   if @seam.is_behind(at) { return none }
 
-  // Lumps go by the seam's own places, which don't jump where the shell wraps around.
-  lumps = noise((@seam.from + lattice.way(@seam.from, at)) * 2.1)
-  breadth = @seam.breadth * mix(0.88, 1.12, lumps) * mix(0.4, 1, smoothstep(0, 0.12, @age))
-    * max(@height.sqrt(), 0.01)
+  lumps = @seam.lumps(at, 1.7) * 0.6 + @seam.lumps(at, 5.5) * 0.4
+  breadth = @breadth() * mix(0.85, 1.15, lumps) * mix(0.8, 1.2, @seam.lumps(at, 0.25))
   outward = @seam.way_to(at)
   cover = scene.cover(outward.length() - breadth) * smoothstep(0, 0.3, @height)
   if cover == 0 { return none }
 
+  // A ridge that's only a few pixels wide would shimmer if its crests were shaded.
+  detail = smoothstep(1.5, 4.5, breadth / (scene.pixel * scene.camera.scale()))
   across = min(outward.length() / breadth, 1)
-  slope = outward.normalize_or_zero() * (sin(across * tau * 0.9) * mix(0.4, 0.8, lumps) * @height)
-  scene.light.on(@color(across) * mix(0.85, 1.15, lumps), slope).with_alpha(cover)
+  rise = sin(across * tau * 0.9) * mix(0.2, 1, lumps) * mix(1, 0.7, @wear()) * detail
+  color = @color(mix(0.8, across, detail), lumps)
+  scene.light.on(color, outward.normalize_or_zero() * rise).with_alpha(cover)
 }
 
-const slush = rgb(0.5, 0.95, 1.2)
-const orange_rust = rgb(0.46, 0.15, 0.04)
-const red_rust = rgb(0.32, 0.065, 0.025)
-const weathered = rgb(0.47, 0.34, 0.25)
+// A ridge wells up out of its crack, and dwindles as it sinks.
+fn Piece.breadth(self) -> F32 {
+  @seam.breadth * mix(0.4, 1, smoothstep(0, 0.12, @age)) * max(@height.sqrt(), 0.01)
+}
+
+fn Piece.wear(self) -> F32 { 1 - exp(@age / -11) }
+
+const slush = rgb(0.2, 0.7, 1.1)
+const orange_rust = rgb(0.36, 0.115, 0.035)
+const red_rust = rgb(0.27, 0.055, 0.025)
+const frost = rgb(0.8, 0.55, 0.38)
+const weathered = rgb(0.52, 0.42, 0.35)
 
 // Fresh slush rusts as its salts come out, and then slowly bleaches. `across` runs from 0.0 in the
 // trough to 1.0 at the foot.
-fn Piece.color(self, across: F32) -> Rgb {
-  rust = orange_rust.mix(red_rust, @seam.rust).mix(weathered, smoothstep(1, 18, @age) * 0.85)
-  crest = smoothstep(0.5, 0, (across - 0.55).abs())
-  slush.mix(rust * mix(0.6, 1.3, crest), smoothstep(0.02, 0.2, @age))
+fn Piece.color(self, across: F32, lumps: F32) -> Rgb {
+  rust = orange_rust.mix(red_rust, @seam.rust) * mix(0.45, 1, smoothstep(0.05, 0.35, across))
+  crest = smoothstep(0.3, 0, (across - 0.55).abs()) * lumps * lumps
+  aged = rust.mix(frost, crest * 0.6).mix(weathered, @wear().powi(2))
+  slush.mix(aged, smoothstep(0, 0.16, @age))
 }
 
 // Salts stain the ice on both sides of a ridge. This draws how much, in red.
@@ -77,9 +86,11 @@ pub fn draw_stains(edit pass: RenderPass, all: gpu.Buffer<Piece>, scene: Scene) 
     (pixel, piece) => {
       nearness =
         saturate(1 - piece.seam.way_to(scene.place_of(pixel)).length() / piece.stain_reach())
-      rgba(nearness * smoothstep(0, 0.8, piece.age) * piece.height, 0, 0, 0)
+      rgba(nearness * piece.stain(), 0, 0, 0)
     },
   )
 }
 
-fn Piece.stain_reach(self) -> F32 { @seam.breadth * mix(2.5, 5, @seam.rust) }
+fn Piece.stain(self) -> F32 { smoothstep(0, 0.8, @age) * mix(1, 0.35, @wear()) * @height }
+
+fn Piece.stain_reach(self) -> F32 { 1 + @seam.breadth * mix(3, 5, @seam.rust) }

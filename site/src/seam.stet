@@ -1,6 +1,6 @@
 // A short piece of a crack's path, from one broken bond to the next. It's open at first, and later
 // holds one speck of ridge.
-import shading { Vec2, saturate }
+import shading { Vec2, noise, saturate, vec2 }
 import ./lattice
 
 // `approach` is the direction of the piece before this one, and `along` is the length of the path
@@ -17,6 +17,12 @@ pub data Seam {
 pub fn Seam.middle(self) -> Vec2 { @from.mix(@to, 0.5) }
 
 pub fn Seam.length(self) -> F32 { (@to - @from).length() }
+
+// Smooth noise around the seam. It's laid out from the seam's own place, so it doesn't jump where
+// the shell wraps around.
+pub fn Seam.lumps(self, at: Vec2, fineness: F32) -> F32 {
+  noise((@from + lattice.way(@from, at)).rotate(vec2(0.8, 0.6) * fineness))
+}
 
 // The way to a place from the nearest point of the seam.
 pub fn Seam.way_to(self, at: Vec2) -> Vec2 {

@@ -2,7 +2,7 @@
 // and only swells and rocks a little as the orbit carries the moon nearer and farther.
 import math { tau }
 import shading {
-  Rgb, Vec2, Vec3, black, cos, direction, exp, floor, mix, noise, random, rgb, round, saturate, sin,
+  Rgb, Vec2, Vec3, cos, direction, exp, floor, mix, noise, random, rgb, round, saturate, sin,
   smoothstep, sqrt, vec2, vec3,
 }
 import ./scene { Scene }
@@ -59,7 +59,7 @@ fn jupiter_at(at: Vec2, scene: Scene) -> Rgb {
   upright = at.rotate(direction(-0.16))
   normal = Vec3.of(upright, sqrt(max(1 - at.length_squared(), 0.0001)))
   sunward = vec3(sin(scene.tide.hour * tau), -0.1, -cos(scene.tide.hour * tau))
-  daylight = smoothstep(-0.12, 0.9, normal.dot(sunward)) * mix(0.6, 1.25, normal.z)
+  daylight = smoothstep(-0.12, 0.9, normal.dot(sunward)) * mix(0.45, 1.05, normal.z)
   on_map = vec2(normal.x.atan2(normal.z), normal.y)
   clouds(on_map, scene.tide.bearing) * (rgb(0.03, 0.03, 0.045) + daylight)
 }
@@ -84,6 +84,6 @@ fn clouds(on_map: Vec2, drift: F32) -> Rgb {
   cream
       .mix(ochre, belt)
       .mix(polar_gray, smoothstep(0.55, 1, latitude.abs()) * 0.8)
-      .mix(spot_red, smoothstep(0.18, 0.13, from_spot.length()) * 0.8)
+      .mix(spot_red, smoothstep(0.18, 0.13, from_spot.length()) * 0.92)
     * mix(0.8, 1.15, eddies)
 }
