@@ -22,6 +22,12 @@ fn run_for(tab: BrowserTab, time: Duration) {
   wait(100ms)
 }
 
+fn tap(tab: BrowserTab, x: F64, y: F64) {
+  tab.point_at(canvas, x, y)
+  tab.pointer_down()
+  tab.pointer_up()
+}
+
 fn is_water(color: TestColor) -> Bool { color.r < 60 and color.b > color.r + 20 }
 
 fn is_rust(color: TestColor) -> Bool { color.r > color.g + 25 and color.r > color.b + 50 }
@@ -47,9 +53,13 @@ test "pale ice lies under a dark sky, where Jupiter is full at high tide and the
 test "a nick shows dark water, which freezes into a rusty ridge" {
   set_time_limit(10m)
   tab = open_world()
-  y = F64(Camera {}.spot_of(Camera {}.center).y) * 600
-  run_for(tab, 4s)
-  expect is_water(tab.color_at(canvas, 480, y))
+  run_for(tab, 3s)
+  expect not is_water(tab.color_at(canvas, 300, 480))
+
+  tap(tab, 300, 480)
+  run_for(tab, 1s)
+  expect is_water(tab.color_at(canvas, 300, 480))
+
   run_for(tab, 15s)
-  expect is_rust(tab.color_at(canvas, 480, y))
+  expect is_rust(tab.color_at(canvas, 300, 480))
 }

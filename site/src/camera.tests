@@ -8,3 +8,11 @@ test "a place is drawn at the spot that points to it, in any window" (x: u8, y: 
 }
 
 expect Camera {}.depth(vec2(0, 0.1)) < 0 < Camera {}.depth(vec2(0, 0.3))
+
+test "the ice that's held stays under the pointer, and the zoom stays within its limits" {
+  (factor, zoom) = each((F32(0), F32(1)), (2, 2), (100, 6))
+  var camera = Camera {}
+  held = camera.place_at(vec2(0.3, 0.6))
+  camera.follow(vec2(0.3, 0.6), vec2(-0.2, 0.8), factor)
+  expect camera.zoom == zoom and (camera.spot_of(held) - vec2(-0.2, 0.8)).length() < 0.001
+}

@@ -35,6 +35,21 @@ pub fn Moon.step(edit self) {
   @cracks.retain(crack => not crack.is_healed())
 }
 
+pub type Touch =
+  | nick(at: Vec2)
+  | start_scratch(from: Vec2, toward: Vec2)
+  | scratch_to(at: Vec2)
+  | let_go
+
+pub fn Moon.touch(edit self, touch: Touch) {
+  match touch {
+    :nick(at) => @nick(at)
+    :start_scratch(from, toward) => @start_scratch(from, toward)
+    :scratch_to(at) => for edit crack in @cracks { crack.lead_to(at) }
+    :let_go => for edit crack in @cracks { crack.let_go() }
+  }
+}
+
 // Wedges open a short slit, across the day's strongest pull. Each of its ends is a crack.
 pub fn Moon.nick(edit self, at: Vec2) {
   half = direction(@tide().bearing).perpendicular() * nick_reach
@@ -42,18 +57,10 @@ pub fn Moon.nick(edit self, at: Vec2) {
   for goal in [at + half, at - half] { @cracks.push(Crack(at, :wedge(goal), nature, @ledger.now)) }
 }
 
-// Begins a scratch. One of its ends follows `scratch_to`, and the other is left to the tide.
-pub fn Moon.start_scratch(edit self, from: Vec2, toward: Vec2) {
+// One end of a scratch follows the hand, and the other is left to the tide.
+fn Moon.start_scratch(edit self, from: Vec2, toward: Vec2) {
   ahead = lattice.way(from, toward)
   nature = Nature.random(edit @rng)
   @cracks.push(Crack(from, :hand(from + ahead), nature, @ledger.now))
   @cracks.push(Crack(from, :wedge(from - ahead.normalize_or_zero() * 2), nature, @ledger.now))
-}
-
-pub fn Moon.scratch_to(edit self, at: Vec2) {
-  for edit crack in @cracks { crack.lead_to(at) }
-}
-
-pub fn Moon.end_scratch(edit self) {
-  for edit crack in @cracks { crack.let_go() }
 }

@@ -67,34 +67,34 @@ test "under a feeble tide a nick doesn't grow, and one speck freezes for each bo
 
 test "a scratch follows the hand, and is left to the tide when it's let go" {
   var moon = Moon(1)
-  moon.start_scratch(middle, middle + vec2(20, 0))
+  moon.touch(:start_scratch(middle, middle + vec2(20, 0)))
   run_until(edit moon, 0.03)
-  moon.scratch_to(middle + vec2(20, 15))
+  moon.touch(:scratch_to(middle + vec2(20, 15)))
   run_until(edit moon, 0.06)
   expect (moon.cracks[0].tip - (middle + vec2(20, 15))).length() < 0.5
 
-  moon.end_scratch()
+  moon.touch(:let_go)
   run_until(edit moon, 1)
   expect moon.cracks[0].tip.y > middle.y + 22
 }
 
-type Touch = nick(u8, u8) | start(u8, u8) | lead(u8, u8) | let_go | set_tide(Percent)
+type Act = nick(u8, u8) | start(u8, u8) | lead(u8, u8) | let_go | set_tide(Percent)
 
 // The touches are crowded together, so that cracks run into each other.
 fn crowded(x: u8, y: u8) -> Vec2 { vec2(F32(x), F32(y)) / 8 - 10 }
 
 test "whatever the viewer does, the broken bonds are just those that cracks will mend" (
-  touches: [Touch; 6],
+  acts: [Act; 6],
 ) {
   set_time_limit(120s)
   var moon = Moon(1)
   for _ in 0..350 { moon.ledger.tick() }
-  for touch in touches {
-    match touch {
+  for act in acts {
+    match act {
       :nick(x, y) => moon.nick(crowded(x, y))
-      :start(x, y) => moon.start_scratch(crowded(x, y), crowded(y, x))
-      :lead(x, y) => moon.scratch_to(crowded(x, y))
-      :let_go => moon.end_scratch()
+      :start(x, y) => moon.touch(:start_scratch(crowded(x, y), crowded(y, x)))
+      :lead(x, y) => moon.touch(:scratch_to(crowded(x, y)))
+      :let_go => moon.touch(:let_go)
       :set_tide(strength) => moon.strength = strength
     }
 

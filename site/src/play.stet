@@ -1,0 +1,63 @@
+// Keeps the world going: passes the viewer's touches to the moon, steps it, and draws it.
+import browser
+import gpu
+import graphics
+import ./history
+import ./ice { Ice }
+import ./moon { Moon }
+import ./picture
+import ./surface
+
+const steps_per_second = 60
+
+// Every pixel is shaded several times, so a very large window is drawn a little softer.
+const most_pixels = 3_000_000
+
+pub var lacks_gpu = false
+
+// This is all that lasts on the GPU, so the moon itself survives the loss of one.
+var textures: Ice? = none
+
+// A browser may take its GPU away, as after a long sleep, and then have none for a while.
+task find_gpu {
+  loop {
+    @lacks_gpu = not await gpu.start()
+    if not @lacks_gpu {
+      @textures = Ice()
+      await gpu.lost()
+      @textures = none
+    }
+
+    await sleep(2s)
+  }
+}
+
+task run_world {
+  run while surface.canvas is some(canvas)
+
+  var moon = history.old_moon(Random.below(1_000_000))
+  var last_frame = await Window.next_frame(), steps_due = 0.25
+  loop {
+    now = await Window.next_frame()
+
+    // A hidden tab gets no frames, so the gap is limited.
+    seconds = min(now - last_frame, 100) / 1000
+    last_frame = now
+    ice = @textures else continue
+
+    for touch in surface.take_touches() { moon.touch(touch) }
+    steps_due += seconds * steps_per_second
+    while steps_due >= 1 {
+      moon.step()
+      steps_due -= 1
+    }
+
+    show(moon, canvas, ice)
+  }
+}
+
+fn show(moon: Moon, canvas: HTMLCanvasElement, ice: Ice) {
+  graphics.resize_to_display(canvas, most_pixels: most_pixels)
+  surface.fit(F32(canvas.width) / F32(max(canvas.height, 1)), moon.tide().pull())
+  picture.draw(canvas, ice, moon, surface.viewpoint)
+}

@@ -1,0 +1,101 @@
+// The canvas, and what the pointer does on it. A tap nicks the ice and a drag scratches it. The
+// wheel or a pinch zooms, and two fingers or a drag with any other button roll the globe.
+import browser
+import shading { Vec2, vec2 }
+import extra/gestures { Motion, Pointers }
+import ./camera { Camera }
+import ./moon { Touch }
+import ./tide { Pull }
+
+// What a drag that's under way is doing.
+type Drag = undecided | scratching | rolling
+
+pub var canvas: HTMLCanvasElement? = none
+pub var viewpoint = Camera {}
+var touches = List<Touch>()
+var pointers = Pointers()
+var drag = Drag.undecided
+
+// The touches since this was last called, in order.
+pub fn take_touches() -> List<Touch> { replace(edit @touches, []) }
+
+pub fn fit(aspect: F32, pull: Pull) { @viewpoint = Camera { ..@viewpoint, aspect, pull } }
+
+fn spot_at(x: F64, y: F64, width: F64, height: F64) -> Vec2 {
+  vec2(F32(x - width / 2), F32(y)) / F32(max(height, 1))
+}
+
+fn spot_of(event: PointerEvent) -> Vec2 { spot_at(event.x, event.y, event.width, event.height) }
+
+// The spots that a motion went from and to.
+fn ends_of(motion: Motion, width: F64, height: F64) -> (Vec2, Vec2) {
+  from = spot_at(motion.x - motion.dx, motion.y - motion.dy, width, height)
+  (from, spot_at(motion.x, motion.y, width, height))
+}
+
+fn roll(motion: Motion, width: F64, height: F64) {
+  (from, to) = ends_of(motion, width, height)
+  @viewpoint.follow(from, to, F32(motion.scale))
+}
+
+fn press(event: PointerEvent) {
+  end_drag()
+  @pointers.press(event)
+  is_in_sky = @viewpoint.depth(spot_of(event)) < 0
+  is_rolling = is_in_sky or event.button != 0 or event.shift or @pointers.count() > 1
+  @drag = if is_rolling { :rolling } else { :undecided }
+}
+
+fn move(event: PointerEvent) {
+  motion = @pointers.move(event) else return
+  (from, to) = ends_of(motion, event.width, event.height)
+  match @drag {
+    :rolling => roll(motion, event.width, event.height)
+    :scratching => @touches.push(:scratch_to(@viewpoint.place_at(to)))
+    :undecided => {
+      @touches.push(:start_scratch(@viewpoint.place_at(from), @viewpoint.place_at(to)))
+      @drag = :scratching
+    }
+  }
+}
+
+fn lift(event: PointerEvent) {
+  if @pointers.lift(event) and @drag == :undecided {
+    @touches.push(:nick(@viewpoint.place_at(spot_of(event))))
+  }
+
+  end_drag()
+}
+
+fn cancel(event: PointerEvent) {
+  @pointers.cancel(event)
+  end_drag()
+}
+
+// A finger that's still down can go on rolling the globe, but doesn't start a new scratch.
+fn end_drag() {
+  if @drag == :scratching { @touches.push(:let_go) }
+  @drag = :rolling
+}
+
+fn steer(event: KeyEvent) {
+  (width, height) = (F64(@viewpoint.aspect) * 1000, 1000.0)
+  if gestures.key(event, width, height) is some(motion) { roll(motion, width, height) }
+  if event.key == "Enter" { @touches.push(:nick(@viewpoint.center)) }
+}
+
+pub view Surface() {
+  <canvas
+    role="img"
+    aria-label="The cracked ice of Europa, under Jupiter. Tap to nick it, or drag to scratch it. Enter nicks the middle, the arrow keys roll the globe, and plus and minus zoom."
+    tabindex="0"
+    on.mount={@canvas = element}
+    on.pointerdown={press(event)}
+    on.pointermove={move(event)}
+    on.pointerup={lift(event)}
+    on.pointercancel={cancel(event)}
+    on.wheel.prevent={roll(gestures.wheel(event, always_zooms: true), event.width, event.height)}
+    on.contextmenu={event.prevent_default()}
+    on.keydown={steer(event)}
+  ></canvas>
+}
