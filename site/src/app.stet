@@ -1,5 +1,7 @@
 // The page.
 import site
+import ./controls { Switches, TideSlider }
+import ./gauges { Balance, Dial, Status }
 import ./play
 import ./surface { Surface }
 
@@ -7,8 +9,24 @@ import ./surface { Surface }
 const config = site.Config { wasm: ["site/src/sheet"] }
 
 view Page() {
-  <main>
+  <main class="dark">
     <Surface/>
-    if play.lacks_gpu { <p>"This page needs WebGPU."</p> }
+    <header class="masthead">
+      <h1>"Cracks of Europa"</h1>
+      if play.lacks_gpu {
+        <p role="alert">"This page needs WebGPU."</p>
+      } else if play.latest is some(reading) {
+        <Status reading={reading}/>
+        <p class="hint">"Tap the ice to nick it, or drag to scratch it."</p>
+      }
+    </header>
+    if play.latest is some(reading) {
+      <section class="console" aria-label="Controls">
+        <Dial tide={reading.tide}/>
+        <TideSlider/>
+        <Balance reading={reading}/>
+        <Switches/>
+      </section>
+    }
   </main>
 }

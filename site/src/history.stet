@@ -21,7 +21,7 @@ data Scar { last: Seam, side: Side, nature: Nature }
 // A scarred moon on a rising tide, with a few fresh nicks that are about to run.
 pub fn old_moon(seed: Int) -> Moon {
   var moon = Moon(seed, scarred_ledger(seed))
-  for at in [vec2(48, 52), vec2(128, 44), vec2(104, 72)] { moon.nick(at) }
+  for at in [vec2(44, 64), vec2(90, 48), vec2(134, 66)] { moon.nick(at) }
   moon
 }
 

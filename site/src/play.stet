@@ -2,10 +2,12 @@
 import browser
 import gpu
 import graphics
+import ./controls
 import ./history
 import ./ice { Ice }
 import ./moon { Moon }
 import ./picture
+import ./reading { Reading }
 import ./surface
 
 const steps_per_second = 60
@@ -14,6 +16,7 @@ const steps_per_second = 60
 const most_pixels = 3_000_000
 
 pub var lacks_gpu = false
+pub var latest: Reading? = none
 
 // This is all that lasts on the GPU, so the moon itself survives the loss of one.
 var textures: Ice? = none
@@ -45,8 +48,8 @@ task run_world {
     last_frame = now
     ice = @textures else continue
 
-    for touch in surface.take_touches() { moon.touch(touch) }
-    steps_due += seconds * steps_per_second
+    obey_viewer(edit moon)
+    steps_due += seconds * steps_per_second * F64(controls.speed)
     while steps_due >= 1 {
       moon.step()
       steps_due -= 1
@@ -56,8 +59,18 @@ task run_world {
   }
 }
 
+fn obey_viewer(edit moon: Moon) {
+  moon.strength = controls.strength
+  for touch in surface.take_touches() {
+    // A touch would seem to do nothing while time stood still.
+    controls.resume()
+    moon.touch(touch)
+  }
+}
+
 fn show(moon: Moon, canvas: HTMLCanvasElement, ice: Ice) {
   graphics.resize_to_display(canvas, most_pixels: most_pixels)
   surface.fit(F32(canvas.width) / F32(max(canvas.height, 1)), moon.tide().pull())
   picture.draw(canvas, ice, moon, surface.viewpoint)
+  @latest = Reading(moon)
 }

@@ -1,0 +1,36 @@
+// What the viewer can set, and the controls for it.
+import icons { Icon }
+import ./moon
+import ./tide { Percent }
+
+const hurried_speed = 3
+
+pub var strength: Percent = moon.usual_strength
+var is_paused = false
+var is_hurried = false
+
+// How many times faster than usual the world runs.
+pub live speed = if @is_paused { 0 } else if @is_hurried { hurried_speed } else { 1 }
+
+pub fn resume() { @is_paused = false }
+
+pub view TideSlider() {
+  <label class="tide">
+    <span>"Tide strength"<b>"{@strength}%"</b></span>
+    <input type="range" aria-label="Tide strength" min="0" max="100" value={edit @strength}/>
+  </label>
+}
+
+pub view Switches() {
+  <div class="switches">
+    <Switch label="Pause" is_on={edit @is_paused}><Icon name={icons.pause}/></Switch>
+    <Switch label="Hurry" is_on={edit @is_hurried}><Icon name={icons.fast_forward}/></Switch>
+  </div>
+}
+
+view Switch(label: Str, edit is_on: Bool, children: view()) {
+  <button class="ghost" aria-pressed={@is_on} on.click={@is_on = not @is_on}>
+    children()
+    {label}
+  </button>
+}

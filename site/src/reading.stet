@@ -1,0 +1,34 @@
+// What the page says about the moon at one moment.
+import ./history
+import ./moon { Moon }
+import ./tide { Tide }
+
+// Of the `open` cracks, `running` are on the move.
+pub data Reading { day: Int, tide: Tide, open: Int, running: Int, ice: Int, reserve: Int }
+
+pub fn Reading.new(moon: Moon) -> Reading {
+  // The two figures that the viewer sees add up too.
+  claim result.ice + result.reserve == 27_000
+
+  Reading {
+    day: moon.ledger.now / tide.steps_per_day - history.days + 1,
+    tide: moon.tide(),
+    open: moon.cracks.size,
+    running: moon.cracks.count(crack => crack.is_running(moon.ledger.now)),
+    ice: moon.ledger.ice(),
+    reserve: moon.ledger.reserve,
+  }
+}
+
+pub fn Reading.tide_words(self) -> Str {
+  if @tide.strength == 0 { return "No tide" }
+  if @tide.swell() < 0.25 { return "Slack tide" }
+  if @tide.swell() > 0.8 { return "High tide" }
+  if @tide.hour < 0.5 { "Rising tide" } else { "Easing tide" }
+}
+
+pub fn Reading.crack_words(self) -> Text {
+  if @running > 0 { return "{@running.with_noun("crack", "cracks")} running" }
+  if @open > 0 { return "{@open.with_noun("crack", "cracks")} at rest" }
+  "No open cracks"
+}
