@@ -1,46 +1,11 @@
-import test_tabs { BrowserTab, TestColor, css, open_blank_tab, open_tab, wait }
+import shading { vec2 }
+import test_tabs { css, open_tab, wait }
+import ./visit { Visit, canvas, is_ice, is_rust, is_water }
 
 with test_tabs
 
-const canvas = css("canvas")
-
-fn open_world() -> BrowserTab {
-  tab = open_blank_tab()
-  tab.add_gpu()
-  tab.resize(960, 600)
-  tab.set_frame_rate(10)
-  tab.visit("/")
-  wait(100ms)
-  tab
-}
-
-// Drawing is slow in a test, so this waits in a tiny window, and only draws the last frame.
-fn run_for(tab: BrowserTab, time: Duration) {
-  tab.set_gpu_drawing(false)
-  tab.resize(96, 60)
-  wait(time - 100ms)
-  tab.resize(960, 600)
-  tab.set_gpu_drawing(true)
-  wait(100ms)
-}
-
-fn tap(tab: BrowserTab, x: F64, y: F64) {
-  tab.point_at(canvas, x, y)
-  tab.pointer_down()
-  tab.pointer_up()
-}
-
-fn report(tab: BrowserTab) -> Text { tab.texts(css(".report")).join("") }
-
-// The number at the start of an element's text.
-fn figure(tab: BrowserTab, selector: Str) -> Int {
-  text = tab.texts(css(selector)).join("")
-  text.cut(' ').0.replace(",", "").to_int() else panic("there's no figure")
-}
-
-fn is_water(color: TestColor) -> Bool { color.r < 60 and color.b > color.r + 20 }
-
-fn is_rust(color: TestColor) -> Bool { color.r > color.g + 25 and color.r > color.b + 50 }
+// The ice is bare here, and none of the first cracks passes over it.
+const clearing = vec2(70, 72)
 
 test "a browser with no GPU is told so" {
   expect open_tab("/").is_visible("This page needs WebGPU.")
@@ -48,57 +13,81 @@ test "a browser with no GPU is told so" {
 
 test "pale ice lies under a dark sky, where Jupiter is full at high tide and then hides the sun" {
   set_time_limit(10m)
-  tab = open_world()
-  run_for(tab, 4s)
-  noon_ice = tab.color_at(canvas, 300, 400)
-  expect noon_ice.b > 100
-  expect tab.color_at(canvas, 300, 20).b < 40
-  expect tab.color_at(canvas, 700, 100).r > 150
+  var visit = Visit()
+  visit.run(0.3)
+  noon_ice = visit.color_at(clearing)
+  expect is_ice(noon_ice)
+  expect visit.tab.color_at(canvas, 300, 20).b < 40
+  expect visit.tab.color_at(canvas, 700, 100).r > 150
 
-  run_for(tab, 7s)
-  expect tab.color_at(canvas, 700, 100).r < 60
-  expect 40 < tab.color_at(canvas, 300, 400).r < noon_ice.r - 50
+  visit.run(0.48)
+  expect visit.tab.color_at(canvas, 700, 100).r < 60
+  expect 40 < visit.color_at(clearing).r < noon_ice.r - 50
 }
 
 test "a nick shows dark water, which freezes into a rusty ridge" {
   set_time_limit(10m)
-  tab = open_world()
-  run_for(tab, 3s)
-  expect not is_water(tab.color_at(canvas, 300, 480))
+  var visit = Visit()
+  visit.run(0.2)
+  expect is_ice(visit.color_at(clearing))
 
-  tap(tab, 300, 480)
-  run_for(tab, 1s)
-  expect is_water(tab.color_at(canvas, 300, 480))
+  visit.touch([clearing])
+  visit.run(0.08)
+  expect is_water(visit.color_at(clearing))
 
-  run_for(tab, 15s)
-  expect is_rust(tab.color_at(canvas, 300, 480))
+  visit.run(1.05)
+  expect is_rust(visit.color_at(clearing))
 }
 
-test "cracks run on a rising tide, and stop when the slider takes the tide away" {
+test "cracks run with glinting tips, and stop when the slider takes the tide away" {
   set_time_limit(10m)
-  tab = open_world()
-  run_for(tab, 3s)
-  expect report(tab) == "Day 1 · High tide · 6 cracks running"
+  var visit = Visit()
+  visit.run(0.25)
+  expect visit.report() == "Day 1 · High tide · 6 cracks running"
+  expect visit.twin.cracks.all(crack => visit.color_at(crack.tip).r > 240)
 
-  tab.type("Tide strength", "0")
-  run_for(tab, 1s)
-  expect tab.is_visible("0%") and report(tab) == "Day 1 · No tide · 6 cracks at rest"
+  visit.tab.type("Tide strength", "0")
+  visit.twin.strength = 0
+  visit.run(0.1)
+  expect visit.tab.is_visible("0%") and visit.report() == "Day 1 · No tide · 6 cracks at rest"
+  expect visit.twin.cracks.all(crack => visit.color_at(crack.tip).r < 230)
 }
 
 test "water turns to ice while time runs, and the two always add up to the same total" {
   set_time_limit(10m)
-  tab = open_world()
-  (ice, water) = (figure(tab, ".ice"), figure(tab, ".water"))
+  var visit = Visit()
+  (ice, water) = (visit.figure(".ice"), visit.figure(".water"))
   expect ice > water and ice + water == 27_000
 
-  tab.click("Pause")
-  run_for(tab, 8s)
-  expect figure(tab, ".ice") == ice and report(tab).contains("Rising tide")
+  visit.tab.click("Pause")
+  visit.tab.set_gpu_drawing(false)
+  wait(3s)
+  expect visit.figure(".ice") == ice and visit.report().contains("Rising tide")
 
-  tab.click("Pause")
-  tab.click("Hurry")
-  run_for(tab, 4s)
-  expect report(tab) == "Day 2 · Slack tide · 6 cracks at rest"
-  expect figure(tab, ".ice") - ice == water - figure(tab, ".water") > 0
-  expect tab.has_text(css(".balance"), "= 27,000")
+  visit.tab.click("Pause")
+  visit.run(0.82)
+  expect visit.report() == "Day 2 · Slack tide · 6 cracks at rest"
+  expect visit.figure(".ice") - ice == water - visit.figure(".water") > 0
+  expect visit.figure(".water") == visit.twin.ledger.reserve
+  expect visit.tab.has_text(css(".balance"), "= 27,000")
+}
+
+test "a meteor streaks down, lands in a flash, and leaves bright frost" {
+  set_time_limit(10m)
+  var visit = Visit()
+  visit.tab.click("Meteors")
+  visit.twin.meteor_aim = visit.camera.center
+  visit.run_until(twin => twin.shower.meteors.any(meteor => meteor.age >= -18))
+  meteor = visit.twin.shower.meteors[0]
+  bare = visit.color_at(meteor.at + vec2(0, 2.6))
+  (x, y) = visit.pixel_of(meteor.at)
+  behind = F64(meteor.age - 4) / 40 * 600
+  streak = visit.tab.color_at(canvas, x + behind * 0.5, y + behind * 0.7)
+  expect streak.r > streak.b + 40
+
+  visit.run(0.01)
+  expect visit.color_at(meteor.at).r > 245
+
+  visit.run(0.08)
+  expect visit.color_at(meteor.at + vec2(0, 2.6)).r > bare.r + 5
 }

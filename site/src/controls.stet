@@ -6,6 +6,7 @@ import ./tide { Percent }
 const hurried_speed = 3
 
 pub var strength: Percent = moon.usual_strength
+pub var has_meteors = true
 var is_paused = false
 var is_hurried = false
 
@@ -23,6 +24,7 @@ pub view TideSlider() {
 
 pub view Switches() {
   <div class="switches">
+    <Switch label="Meteors" is_on={edit @has_meteors}><Icon name={icons.sparkles}/></Switch>
     <Switch label="Pause" is_on={edit @is_paused}><Icon name={icons.pause}/></Switch>
     <Switch label="Hurry" is_on={edit @is_hurried}><Icon name={icons.fast_forward}/></Switch>
   </div>

@@ -2,7 +2,7 @@
 // days would take seconds, so these follow the tide's course without it. Their water comes from the
 // reserve like any other ridge's.
 import random { Rng }
-import shading { Vec2, vec2 }
+import shading { vec2 }
 import ./crack { Nature, Side }
 import ./lattice
 import ./ledger { Ledger }
@@ -13,19 +13,22 @@ import ./tide { Tide }
 // After this many days, the cracks run across the window.
 pub const days = 21
 
+// Every visit begins with the same map.
+const seed = 4
+
 const steps_per_seam = 12
 const steps_per_scar = 650
 
 data Scar { last: Seam, side: Side, nature: Nature }
 
 // A scarred moon on a rising tide, with a few fresh nicks that are about to run.
-pub fn old_moon(seed: Int) -> Moon {
-  var moon = Moon(seed, scarred_ledger(seed))
+pub fn old_moon() -> Moon {
+  var moon = Moon(seed, scarred_ledger())
   for at in [vec2(44, 64), vec2(90, 48), vec2(134, 66)] { moon.nick(at) }
   moon
 }
 
-fn scarred_ledger(seed: Int) -> Ledger {
+fn scarred_ledger() -> Ledger {
   var ledger = Ledger(), scars = List<Scar>(), rng = random.stream(seed, 1)
   for step in 0..days * tide.steps_per_day + tide.steps_per_day / 5 {
     if step % steps_per_scar == 0 { scars.push(Scar.random(edit rng)) }
@@ -40,7 +43,8 @@ fn scarred_ledger(seed: Int) -> Ledger {
 }
 
 fn Scar.random(edit rng: Rng) -> Scar {
-  at = lattice.random_place(edit rng)
+  (x, y) = rng.float32_pair()
+  at = vec2(x, y) * lattice.size
   side = if rng.chance(0.5) { Side.left } else { Side.right }
   Scar { last: Seam { from: at, to: at }, side, nature: Nature.random(edit rng) }
 }

@@ -1,7 +1,6 @@
 // Where the specks of the sheet lie, and which of them are bonded. Specks are about 1.0 apart. The
 // sheet is a shell and has no edges, so whatever leaves by one side comes back at the other.
-import random { Rng }
-import shading { Vec2, floor, round, vec2 }
+import shading { Vec2, floor, random, round, vec2 }
 
 pub const columns = 180
 pub const rows = 100
@@ -24,18 +23,13 @@ pub fn way(from: Vec2, to: Vec2) -> Vec2 {
   straight - (straight / size).map(round) * size
 }
 
-pub fn random_place(edit rng: Rng) -> Vec2 {
-  (x, y) = rng.float32_pair()
-  vec2(x, y) * size
-}
-
 pub fn speck_at(column: Int, row: Int) -> SpeckId {
   row.floor_mod(rows) * columns + column.floor_mod(columns)
 }
 
 // Each speck lies a little way off its point of a grid, whose rows are staggered like bricks.
 pub fn home(speck: SpeckId) -> Vec2 {
-  jitter = vec2(shading.random(speck * 2), shading.random(speck * 2 + 1)) - 0.5
+  jitter = vec2(random(speck * 2), random(speck * 2 + 1)) - 0.5
   (column, row) = (speck % columns, speck / columns)
   vec2(F32(column) + F32(row % 2) * 0.5 - 0.25, F32(row)) + jitter * vec2(0.56, 0.7)
 }

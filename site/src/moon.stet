@@ -4,6 +4,7 @@ import shading { Vec2, direction }
 import ./crack { Crack, Nature }
 import ./lattice
 import ./ledger { Ledger }
+import ./meteors { Shower }
 import ./sheet { Sheet }
 import ./tide { Percent, Tide }
 
@@ -12,11 +13,14 @@ pub const usual_strength = 60
 // A nick reaches this far each way. A much shorter one gathers too little strain to grow.
 const nick_reach: F32 = 5
 
+// No meteors are launched while `meteor_aim` is none.
 pub type Moon {
   pub readonly sheet: Sheet,
   pub readonly ledger: Ledger,
   pub readonly cracks: List<Crack> = [],
+  pub readonly shower: Shower = Shower(),
   pub strength: Percent = usual_strength,
+  pub meteor_aim: Vec2? = none,
   rng: Rng,
 }
 
@@ -33,6 +37,9 @@ pub fn Moon.step(edit self) {
   @sheet.flex(tide_now.pull())
   for edit crack in @cracks { crack.step(edit @sheet, edit @ledger, tide_now) }
   @cracks.retain(crack => not crack.is_healed())
+
+  if @meteor_aim is some(aim) { @shower.maybe_launch(aim, @cracks.size, edit @rng) }
+  for at in @shower.step() { @nick(at) }
 }
 
 pub type Touch =

@@ -78,6 +78,16 @@ test "a scratch follows the hand, and is left to the tide when it's let go" {
   expect moon.cracks[0].tip.y > middle.y + 22
 }
 
+test "meteors keep a few cracks open, and each nicks the ice where it lands" {
+  var moon = Moon(1)
+  moon.meteor_aim = middle
+  while moon.cracks.is_empty() { moon.step() }
+  expect moon.cracks[0].tip == moon.shower.meteors[0].at and moon.shower.meteors[0].age == 0
+
+  run_until(edit moon, 3)
+  expect 10 <= moon.cracks.size <= 14
+}
+
 type Act = nick(u8, u8) | start(u8, u8) | lead(u8, u8) | let_go | set_tide(Percent)
 
 // The touches are crowded together, so that cracks run into each other.

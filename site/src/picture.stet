@@ -5,6 +5,7 @@ import graphics { Fragment, Frame, Texture }
 import shading { Rgb, Vec2, black, exp, rgb, smoothstep, transparent }
 import ./camera { Camera }
 import ./ice { Ice }
+import ./impacts
 import ./moon { Moon }
 import ./openings
 import ./ridges
@@ -21,6 +22,7 @@ pub fn draw(canvas: HTMLCanvasElement, ice: Ice, moon: Moon, camera: Camera) {
   frame.render_to_screen(black, (edit pass) => {
     pass.camera = camera.window()
     pass.fill(pixel => develop(under_sky(pixel, ground, scene)))
+    impacts.draw_streaks(edit pass, moon.shower.meteors, scene)
   })
 }
 
@@ -35,9 +37,11 @@ fn draw_ground(edit frame: Frame, ice: Ice, moon: Moon, scene: Scene) -> Texture
   frame.render_to_texture(frame.width, frame.height, transparent, (edit pass) => {
     pass.camera = scene.camera.window()
     pass.fill(pixel => ice.color_at(pixel, pixel.sample(marks, pixel.uv).r, scene))
+    impacts.draw_frost(edit pass, moon.shower.meteors, scene)
     ridges.draw(edit pass, pieces, scene)
     pass.fill_with_alpha(:alpha, pixel => openings.water(pixel.sample(marks, pixel.uv), scene))
     openings.draw_tips(edit pass, moon, scene)
+    impacts.draw_flashes(edit pass, moon.shower.meteors, scene)
   })
 }
 

@@ -38,7 +38,7 @@ task find_gpu {
 task run_world {
   run while surface.canvas is some(canvas)
 
-  var moon = history.old_moon(Random.below(1_000_000))
+  var moon = history.old_moon()
   var last_frame = await Window.next_frame(), steps_due = 0.25
   loop {
     now = await Window.next_frame()
@@ -61,6 +61,7 @@ task run_world {
 
 fn obey_viewer(edit moon: Moon) {
   moon.strength = controls.strength
+  moon.meteor_aim = if controls.has_meteors { surface.viewpoint.center } else { none }
   for touch in surface.take_touches() {
     // A touch would seem to do nothing while time stood still.
     controls.resume()

@@ -2,6 +2,7 @@
 import graphics { Fragment }
 import shading { Quad, Vec2, smoothstep }
 import ./camera { Camera }
+import ./lattice
 import ./light { Light }
 import ./seam { Seam }
 import ./tide { Tide }
@@ -20,6 +21,10 @@ pub fn Scene.cover(self, distance: F32) -> F32 {
 }
 
 pub fn Scene.place_of(self, pixel: Fragment) -> Vec2 { @camera.place_at(pixel.position_2d()) }
+
+pub fn Scene.way_from(self, place: Vec2, pixel: Fragment) -> Vec2 {
+  lattice.way(place, @place_of(pixel))
+}
 
 // A quad that covers all of the sheet that's within `reach` of a seam.
 pub fn Scene.quad_along(self, seam: Seam, reach: F32) -> Quad {

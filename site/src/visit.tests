@@ -1,0 +1,88 @@
+// Helpers for the page's tests. A Visit is the page in a tab that has a GPU, and beside it a twin
+// of the page's moon, which says where in the picture to look for a thing.
+import shading { Vec2, vec2 }
+import test_tabs { BrowserTab, TestColor, css, open_blank_tab, wait }
+import ./camera { Camera }
+import ./history
+import ./moon { Moon }
+
+pub const canvas = css("canvas")
+const width = 960
+const height = 600
+
+// Each frame costs a test much more than a step does, so the page is hurried and has few frames.
+const frame = 100ms
+const steps_per_frame = 18
+
+pub data Visit { tab: BrowserTab, twin: Moon, camera: Camera = Camera {} }
+
+// Meteors are turned off, so that the only new cracks are a test's own.
+pub fn Visit.new() -> Visit {
+  tab = open_blank_tab()
+  tab.add_gpu()
+  tab.resize(width, height)
+  tab.set_frame_rate(10)
+  tab.visit("/")
+  while not tab.is_visible(css(".console")) { wait(frame) }
+  tab.click("Meteors")
+  tab.click("Hurry")
+
+  var twin = history.old_moon()
+  for _ in 0..6 { twin.step() }
+  Visit { tab, twin }
+}
+
+// Lets about this many of the moon's days pass, and draws only the last frame.
+pub fn Visit.run(edit self, days: F64) {
+  end = F64(@twin.ledger.now) + days * 840
+  @run_until(twin => F64(twin.ledger.now) >= end)
+}
+
+pub fn Visit.run_until(edit self, is_ready: fn(Moon) -> Bool) {
+  @tab.set_gpu_drawing(false)
+  loop {
+    for _ in 0..steps_per_frame { @twin.step() }
+    if is_ready(@twin) { break }
+    wait(frame)
+  }
+
+  @tab.set_gpu_drawing(true)
+  wait(frame)
+}
+
+pub fn Visit.pixel_of(self, place: Vec2) -> (F64, F64) {
+  spot = Camera { ..@camera, pull: @twin.tide().pull() }.spot_of(place)
+  (F64(spot.x) * height + width / 2, F64(spot.y) * height)
+}
+
+pub fn Visit.color_at(self, place: Vec2) -> TestColor {
+  (x, y) = @pixel_of(place)
+  @tab.color_at(canvas, x, y)
+}
+
+pub fn Visit.point_at(self, place: Vec2) {
+  (x, y) = @pixel_of(place)
+  @tab.point_at(canvas, x, y)
+}
+
+// Presses at the first place, drags through the others, and lets go. The twin isn't touched.
+pub fn Visit.touch(self, path: [Vec2]) {
+  @point_at(path[0])
+  @tab.pointer_down()
+  for place in path[1..] { @point_at(place) }
+  @tab.pointer_up()
+}
+
+pub fn Visit.report(self) -> Text { @tab.texts(css(".report")).join("") }
+
+// The number at the start of an element's text.
+pub fn Visit.figure(self, selector: Str) -> Int {
+  text = @tab.texts(css(selector)).join("")
+  text.cut(' ').0.replace(",", "").to_int() else panic("there's no figure")
+}
+
+pub fn is_ice(color: TestColor) -> Bool { 130 < color.r < 235 and color.b > color.r - 25 }
+
+pub fn is_water(color: TestColor) -> Bool { color.r < 60 and color.r + 20 < color.b < 190 }
+
+pub fn is_rust(color: TestColor) -> Bool { color.r > color.g + 25 and color.r > color.b + 50 }
