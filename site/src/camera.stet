@@ -49,10 +49,20 @@ pub fn Camera.place_at(self, spot: Vec2) -> Vec2 {
   @center + stretched - @pull.on(stretched) / (1 + @pull.strain)
 }
 
+// The way from the globe's core to a place, if the ice were rolled out flat.
+fn Camera.outward_to(self, place: Vec2) -> Vec2 {
+  offset = lattice.way(@center, place)
+  (offset + @pull.on(offset)) / @scale() + flat_middle - @core()
+}
+
+// Whether a place is more than `reach` over the horizon.
+pub fn Camera.hides(self, place: Vec2, reach: F32) -> Bool {
+  @outward_to(place).length() > @radius() + roll + reach / @scale()
+}
+
 // For a place that's over the horizon, this is the nearest spot on it.
 pub fn Camera.spot_of(self, place: Vec2) -> Vec2 {
-  offset = lattice.way(@center, place)
-  outward = (offset + @pull.on(offset)) / @scale() + flat_middle - @core()
+  outward = @outward_to(place)
   from_horizon = max(@radius() + roll - outward.length(), 0)
   depth = sqrt(from_horizon * from_horizon + roll * roll) - roll
   @core() + outward.normalize_or_zero() * (@radius() - depth)
@@ -60,7 +70,7 @@ pub fn Camera.spot_of(self, place: Vec2) -> Vec2 {
 
 // A quad that covers all of the sheet that's within `reach` of a place.
 pub fn Camera.quad_around(self, place: Vec2, reach: F32) -> Quad {
-  Quad.square(@spot_of(place), reach * 1.1 / @scale())
+  Quad.square(@spot_of(place), if @hides(place, reach) { 0 } else { reach * 1.1 / @scale() })
 }
 
 // Zooms by a factor, and rolls the globe so that the ice that was at one spot comes to another.

@@ -16,3 +16,9 @@ test "the ice that's held stays under the pointer, and the zoom stays within its
   camera.follow(vec2(0.3, 0.6), vec2(-0.2, 0.8), factor)
   expect camera.zoom == zoom and (camera.spot_of(held) - vec2(-0.2, 0.8)).length() < 0.001
 }
+
+test "nothing is drawn for a place that's well over the horizon" {
+  camera = Camera { zoom: 4 }
+  expect camera.quad_around(camera.center - vec2(0, 30), 3).across == Vec2.zero()
+  expect camera.quad_around(camera.place_at(vec2(0, 0)) - vec2(0, 2), 3).across.x > 0
+}

@@ -28,7 +28,7 @@ pub fn draw_frost(edit pass: RenderPass, all: [Meteor], scene: Scene) {
 
 pub fn draw_streaks(edit pass: RenderPass, all: [Meteor], scene: Scene) {
   pass.draw_quads(
-    gpu.Buffer.of(all.filter(meteor => meteor.age < 0)),
+    gpu.Buffer.of(all.filter(meteor => meteor.age < 0 and not scene.camera.hides(meteor.at, 0))),
     :alpha,
     meteor => {
       path = vec2(0.5, 0.7)

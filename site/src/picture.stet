@@ -28,15 +28,21 @@ pub fn draw(canvas: HTMLCanvasElement, ice: Ice, moon: Moon, camera: Camera) {
 
 fn draw_ground(edit frame: Frame, ice: Ice, moon: Moon, scene: Scene) -> Texture {
   pieces = gpu.Buffer.of(ridges.pieces(moon.ledger))
-  marks = frame.render_to_texture(frame.width, frame.height, transparent, (edit pass) => {
+
+  // Stains overlap many times over. They're blurry anyway, so a small picture of them is enough.
+  stains = frame.render_to_texture(400, 256, transparent, (edit pass) => {
     pass.camera = scene.camera.window()
     ridges.draw_stains(edit pass, pieces, scene)
+  })
+
+  marks = frame.render_to_texture(frame.width, frame.height, transparent, (edit pass) => {
+    pass.camera = scene.camera.window()
     openings.draw_gaps(edit pass, gpu.Buffer.of(openings.gaps(moon)), scene)
   })
 
   frame.render_to_texture(frame.width, frame.height, transparent, (edit pass) => {
     pass.camera = scene.camera.window()
-    pass.fill(pixel => ice.color_at(pixel, pixel.sample(marks, pixel.uv).r, scene))
+    pass.fill(pixel => ice.color_at(pixel, pixel.sample(stains, pixel.uv).r, scene))
     impacts.draw_frost(edit pass, moon.shower.meteors, scene)
     ridges.draw(edit pass, pieces, scene)
     pass.fill_with_alpha(:alpha, pixel => openings.water(pixel.sample(marks, pixel.uv), scene))

@@ -33,17 +33,17 @@ pub fn draw(edit pass: RenderPass, all: gpu.Buffer<Piece>, scene: Scene) {
   pass.draw_quads(
     all,
     :alpha,
-    piece => scene.quad_along(piece.seam, piece.seam.breadth * 1.4 + 0.2),
+    piece => scene.quad_along(piece.seam, piece.reach()),
     (pixel, piece) => piece.color_at(scene.place_of(pixel), scene),
   )
 }
 
 fn Piece.color_at(self, at: Vec2, scene: Scene) -> Rgba? {
-  if @seam.is_behind(at) { return none }
+  outward = @seam.way_to(at)
+  if @seam.is_behind(at) or outward.length() > @reach() { return none }
 
   lumps = @seam.lumps(at, 1.7) * 0.6 + @seam.lumps(at, 5.5) * 0.4
   breadth = @breadth() * mix(0.85, 1.15, lumps) * mix(0.8, 1.2, @seam.lumps(at, 0.25))
-  outward = @seam.way_to(at)
   cover = scene.cover(outward.length() - breadth) * smoothstep(0, 0.3, @height)
   if cover == 0 { return none }
 
@@ -54,6 +54,9 @@ fn Piece.color_at(self, at: Vec2, scene: Scene) -> Rgba? {
   color = @color(mix(0.8, across, detail), lumps)
   scene.light.on(color, outward.normalize_or_zero() * rise).with_alpha(cover)
 }
+
+// This allows for the largest lumps, and for a smooth edge.
+fn Piece.reach(self) -> F32 { @seam.breadth * 1.4 + 0.2 }
 
 // A ridge wells up out of its crack, and dwindles as it sinks.
 fn Piece.breadth(self) -> F32 {
