@@ -1,5 +1,6 @@
 import shading { vec2 }
 import test_tabs { css, open_tab, wait }
+import ./lattice
 import ./visit { Visit, canvas, is_ice, is_rust, is_water }
 
 with test_tabs
@@ -90,4 +91,27 @@ test "a meteor streaks down, lands in a flash, and leaves bright frost" {
 
   visit.run(0.08)
   expect visit.color_at(meteor.at + vec2(0, 2.6)).r > bare.r + 5
+}
+
+test "up close, a slack bond is blue, one past its limit is gold, and a broken one is gone" {
+  set_time_limit(10m)
+  var visit = Visit()
+  visit.zoom_in_on(vec2(52, 56))
+  visit.tab.click("Bonds")
+  visit.run(0.2)
+
+  loads = visit.twin.sheet.loads()
+  crack = visit.twin.cracks.min_by(crack => (crack.tip - vec2(52, 56)).length()) else panic("none")
+  near = lattice.bonds_near(crack.tip).filter(bond => lattice.link_of(bond).span.length() > 0.9)
+  slack = near.first_where(bond => 0 < loads[bond] < 0.6) else panic("no bond is slack")
+  strained = near.first_where(bond => loads[bond] > 1.2) else panic("no bond is strained")
+  broken = near.first_where(bond => loads[bond] < 0) else panic("no bond is broken")
+  colors = [slack, strained, broken].map(bond => {
+    link = lattice.link_of(bond)
+    visit.color_at(lattice.home(link.from) + link.span / 2)
+  })
+
+  expect colors[0].b > 90 and colors[0].r < 70
+  expect colors[1].r > 220 and colors[1].b < 130
+  expect colors[2].r < 50 and colors[2].b < 60
 }

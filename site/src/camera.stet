@@ -68,6 +68,13 @@ pub fn Camera.spot_of(self, place: Vec2) -> Vec2 {
   @core() + outward.normalize_or_zero() * (@radius() - depth)
 }
 
+// The shell is cut open out of sight, to lay it flat. A bond that crossed the cut would be drawn
+// right across the window, so this is false near it, as it is over the horizon.
+pub fn Camera.may_show(self, place: Vec2) -> Bool {
+  from_cut = lattice.size / 2 - lattice.way(@center, place).abs()
+  min(from_cut.x, from_cut.y) > 2.7 and not @hides(place, 2)
+}
+
 // A quad that covers all of the sheet that's within `reach` of a place.
 pub fn Camera.quad_around(self, place: Vec2, reach: F32) -> Quad {
   Quad.square(@spot_of(place), if @hides(place, reach) { 0 } else { reach * 1.1 / @scale() })

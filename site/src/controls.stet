@@ -7,6 +7,7 @@ const hurried_speed = 3
 
 pub var strength: Percent = moon.usual_strength
 pub var has_meteors = true
+pub var shows_bonds = false
 var is_paused = false
 var is_hurried = false
 
@@ -24,6 +25,7 @@ pub view TideSlider() {
 
 pub view Switches() {
   <div class="switches">
+    <Switch label="Bonds" is_on={edit @shows_bonds}><Icon name={icons.waypoints}/></Switch>
     <Switch label="Meteors" is_on={edit @has_meteors}><Icon name={icons.sparkles}/></Switch>
     <Switch label="Pause" is_on={edit @is_paused}><Icon name={icons.pause}/></Switch>
     <Switch label="Hurry" is_on={edit @is_hurried}><Icon name={icons.fast_forward}/></Switch>

@@ -11,14 +11,17 @@ import ./openings
 import ./ridges
 import ./scene { Scene }
 import ./sky
+import ./web { Web }
 
-pub fn draw(canvas: HTMLCanvasElement, ice: Ice, moon: Moon, camera: Camera) {
-  loads = gpu.Buffer.of(moon.sheet.loads())
-  ice.update(loads)
+// What's made once, and kept on the GPU.
+pub type Painter { ice: Ice, web: Web }
 
+pub fn Painter.new() -> Painter { Painter { ice: Ice(), web: Web() } }
+
+pub fn Painter.draw(self, canvas: HTMLCanvasElement, moon: Moon, camera: Camera, shows_bonds: Bool) {
   var frame = Frame.new(canvas)
   scene = Scene(camera, moon.tide(), frame.height)
-  ground = draw_ground(edit frame, ice, moon, scene)
+  ground = @draw_ground(edit frame, moon, scene, shows_bonds)
   frame.render_to_screen(black, (edit pass) => {
     pass.camera = camera.window()
     pass.fill(pixel => develop(under_sky(pixel, ground, scene)))
@@ -26,7 +29,9 @@ pub fn draw(canvas: HTMLCanvasElement, ice: Ice, moon: Moon, camera: Camera) {
   })
 }
 
-fn draw_ground(edit frame: Frame, ice: Ice, moon: Moon, scene: Scene) -> Texture {
+fn Painter.draw_ground(self, edit frame: Frame, moon: Moon, scene: Scene, shows_bonds: Bool) -> Texture {
+  loads = gpu.Buffer.of(moon.sheet.loads())
+  @ice.update(loads)
   pieces = gpu.Buffer.of(ridges.pieces(moon.ledger))
 
   // Stains overlap many times over. They're blurry anyway, so a small picture of them is enough.
@@ -42,11 +47,11 @@ fn draw_ground(edit frame: Frame, ice: Ice, moon: Moon, scene: Scene) -> Texture
 
   frame.render_to_texture(frame.width, frame.height, transparent, (edit pass) => {
     pass.camera = scene.camera.window()
-    pass.fill(pixel => ice.color_at(pixel, pixel.sample(stains, pixel.uv).r, scene))
+    pass.fill(pixel => @ice.color_at(pixel, pixel.sample(stains, pixel.uv).r, scene))
     impacts.draw_frost(edit pass, moon.shower.meteors, scene)
     ridges.draw(edit pass, pieces, scene)
     pass.fill_with_alpha(:alpha, pixel => openings.water(pixel.sample(marks, pixel.uv), scene))
-    openings.draw_tips(edit pass, moon, scene)
+    if shows_bonds { @web.draw(edit pass, loads, scene) } else { openings.draw_tips(edit pass, moon, scene) }
     impacts.draw_flashes(edit pass, moon.shower.meteors, scene)
   })
 }

@@ -4,9 +4,8 @@ import gpu
 import graphics
 import ./controls
 import ./history
-import ./ice { Ice }
 import ./moon { Moon }
-import ./picture
+import ./picture { Painter }
 import ./reading { Reading }
 import ./surface
 
@@ -19,16 +18,16 @@ pub var lacks_gpu = false
 pub var latest: Reading? = none
 
 // This is all that lasts on the GPU, so the moon itself survives the loss of one.
-var textures: Ice? = none
+var gpu_painter: Painter? = none
 
 // A browser may take its GPU away, as after a long sleep, and then have none for a while.
 task find_gpu {
   loop {
     @lacks_gpu = not await gpu.start()
     if not @lacks_gpu {
-      @textures = Ice()
+      @gpu_painter = Painter()
       await gpu.lost()
-      @textures = none
+      @gpu_painter = none
     }
 
     await sleep(2s)
@@ -46,7 +45,7 @@ task run_world {
     // A hidden tab gets no frames, so the gap is limited.
     seconds = min(now - last_frame, 100) / 1000
     last_frame = now
-    ice = @textures else continue
+    painter = @gpu_painter else continue
 
     obey_viewer(edit moon)
     steps_due += seconds * steps_per_second * F64(controls.speed)
@@ -55,7 +54,7 @@ task run_world {
       steps_due -= 1
     }
 
-    show(moon, canvas, ice)
+    show(moon, canvas, painter)
   }
 }
 
@@ -69,9 +68,9 @@ fn obey_viewer(edit moon: Moon) {
   }
 }
 
-fn show(moon: Moon, canvas: HTMLCanvasElement, ice: Ice) {
+fn show(moon: Moon, canvas: HTMLCanvasElement, painter: Painter) {
   graphics.resize_to_display(canvas, most_pixels: most_pixels)
   surface.fit(F32(canvas.width) / F32(max(canvas.height, 1)), moon.tide().pull())
-  picture.draw(canvas, ice, moon, surface.viewpoint)
+  painter.draw(canvas, moon, surface.viewpoint, controls.shows_bonds)
   @latest = Reading(moon)
 }

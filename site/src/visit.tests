@@ -26,10 +26,7 @@ pub fn Visit.new() -> Visit {
   while not tab.is_visible(css(".console")) { wait(frame) }
   tab.click("Meteors")
   tab.click("Hurry")
-
-  var twin = history.old_moon()
-  for _ in 0..6 { twin.step() }
-  Visit { tab, twin }
+  Visit { tab, twin: history.old_moon() }
 }
 
 // Lets about this many of the moon's days pass, and draws only the last frame.
@@ -48,6 +45,9 @@ pub fn Visit.run_until(edit self, is_ready: fn(Moon) -> Bool) {
 
   @tab.set_gpu_drawing(true)
   wait(frame)
+
+  // The page's dial has to show the twin's time of day, to the step.
+  expect @tab.attribute(css(".hour"), "stroke-dasharray") == "{@twin.tide().hour} 1"
 }
 
 pub fn Visit.pixel_of(self, place: Vec2) -> (F64, F64) {
@@ -71,6 +71,23 @@ pub fn Visit.touch(self, path: [Vec2]) {
   @tab.pointer_down()
   for place in path[1..] { @point_at(place) }
   @tab.pointer_up()
+}
+
+// Rolls a place to the middle of the window, and zooms all the way in.
+pub fn Visit.zoom_in_on(edit self, place: Vec2) {
+  @camera.pull = @twin.tide().pull()
+
+  // The drag is between whole pixels, since the zoom would magnify any rounding by the browser.
+  (x, y) = @pixel_of(place)
+  (spot, middle) = (vec2(F32(x.round()) - width / 2, F32(y.round())) / height, vec2(0, 0.5))
+  @tab.key_down("shift")
+  @tab.point_at(canvas, x.round(), y.round())
+  @tab.pointer_down()
+  @tab.point_at(canvas, width / 2, height / 2)
+  @tab.pointer_up()
+  @tab.key_up("shift")
+  for _ in 0..12 { @tab.scroll_by(canvas, 0, -300) }
+  @camera.follow(spot, middle, 100)
 }
 
 pub fn Visit.report(self) -> Text { @tab.texts(css(".report")).join("") }
