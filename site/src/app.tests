@@ -1,5 +1,6 @@
 import shading { vec2 }
 import test_tabs { css, open_tab, wait }
+import ./geysers
 import ./lattice
 import ./visit { Visit, canvas, is_ice, is_rust, is_water }
 
@@ -114,4 +115,16 @@ test "up close, a slack bond is blue, one past its limit is gold, and a broken o
   expect colors[0].b > 90 and colors[0].r < 70
   expect colors[1].r > 220 and colors[1].b < 130
   expect colors[2].r < 50 and colors[2].b < 60
+}
+
+test "in the eclipse, open water glows and geysers stand over it" {
+  set_time_limit(10m)
+  var visit = Visit()
+  visit.run(0.79)
+  expect visit.twin.cracks.all(crack => visit.color_at(crack.openings[5].seam.to).b > 200)
+
+  vents = geysers.vents(visit.twin)
+  shining = vents.count(vent => visit.color_at(vent.at - vec2(0, 3)).g > 150)
+  expect vents.size > 8 and shining > vents.size / 2
+  expect visit.color_at(clearing).g < 130
 }

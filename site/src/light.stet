@@ -13,7 +13,7 @@ pub fn Light.new(tide: Tide) -> Light {
   from_midnight = min(tide.hour, 1 - tide.hour)
   night = smoothstep(0.13, 0.01, from_midnight)
   color = rgb(1.0, 0.72, 0.52).mix(rgb(1.16, 1.04, 0.86), smoothstep(0.05, 0.3, from_midnight))
-  Light { sunward: direction((tide.hour - 0.25) * tau), sun: color * (1 - 0.93 * night), night }
+  Light { sunward: direction((tide.hour - 0.25) * tau), sun: color * (1 - 0.9 * night), night }
 }
 
 // How a surface of this color looks, where the ground rises by `slope`.

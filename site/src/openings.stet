@@ -18,7 +18,7 @@ pub fn gaps(moon: Moon) -> List<Gap> {
 
     // Each gap is blended with those nearer the tip, which keeps the sides smooth.
     for opening in reverse crack.openings {
-      gape = mix(gape, 0.11 + moon.sheet.parting(opening.bond).length() * 0.5, 0.22)
+      gape = mix(gape, 0.14 + moon.sheet.parting(opening.bond).length() * 0.45, 0.22)
       all.push(Gap { seam: opening.seam, gape })
     }
   }
@@ -53,7 +53,7 @@ pub fn water(marks: Rgba, scene: Scene) -> Rgba {
   (nearness, inside) = (marks.g, marks.b - 0.5)
   by_day = wet_ice.mix(deep_water, smoothstep(-0.05, 0.16, inside))
   cover = if marks.b > 0 { scene.cover(-inside) } else { 0 }
-  by_night = sea_glow * mix(0.3, 1, cover)
+  by_night = sea_glow * mix(0.6, 1.3, cover)
   by_day.mix(by_night, scene.light.night.powi(2)).with_alpha(max(cover, nearness.powi(3) * 0.4))
 }
 

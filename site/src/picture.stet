@@ -4,6 +4,7 @@ import gpu
 import graphics { Fragment, Frame, Texture }
 import shading { Rgb, Vec2, black, exp, rgb, smoothstep, transparent }
 import ./camera { Camera }
+import ./geysers
 import ./ice { Ice }
 import ./impacts
 import ./moon { Moon }
@@ -25,6 +26,7 @@ pub fn Painter.draw(self, canvas: HTMLCanvasElement, moon: Moon, camera: Camera,
   frame.render_to_screen(black, (edit pass) => {
     pass.camera = camera.window()
     pass.fill(pixel => develop(under_sky(pixel, ground, scene)))
+    if not shows_bonds { geysers.draw(edit pass, moon, scene) }
     impacts.draw_streaks(edit pass, moon.shower.meteors, scene)
   })
 }
