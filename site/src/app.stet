@@ -1,6 +1,6 @@
 // The page.
 import site
-import ./controls { Switches, TideSlider }
+import ./controls { Hint, Switches, TideSlider }
 import ./gauges { Balance, Dial, Status }
 import ./play
 import ./surface { Surface }
@@ -17,7 +17,7 @@ view Page() {
         <p role="alert">"This page needs WebGPU."</p>
       } else if play.latest is some(reading) {
         <Status reading={reading}/>
-        <p class="hint">"Tap the ice to nick it, or drag to scratch it."</p>
+        <Hint/>
       }
     </header>
     if play.latest is some(reading) {

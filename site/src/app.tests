@@ -128,3 +128,26 @@ test "in the eclipse, open water glows and geysers stand over it" {
   expect vents.size > 8 and shining > vents.size / 2
   expect visit.color_at(clearing).g < 130
 }
+
+test "a thaw wets the ice, melts a ridge away, and returns its water" {
+  set_time_limit(10m)
+  var visit = Visit()
+  (from, to) = (vec2(100, 60), vec2(112, 72))
+  speck = visit.twin.ledger.ridges.last_where(speck => lattice.way(speck.seam.to, to).length() < 3)
+  place = speck?.seam.to else panic("there's no ridge to thaw")
+  visit.run(0.02)
+  expect is_rust(visit.color_at(place))
+
+  water = visit.figure(".water")
+  visit.tab.click("Thaw")
+  expect visit.tab.is_visible("Drag over ridges to melt them back into water.")
+  visit.touch([from, to])
+  visit.run(0.02)
+  expect visit.figure(".water") > water + 30
+  expect List
+    .filled_by(20, k => visit.color_at(from.mix(to, F32(k) / 20)))
+    .any(color => color.r < 80)
+
+  visit.run(0.25)
+  expect is_ice(visit.color_at(place)) and visit.report().contains("6 cracks")
+}

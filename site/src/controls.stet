@@ -8,6 +8,7 @@ const hurried_speed = 3
 pub var strength: Percent = moon.usual_strength
 pub var has_meteors = true
 pub var shows_bonds = false
+pub var is_thawing = false
 var is_paused = false
 var is_hurried = false
 
@@ -15,6 +16,18 @@ var is_hurried = false
 pub live speed = if @is_paused { 0 } else if @is_hurried { hurried_speed } else { 1 }
 
 pub fn resume() { @is_paused = false }
+
+pub view Hint() {
+  <p class="hint">
+    if @is_thawing {
+      "Drag over ridges to melt them back into water."
+    } else if @shows_bonds {
+      "A crack's tip can only break a gold bond, which is past its limit."
+    } else {
+      "Tap the ice to nick it, or drag to scratch it."
+    }
+  </p>
+}
 
 pub view TideSlider() {
   <label class="tide">
@@ -25,6 +38,7 @@ pub view TideSlider() {
 
 pub view Switches() {
   <div class="switches">
+    <Switch label="Thaw" is_on={edit @is_thawing}><Icon name={icons.flame}/></Switch>
     <Switch label="Bonds" is_on={edit @shows_bonds}><Icon name={icons.waypoints}/></Switch>
     <Switch label="Meteors" is_on={edit @has_meteors}><Icon name={icons.sparkles}/></Switch>
     <Switch label="Pause" is_on={edit @is_paused}><Icon name={icons.pause}/></Switch>

@@ -1,10 +1,11 @@
 // Draws the sheet. Each speck is a facet, which turns blue as its bonds near their limits.
 import gpu
-import graphics { Fragment, Sampler, Texture }
-import shading { Rgb, Vec2, direction, random, rgb, rgba, round, smoothstep, vec2 }
+import graphics { Fragment, RenderPass, Sampler, Texture }
+import shading { Rgb, Rgba, Vec2, direction, random, rgb, rgba, round, smoothstep, vec2 }
 import ./lattice
 import ./scene { Scene }
 import ./terrain
+import ./thaw { Thaw, reach }
 
 // `specks` has a texel for each speck: its offset from the grid, a random number and its load.
 pub type Ice { terrain: Texture, specks: Texture }
@@ -54,9 +55,11 @@ const blue_ice = rgb(0.24, 0.4, 0.55)
 const pale_ice = rgb(0.58, 0.64, 0.66)
 const tan_ice = rgb(0.56, 0.43, 0.3)
 const salts = rgb(0.42, 0.25, 0.13)
+const meltwater = rgb(0.01, 0.16, 0.3)
 const strained_ice = rgb(0.1, 0.72, 1.3)
 
-pub fn Ice.color_at(self, pixel: Fragment, stain: F32, scene: Scene) -> Rgb {
+// `stains` has the ridges' salts in red, and the warmth of a thaw in green.
+pub fn Ice.color_at(self, pixel: Fragment, stains: Rgba, scene: Scene) -> Rgb {
   at = scene.place_of(pixel)
   ground = pixel.sample(@terrain, at / lattice.size)
   (facet, inside) = @facet_at(at)
@@ -67,8 +70,21 @@ pub fn Ice.color_at(self, pixel: Fragment, stain: F32, scene: Scene) -> Rgb {
   plain = blue_ice
     .mix(pale_ice, smoothstep(0.15, 0.54, ground.b))
     .mix(tan_ice, smoothstep(0.52, 0.8, ground.b))
-  stained = plain.mix(salts, stain.pow(1.3) * (0.85 + facet.luck * 0.3))
-  color = stained.mix(stained * blue_ice, seam * 0.4)
+  stained = plain.mix(salts, stains.r.pow(1.3) * (0.85 + facet.luck * 0.3))
+  wet = scene.cover(inside - stains.g * (0.08 + facet.luck * 0.2)) * smoothstep(0, 0.5, stains.g)
+  color = stained.mix(stained * blue_ice, seam * 0.4).mix(meltwater, wet)
   lit = scene.light.on(color, ground.rg() + direction(facet.luck * 99) * (0.045 * detail))
   lit.mix(strained_ice, smoothstep(0.5, 1.3, facet.load) * (0.55 + seam * 0.45))
+}
+
+pub fn draw_warmth(edit pass: RenderPass, thaws: [Thaw], scene: Scene) {
+  pass.draw_quads(
+    gpu.Buffer.of(thaws),
+    :max,
+    thaw => scene.quad_along(thaw.stroke, reach + 1),
+    (pixel, thaw) => {
+      distance = thaw.stroke.way_to(scene.place_of(pixel)).length()
+      rgba(0, thaw.warmth() * smoothstep(reach + 1, reach / 2, distance), 0, 0)
+    },
+  )
 }

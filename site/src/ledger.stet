@@ -3,6 +3,7 @@
 // whatever they do.
 import ./lattice
 import ./seam { Seam }
+import ./thaw { Thaw }
 
 pub const total = 27_000
 
@@ -64,4 +65,13 @@ pub fn Ledger.sink_oldest(edit self) {
   if @reserve >= low_reserve { return }
   @ridges.remove_range(0, low_reserve - @reserve)
   @reserve = low_reserve
+}
+
+// Returns to the reserve all the ridge specks that a thaw reaches.
+pub fn Ledger.melt(edit self, thaw: Thaw) {
+  claim identical(@ridges, (old @ridges).filter(speck => not thaw.melts(speck.seam)))
+
+  frozen_before = @ridges.size
+  @ridges.retain(speck => not thaw.melts(speck.seam))
+  @reserve += frozen_before - @ridges.size
 }

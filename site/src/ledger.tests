@@ -21,3 +21,11 @@ test "an empty reserve freezes nothing until the oldest ridges have sunk" {
   expect ledger.reserve == 1000 and ledger.ridges[0].seam == seam_at(1000)
   expect ledger.freeze(seam_at(0))
 }
+
+test "a thaw melts the specks near its stroke, and no others" {
+  var ledger = Ledger()
+  for x in [3, 6, 15, 24, 27] { expect ledger.freeze(seam_at(x)) }
+  ledger.melt(Thaw { stroke: Seam { from: vec2(10, 0), to: vec2(20, 0) } })
+  expect ledger.ridges.map(speck => speck.seam) == [seam_at(3), seam_at(27)]
+  expect ledger.reserve == 8998
+}

@@ -5,7 +5,9 @@ import ./crack { Crack, Nature }
 import ./lattice
 import ./ledger { Ledger }
 import ./meteors { Shower }
+import ./seam { Seam }
 import ./sheet { Sheet }
+import ./thaw { Thaw }
 import ./tide { Percent, Tide }
 
 pub const usual_strength = 60
@@ -19,6 +21,7 @@ pub type Moon {
   pub readonly ledger: Ledger,
   pub readonly cracks: List<Crack> = [],
   pub readonly shower: Shower = Shower(),
+  pub readonly thaws: List<Thaw> = [],
   pub strength: Percent = usual_strength,
   pub meteor_aim: Vec2? = none,
   rng: Rng,
@@ -40,6 +43,9 @@ pub fn Moon.step(edit self) {
 
   if @meteor_aim is some(aim) { @shower.maybe_launch(aim, @cracks.size, edit @rng) }
   for at in @shower.step() { @nick(at) }
+
+  for edit thaw in @thaws { thaw.age += 1 }
+  @thaws.retain(thaw => thaw.warmth() > 0)
 }
 
 pub type Touch =
@@ -47,6 +53,7 @@ pub type Touch =
   | start_scratch(from: Vec2, toward: Vec2)
   | scratch_to(at: Vec2)
   | let_go
+  | thaw(from: Vec2, to: Vec2)
 
 pub fn Moon.touch(edit self, touch: Touch) {
   match touch {
@@ -54,6 +61,7 @@ pub fn Moon.touch(edit self, touch: Touch) {
     :start_scratch(from, toward) => @start_scratch(from, toward)
     :scratch_to(at) => for edit crack in @cracks { crack.lead_to(at) }
     :let_go => for edit crack in @cracks { crack.let_go() }
+    :thaw(from, to) => @warm(Thaw { stroke: Seam { from, to: from + lattice.way(from, to) } })
   }
 }
 
@@ -70,4 +78,9 @@ fn Moon.start_scratch(edit self, from: Vec2, toward: Vec2) {
   nature = Nature.random(edit @rng)
   @cracks.push(Crack(from, :hand(from + ahead), nature, @ledger.now))
   @cracks.push(Crack(from, :wedge(from - ahead.normalize_or_zero() * 2), nature, @ledger.now))
+}
+
+fn Moon.warm(edit self, thaw: Thaw) {
+  @ledger.melt(thaw)
+  @thaws.push(thaw)
 }

@@ -40,6 +40,7 @@ fn Painter.draw_ground(self, edit frame: Frame, moon: Moon, scene: Scene, shows_
   stains = frame.render_to_texture(400, 256, transparent, (edit pass) => {
     pass.camera = scene.camera.window()
     ridges.draw_stains(edit pass, pieces, scene)
+    ice.draw_warmth(edit pass, moon.thaws, scene)
   })
 
   marks = frame.render_to_texture(frame.width, frame.height, transparent, (edit pass) => {
@@ -49,7 +50,7 @@ fn Painter.draw_ground(self, edit frame: Frame, moon: Moon, scene: Scene, shows_
 
   frame.render_to_texture(frame.width, frame.height, transparent, (edit pass) => {
     pass.camera = scene.camera.window()
-    pass.fill(pixel => @ice.color_at(pixel, pixel.sample(stains, pixel.uv).r, scene))
+    pass.fill(pixel => @ice.color_at(pixel, pixel.sample(stains, pixel.uv), scene))
     impacts.draw_frost(edit pass, moon.shower.meteors, scene)
     ridges.draw(edit pass, pieces, scene)
     pass.fill_with_alpha(:alpha, pixel => openings.water(pixel.sample(marks, pixel.uv), scene))

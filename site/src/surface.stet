@@ -4,11 +4,12 @@ import browser
 import shading { Vec2, vec2 }
 import extra/gestures { Motion, Pointers }
 import ./camera { Camera }
+import ./controls
 import ./moon { Touch }
 import ./tide { Pull }
 
 // What a drag that's under way is doing.
-type Drag = undecided | scratching | rolling
+type Drag = undecided | scratching | thawing | rolling
 
 pub var canvas: HTMLCanvasElement? = none
 pub var viewpoint = Camera {}
@@ -43,7 +44,8 @@ fn press(event: PointerEvent) {
   @pointers.press(event)
   is_in_sky = @viewpoint.depth(spot_of(event)) < 0
   is_rolling = is_in_sky or event.button != 0 or event.shift or @pointers.count() > 1
-  @drag = if is_rolling { :rolling } else { :undecided }
+  @drag = if is_rolling { :rolling } else if controls.is_thawing { :thawing } else { :undecided }
+  if @drag == :thawing { thaw(spot_of(event), spot_of(event)) }
 }
 
 fn move(event: PointerEvent) {
@@ -51,12 +53,17 @@ fn move(event: PointerEvent) {
   (from, to) = ends_of(motion, event.width, event.height)
   match @drag {
     :rolling => roll(motion, event.width, event.height)
+    :thawing => thaw(from, to)
     :scratching => @touches.push(:scratch_to(@viewpoint.place_at(to)))
     :undecided => {
       @touches.push(:start_scratch(@viewpoint.place_at(from), @viewpoint.place_at(to)))
       @drag = :scratching
     }
   }
+}
+
+fn thaw(from: Vec2, to: Vec2) {
+  @touches.push(:thaw(@viewpoint.place_at(from), @viewpoint.place_at(to)))
 }
 
 fn lift(event: PointerEvent) {
