@@ -73,9 +73,15 @@ canvas {
 .bar div { height: 100%; background: var(--ice); }
 
 .switches { display: flex; gap: 0.15rem; }
-.switches button { flex-direction: column; gap: 0.2rem; min-width: 3.2rem; height: auto; padding: 0.45rem 0.3rem; font-size: 0.7rem; color: var(--faint); }
+.switches button { flex-direction: column; gap: 0.2rem; min-width: 3rem; height: auto; padding: 0.45rem 0.3rem; font-size: 0.7rem; color: var(--faint); }
 .switches button[aria-pressed="true"] { color: var(--water); background: #5cc8f022; }
 .switches svg { width: 1.1rem; height: 1.1rem; }
+
+.about { width: min(36rem, 100vw - 2rem); max-width: none; background: #0d172d; font-size: 0.9rem; white-space: normal; }
+.about p { color: inherit; }
+.about dl { display: block; columns: 2; }
+.about h2 { font: 400 1.6rem Georgia, serif; outline: none; }
+.about > * { margin-block: 0 0.7rem; }
 
 @media (max-width: 940px) {
   .console { display: grid; grid-template-columns: auto 1fr; gap: 0.1rem 0.9rem; bottom: 0.5rem; }

@@ -9,7 +9,7 @@ import ./surface { Surface }
 const config = site.Config { wasm: ["site/src/sheet"] }
 
 view Page() {
-  <main class="dark">
+  <main class="dark" on.keydown={controls.press(event)}>
     <Surface/>
     <header class="masthead">
       <h1>"Cracks of Europa"</h1>

@@ -151,3 +151,21 @@ test "a thaw wets the ice, melts a ridge away, and returns its water" {
   visit.run(0.25)
   expect is_ice(visit.color_at(place)) and visit.report().contains("6 cracks")
 }
+
+test "the keys work the switches, and the page fits a phone" {
+  set_time_limit(10m)
+  tab = Visit().tab
+  tab.set_gpu_drawing(false)
+  for key in ["t", "b", "m", "p", "h"] { tab.press(key) }
+  expect tab.texts(css("[aria-pressed=true]")) == ["Thaw", "Bonds", "Meteors", "Pause"]
+
+  tab.click("About")
+  expect tab.is_visible("Why the cracks curve")
+  tab.click("Back to the ice")
+  expect not tab.is_visible("Why the cracks curve")
+
+  tab.resize(360, 740)
+  for box in tab.bounding_boxes(css(".console, .console button")) {
+    expect box.x >= 0 and box.x + box.width <= 360 and box.y > 500
+  }
+}

@@ -1,5 +1,7 @@
 // What the viewer can set, and the controls for it.
 import icons { Icon }
+import widgets/shortcuts { Command }
+import ./about { About }
 import ./moon
 import ./tide { Percent }
 
@@ -11,11 +13,36 @@ pub var shows_bonds = false
 pub var is_thawing = false
 var is_paused = false
 var is_hurried = false
+var shows_about = false
+var listener = shortcuts.Listener()
 
 // How many times faster than usual the world runs.
 pub live speed = if @is_paused { 0 } else if @is_hurried { hurried_speed } else { 1 }
 
 pub fn resume() { @is_paused = false }
+
+type Setting = thaw | bonds | meteors | pause | hurry | about
+
+const commands: List<Command<Setting>> = [
+  Command { id: :thaw, label: "Thaw ridges", keys: "t" },
+  Command { id: :bonds, label: "Show the bonds", keys: "b" },
+  Command { id: :meteors, label: "Let meteors fall", keys: "m" },
+  Command { id: :pause, label: "Pause", keys: "p" },
+  Command { id: :hurry, label: "Hurry", keys: "h" },
+  Command { id: :about, label: "About", keys: "?" },
+]
+
+pub fn press(key: KeyEvent) {
+  setting = @listener.press(key, commands) else return
+  match setting {
+    :thaw => @is_thawing = not @is_thawing
+    :bonds => @shows_bonds = not @shows_bonds
+    :meteors => @has_meteors = not @has_meteors
+    :pause => @is_paused = not @is_paused
+    :hurry => @is_hurried = not @is_hurried
+    :about => @shows_about = true
+  }
+}
 
 pub view Hint() {
   <p class="hint">
@@ -43,7 +70,11 @@ pub view Switches() {
     <Switch label="Meteors" is_on={edit @has_meteors}><Icon name={icons.sparkles}/></Switch>
     <Switch label="Pause" is_on={edit @is_paused}><Icon name={icons.pause}/></Switch>
     <Switch label="Hurry" is_on={edit @is_hurried}><Icon name={icons.fast_forward}/></Switch>
+    <Switch label="About" is_on={edit @shows_about}><Icon name={icons.info}/></Switch>
   </div>
+  if @shows_about {
+    <About on.close={@shows_about = false}><shortcuts.Sheet commands={commands}/></About>
+  }
 }
 
 view Switch(label: Str, edit is_on: Bool, children: view()) {
