@@ -25,7 +25,7 @@ pub table Side | sign: F32 {
 // What moves the tip. A wedge leaves off at its goal, and a hand waits there for a new one.
 pub type Drive = wedge(goal: Vec2) | hand(goal: Vec2) | tide(side: Side) | spent
 
-// What makes one crack unlike another. `pace` is how far the tide can move it in a step, and
+// What makes one crack unlike another. `pace` is how far the usual tide moves it in a step, and
 // `reach` is how much farther it can move it in all.
 pub data Nature { pace: F32, reach: F32, breadth: F32, rust: F32 }
 
@@ -81,7 +81,7 @@ pub fn Crack.step(edit self, edit sheet: Sheet, edit ledger: Ledger, tide: Tide)
   match @drive {
     :wedge(goal) => if @force_toward(goal, edit sheet, ledger.now) { @leave_to(tide) }
     :hand(goal) => for _ in 0..8 { _ = @force_toward(goal, edit sheet, ledger.now) }
-    :tide(side) => @run(course(tide, @tip, side), edit sheet, ledger.now)
+    :tide(side) => @run(tide, side, edit sheet, ledger.now)
     :spent => {}
   }
 
@@ -94,12 +94,14 @@ pub fn Crack.step(edit self, edit sheet: Sheet, edit ledger: Ledger, tide: Tide)
   }
 }
 
-// The tip only moves while the bond ahead of it is stretched past its limit.
-fn Crack.run(edit self, heading: Vec2, edit sheet: Sheet, now: Int) {
+// The tip only moves while the bond ahead of it is stretched past its limit. A stronger tide
+// moves it faster, which makes wider arcs.
+fn Crack.run(edit self, tide: Tide, side: Side, edit sheet: Sheet, now: Int) {
+  heading = course(tide, @tip, side)
   ahead = sheet.bond_ahead(@tip, heading) else return
   if not sheet.is_past_limit(ahead.bond) { return }
 
-  stride = min(@nature.pace, ahead.distance)
+  stride = min(@nature.pace * mix(0.4, 1.4, F32(tide.strength) / 100), ahead.distance)
   @nature.reach -= stride
   @move_by(heading * stride, now)
   if stride == ahead.distance { @open(ahead.bond, edit sheet, now) }

@@ -50,7 +50,7 @@ test "a stronger tide drives a crack farther in a day" {
   var gentle = nicked(strength: 45), fierce = nicked(strength: 100)
   run_until(edit gentle, 1)
   run_until(edit fierce, 1)
-  expect fierce.cracks[0].last.along > gentle.cracks[0].last.along + 3
+  expect fierce.cracks[0].last.along > gentle.cracks[0].last.along * 1.5
 }
 
 test "under a feeble tide a nick doesn't grow, and one speck freezes for each bond that it broke" {
