@@ -1,5 +1,5 @@
 import shading { vec2 }
-import test_tabs { css, open_tab, wait }
+import test_tabs { becomes_true, css, open_tab, wait }
 import ./geysers
 import ./lattice
 import ./visit { Visit, canvas, is_ice, is_rust, is_water }
@@ -168,4 +168,58 @@ test "the keys work the switches, and the page fits a phone" {
   for box in tab.bounding_boxes(css(".console, .console button")) {
     expect box.x >= 0 and box.x + box.width <= 360 and box.y > 500
   }
+}
+
+test "where a scratch crosses an old ridge, its own dark young ridge ends up on top" {
+  set_time_limit(10m)
+  var visit = Visit()
+  old_speck = visit.twin.ledger.ridges.first_where(
+    speck => lattice.way(speck.seam.to, vec2(86, 66)).length() < 4
+  )
+  crossing = old_speck?.seam.to else panic("there's no ridge to cross")
+  visit.tab.type("Tide strength", "0")
+  visit.twin.strength = 0
+  visit.run(0.02)
+  weathered = visit.color_at(crossing)
+  expect weathered.r > weathered.b + 25 and 120 < weathered.g < 160
+
+  visit.touch([crossing - vec2(6, 0), crossing + vec2(10, 0), crossing + vec2(30, 0)])
+  visit.zoom_in_on(crossing)
+  visit.run(0.36)
+  expect is_rust(visit.color_at(crossing)) and visit.color_at(crossing).g < 100
+}
+
+test "two fingers zoom without cutting the ice, and Enter nicks it" {
+  set_time_limit(10m)
+  var visit = Visit()
+  tab = visit.tab
+  tab.finger_down(canvas, 450, 400, finger: 1)
+  tab.finger_down(canvas, 510, 400, finger: 2)
+  tab.finger_move(canvas, 650, 400, finger: 2)
+  tab.finger_up(finger: 2)
+  tab.finger_move(canvas, 430, 400, finger: 1)
+  tab.finger_up(finger: 1)
+  visit.run(0.2)
+  expect visit.report().contains("6 cracks")
+
+  // The zoom has carried every glint away from where it would have been.
+  expect visit.twin.cracks.all(crack => visit.color_at(crack.tip).r < 240)
+
+  tab.press_in(canvas, "enter")
+  visit.run(0.02)
+  expect visit.report().contains("8 cracks")
+}
+
+test "the moon outlasts the loss of the GPU" {
+  set_time_limit(10m)
+  var visit = Visit()
+  visit.run(0.25)
+  visit.tab.click("Pause")
+  before = visit.color_at(clearing)
+
+  visit.tab.lose_gpu(missing_for: 3s)
+  expect becomes_true(3s, () => visit.tab.is_visible("This page needs WebGPU."))
+  expect becomes_true(5s, () => visit.tab.is_visible(css(".report")))
+  wait(100ms)
+  expect visit.report().contains("High tide") and visit.color_at(clearing) == before
 }
