@@ -21,8 +21,9 @@ canvas {
   height: 100%;
   cursor: crosshair;
   touch-action: none;
-  outline-offset: -2px;
 }
+
+canvas:focus-visible { outline: 1px solid #5cc8f088; outline-offset: -1px; }
 
 .masthead {
   position: fixed;

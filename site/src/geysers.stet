@@ -1,5 +1,5 @@
-// As the tide goes slack, the cracks squeeze shut and spray geysers, which shine in the eclipse. The
-// spray is only scenery, and has no state, since the time of day says where each drop is.
+// As the tide goes slack, the cracks squeeze shut and spray geysers, which shine in the eclipse.
+// The spray is only scenery, and has no state, since the time of day says where each drop is.
 import gpu
 import graphics { RenderPass }
 import shading { Quad, Vec2, mix, random, rgb, fract, smoothstep, vec2 }
@@ -14,7 +14,9 @@ pub data Vent { at: Vec2, seed: u16 }
 
 data Drop { spot: Vec2, radius: F32, shine: F32 }
 
-fn vigor(tide: Tide) -> F32 { smoothstep(0.5, 0.05, tide.swell()) * min(F32(tide.strength) / 60, 1) }
+fn vigor(tide: Tide) -> F32 {
+  smoothstep(0.5, 0.05, tide.swell()) * min(F32(tide.strength) / 60, 1)
+}
 
 // About one opening in ten is a vent.
 pub fn vents(moon: Moon) -> List<Vent> {

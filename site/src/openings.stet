@@ -28,8 +28,8 @@ pub fn gaps(moon: Moon) -> List<Gap> {
 
 const glow_reach: F32 = 3
 
-// All the gaps are merged into one picture, so that no joints show. Green is how near the water
-// is, and blue is 0.5 more than how far a place is inside it.
+// All the gaps are merged into one picture, so that no joints show. Red is how near the water
+// is, and green is 0.5 more than how far a place is inside it.
 pub fn draw_gaps(edit pass: RenderPass, all: gpu.Buffer<Gap>, scene: Scene) {
   pass.draw_quads(
     all,
@@ -39,7 +39,7 @@ pub fn draw_gaps(edit pass: RenderPass, all: gpu.Buffer<Gap>, scene: Scene) {
       at = scene.place_of(pixel)
       jag = vec2(gap.seam.lumps(at, 1.9), gap.seam.lumps(at, -2.3)) - 0.5
       distance = gap.seam.way_to(at + jag * 0.36).length()
-      rgba(0, saturate(1 - distance / glow_reach), max(0.5 + gap.gape - distance, 0), 0)
+      rgba(saturate(1 - distance / glow_reach), max(0.5 + gap.gape - distance, 0), 0, 0)
     },
   )
 }
@@ -49,10 +49,10 @@ const wet_ice = rgb(0.02, 0.25, 0.5)
 const sea_glow = rgb(0.1, 1.3, 2.2)
 
 // The water at a pixel, from what `draw_gaps` left there. It glows while the sun is hidden.
-pub fn water(marks: Rgba, scene: Scene) -> Rgba {
-  (nearness, inside) = (marks.g, marks.b - 0.5)
+pub fn water(texel: Rgba, scene: Scene) -> Rgba {
+  (nearness, inside) = (texel.r, texel.g - 0.5)
   by_day = wet_ice.mix(deep_water, smoothstep(-0.05, 0.16, inside))
-  cover = if marks.b > 0 { scene.cover(-inside) } else { 0 }
+  cover = if texel.g > 0 { scene.cover(-inside) } else { 0 }
   by_night = sea_glow * mix(0.6, 1.3, cover)
   by_day.mix(by_night, scene.light.night.powi(2)).with_alpha(max(cover, nearness.powi(3) * 0.4))
 }

@@ -19,7 +19,13 @@ pub type Painter { ice: Ice, web: Web }
 
 pub fn Painter.new() -> Painter { Painter { ice: Ice(), web: Web() } }
 
-pub fn Painter.draw(self, canvas: HTMLCanvasElement, moon: Moon, camera: Camera, shows_bonds: Bool) {
+pub fn Painter.draw(
+  self,
+  canvas: HTMLCanvasElement,
+  moon: Moon,
+  camera: Camera,
+  shows_bonds: Bool,
+) {
   var frame = Frame.new(canvas)
   scene = Scene(camera, moon.tide(), frame.height)
   ground = @draw_ground(edit frame, moon, scene, shows_bonds)
@@ -31,7 +37,13 @@ pub fn Painter.draw(self, canvas: HTMLCanvasElement, moon: Moon, camera: Camera,
   })
 }
 
-fn Painter.draw_ground(self, edit frame: Frame, moon: Moon, scene: Scene, shows_bonds: Bool) -> Texture {
+fn Painter.draw_ground(
+  self,
+  edit frame: Frame,
+  moon: Moon,
+  scene: Scene,
+  shows_bonds: Bool,
+) -> Texture {
   loads = gpu.Buffer.of(moon.sheet.loads())
   @ice.update(loads)
   pieces = gpu.Buffer.of(ridges.pieces(moon.ledger))
@@ -43,7 +55,7 @@ fn Painter.draw_ground(self, edit frame: Frame, moon: Moon, scene: Scene, shows_
     ice.draw_warmth(edit pass, moon.thaws, scene)
   })
 
-  marks = frame.render_to_texture(frame.width, frame.height, transparent, (edit pass) => {
+  gaps = frame.render_to_texture(frame.width, frame.height, transparent, (edit pass) => {
     pass.camera = scene.camera.window()
     openings.draw_gaps(edit pass, gpu.Buffer.of(openings.gaps(moon)), scene)
   })
@@ -53,8 +65,13 @@ fn Painter.draw_ground(self, edit frame: Frame, moon: Moon, scene: Scene, shows_
     pass.fill(pixel => @ice.color_at(pixel, pixel.sample(stains, pixel.uv), scene))
     impacts.draw_frost(edit pass, moon.shower.meteors, scene)
     ridges.draw(edit pass, pieces, scene)
-    pass.fill_with_alpha(:alpha, pixel => openings.water(pixel.sample(marks, pixel.uv), scene))
-    if shows_bonds { @web.draw(edit pass, loads, scene) } else { openings.draw_tips(edit pass, moon, scene) }
+    pass.fill_with_alpha(:alpha, pixel => openings.water(pixel.sample(gaps, pixel.uv), scene))
+    if shows_bonds {
+      @web.draw(edit pass, loads, scene)
+    } else {
+      openings.draw_tips(edit pass, moon, scene)
+    }
+
     impacts.draw_flashes(edit pass, moon.shower.meteors, scene)
   })
 }

@@ -2,7 +2,7 @@
 import gpu
 import graphics { RenderPass }
 import math { tau }
-import shading { Rgb, Rgba, Vec2, exp, mix, rgb, rgba, saturate, sin, smoothstep }
+import shading { Rgb, Rgba, Vec2, exp, mix, rgb, rgba, saturate, sin, smoothstep, vec2 }
 import ./ledger { Ledger, low_reserve }
 import ./scene { Scene }
 import ./seam { Seam }
@@ -48,11 +48,13 @@ fn Piece.color_at(self, at: Vec2, scene: Scene) -> Rgba? {
   if cover == 0 { return none }
 
   // A ridge that's only a few pixels wide would shimmer if its crests were shaded.
-  detail = smoothstep(1.5, 4.5, breadth / (scene.pixel * scene.camera.scale()))
+  pixels = breadth / (scene.pixel * scene.camera.scale())
+  detail = smoothstep(1.5, 4.5, pixels)
+  rubble = (vec2(@seam.lumps(at, 8), @seam.lumps(at, -9)) - 0.5) * smoothstep(6, 30, pixels) * 0.5
   across = min(outward.length() / breadth, 1)
-  rise = sin(across * tau * 0.9) * mix(0.2, 1, lumps) * mix(1, 0.7, @wear()) * detail
+  rise = sin(across * tau * 0.9) * mix(0.2, 0.85, lumps) * mix(1, 0.7, @wear()) * detail
   color = @color(mix(0.8, across, detail), lumps)
-  scene.light.on(color, outward.normalize_or_zero() * rise).with_alpha(cover)
+  scene.light.on(color, outward.normalize_or_zero() * rise + rubble).with_alpha(cover)
 }
 
 // This allows for the largest lumps, and for a smooth edge.

@@ -33,5 +33,5 @@ pub fn Seam.way_to(self, at: Vec2) -> Vec2 {
 // Whether a place is left to the seam before this one. If both drew it, a ridge would look like a
 // string of beads.
 pub fn Seam.is_behind(self, at: Vec2) -> Bool {
-  lattice.way(@from, at).dot(@approach + (@to - @from).normalize_or_zero()) < -0.02
+  @along > 0 and lattice.way(@from, at).dot(@approach + (@to - @from).normalize_or_zero()) < -0.02
 }

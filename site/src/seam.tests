@@ -7,6 +7,10 @@ test "a place is measured from the side of a seam, or from its nearer end" {
 }
 
 test "two seams split a corner down the middle" {
-  seam = Seam { from: vec2(10, 10), to: vec2(10, 11), approach: vec2(1, 0) }
+  seam = Seam { from: vec2(10, 10), to: vec2(10, 11), approach: vec2(1, 0), along: 3 }
   expect seam.is_behind(vec2(9.5, 10.4)) and not seam.is_behind(vec2(9.5, 10.6))
+}
+
+test "a path's first seam has nothing before it, and keeps its round end" {
+  expect not Seam { from: vec2(10, 10), to: vec2(10, 11) }.is_behind(vec2(10, 9.5))
 }

@@ -7,9 +7,9 @@ import shading {
 }
 import ./scene { Scene }
 
-pub data Disk { center: Vec2, radius: F32 }
+data Disk { center: Vec2, radius: F32 }
 
-pub fn jupiter(scene: Scene) -> Disk {
+fn jupiter(scene: Scene) -> Disk {
   room = min(scene.camera.aspect / 1.4, 1).sqrt()
   Disk {
     center: vec2(scene.camera.aspect * 0.23 + sin(scene.tide.hour * tau) * 0.006, 0.235),
@@ -18,7 +18,7 @@ pub fn jupiter(scene: Scene) -> Disk {
 }
 
 // The sun is only in the window for a while on each side of the eclipse.
-pub fn sun_spot(scene: Scene) -> Vec2 {
+fn sun_spot(scene: Scene) -> Vec2 {
   from_midnight = scene.tide.hour - round(scene.tide.hour)
   jupiter(scene).center + vec2(from_midnight * 2.4 + from_midnight.powi(3) * 40, -0.07)
 }
