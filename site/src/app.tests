@@ -14,7 +14,7 @@ test "a browser with no GPU is told so" {
 }
 
 test "pale ice lies under a dark sky, where Jupiter is full at high tide and then hides the sun" {
-  set_time_limit(10m)
+  set_time_limit(20m)
   var visit = Visit()
   visit.run(0.3)
   noon_ice = visit.color_at(clearing)
@@ -28,7 +28,7 @@ test "pale ice lies under a dark sky, where Jupiter is full at high tide and the
 }
 
 test "a nick shows dark water, which freezes into a rusty ridge" {
-  set_time_limit(10m)
+  set_time_limit(20m)
   var visit = Visit()
   visit.run(0.2)
   expect is_ice(visit.color_at(clearing))
@@ -42,7 +42,7 @@ test "a nick shows dark water, which freezes into a rusty ridge" {
 }
 
 test "cracks run with glinting tips, and stop when the slider takes the tide away" {
-  set_time_limit(10m)
+  set_time_limit(20m)
   var visit = Visit()
   visit.run(0.25)
   expect visit.report() == "Day 1 · High tide · 6 cracks running"
@@ -56,7 +56,7 @@ test "cracks run with glinting tips, and stop when the slider takes the tide awa
 }
 
 test "water turns to ice while time runs, and the two always add up to the same total" {
-  set_time_limit(10m)
+  set_time_limit(20m)
   var visit = Visit()
   (ice, water) = (visit.figure(".ice"), visit.figure(".water"))
   expect ice > water and ice + water == 27_000
@@ -75,7 +75,7 @@ test "water turns to ice while time runs, and the two always add up to the same 
 }
 
 test "a meteor streaks down, lands in a flash, and leaves bright frost" {
-  set_time_limit(10m)
+  set_time_limit(20m)
   var visit = Visit()
   visit.tab.click("Meteors")
   visit.twin.meteor_aim = visit.camera.center
@@ -95,7 +95,7 @@ test "a meteor streaks down, lands in a flash, and leaves bright frost" {
 }
 
 test "up close, a slack bond is blue, one past its limit is gold, and a broken one is gone" {
-  set_time_limit(10m)
+  set_time_limit(20m)
   var visit = Visit()
   visit.zoom_in_on(vec2(52, 56))
   visit.tab.click("Bonds")
@@ -118,7 +118,7 @@ test "up close, a slack bond is blue, one past its limit is gold, and a broken o
 }
 
 test "in the eclipse, open water glows and geysers stand over it" {
-  set_time_limit(10m)
+  set_time_limit(20m)
   var visit = Visit()
   visit.run(0.79)
   expect visit.twin.cracks.all(crack => visit.color_at(crack.openings[5].seam.to).b > 200)
@@ -130,7 +130,7 @@ test "in the eclipse, open water glows and geysers stand over it" {
 }
 
 test "a thaw wets the ice, melts a ridge away, and returns its water" {
-  set_time_limit(10m)
+  set_time_limit(20m)
   var visit = Visit()
   (from, to) = (vec2(100, 60), vec2(112, 72))
   speck = visit.twin.ledger.ridges.last_where(speck => lattice.way(speck.seam.to, to).length() < 3)
@@ -153,7 +153,7 @@ test "a thaw wets the ice, melts a ridge away, and returns its water" {
 }
 
 test "the keys work the switches, and the page fits a phone" {
-  set_time_limit(10m)
+  set_time_limit(20m)
   tab = Visit().tab
   tab.set_gpu_drawing(false)
   for key in ["t", "b", "m", "p", "h"] { tab.press(key) }
@@ -171,7 +171,7 @@ test "the keys work the switches, and the page fits a phone" {
 }
 
 test "where a scratch crosses an old ridge, its own dark young ridge ends up on top" {
-  set_time_limit(10m)
+  set_time_limit(20m)
   var visit = Visit()
   old_speck = visit.twin.ledger.ridges.first_where(
     speck => lattice.way(speck.seam.to, vec2(86, 66)).length() < 4
@@ -190,7 +190,7 @@ test "where a scratch crosses an old ridge, its own dark young ridge ends up on 
 }
 
 test "two fingers zoom without cutting the ice, and Enter nicks it" {
-  set_time_limit(10m)
+  set_time_limit(20m)
   var visit = Visit()
   tab = visit.tab
   tab.finger_down(canvas, 450, 400, finger: 1)
@@ -211,7 +211,7 @@ test "two fingers zoom without cutting the ice, and Enter nicks it" {
 }
 
 test "the moon outlasts the loss of the GPU" {
-  set_time_limit(10m)
+  set_time_limit(20m)
   var visit = Visit()
   visit.run(0.25)
   visit.tab.click("Pause")

@@ -39,6 +39,8 @@ pub unique type Sheet {
     and velocities.size == lattice.speck_count
     and bonds.size == lattice.bond_count
     and is_whole.size == lattice.bond_count
+  // The sheet always has just the specks that the ledger counts it as having.
+  claim @shifts.size == lattice.speck_count
 
 export fn Sheet.new() -> Sheet {
   claim every is_whole in result.is_whole { is_whole }
