@@ -22,7 +22,13 @@ test "pale ice lies under a dark sky, where Jupiter is full at high tide and the
   expect visit.tab.color_at(canvas, 300, 20).b < 40
   expect visit.tab.color_at(canvas, 700, 100).r > 150
 
-  visit.run(0.48)
+  // The sun is on its way toward Jupiter from the left.
+  visit.run(0.36)
+  expect List
+    .filled_by(60, k => visit.tab.color_at(canvas, 300 + F64(k) * 4, 99))
+    .any(color => color.b > 240)
+
+  visit.run(0.11)
   expect visit.tab.color_at(canvas, 700, 100).r < 60
   expect 40 < visit.color_at(clearing).r < noon_ice.r - 50
 }
@@ -47,6 +53,10 @@ test "cracks run with glinting tips, and stop when the slider takes the tide awa
   visit.run(0.25)
   expect visit.report() == "Day 1 · High tide · 6 cracks running"
   expect visit.twin.cracks.all(crack => visit.color_at(crack.tip).r > 240)
+
+  // The dial's moon is stretched the way that the ice is, which is nearly up and down.
+  dial = visit.tab.bounding_box(css(".dial ellipse"))
+  expect dial.height > dial.width * 1.2
 
   visit.tab.type("Tide strength", "0")
   visit.twin.strength = 0
