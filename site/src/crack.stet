@@ -78,6 +78,13 @@ pub fn Crack.is_running(self, now: Int) -> Bool { now - @moved_at < 30 }
 pub fn Crack.is_healed(self) -> Bool { @drive is :spent and @openings.is_empty() }
 
 pub fn Crack.step(edit self, edit sheet: Sheet, edit ledger: Ledger, tide: Tide) {
+  spec before = old ledger
+
+  // It freezes at most one speck, which goes on top of the others.
+  claim ledger.now == before.now and 0 <= before.reserve - ledger.reserve <= 1
+  claim every k in 0..before.ridges.size { identical(ledger.ridges[k], before.ridges[k]) }
+  claim every k in before.ridges.size..ledger.ridges.size { ledger.ridges[k].frozen_at == ledger.now }
+
   match @drive {
     :wedge(goal) => if @force_toward(goal, edit sheet, ledger.now) { @leave_to(tide) }
     :hand(goal) => for _ in 0..8 { _ = @force_toward(goal, edit sheet, ledger.now) }

@@ -2,6 +2,17 @@ import shading { vec2 }
 
 fn seam_at(x: Int) -> Seam { Seam { from: vec2(F32(x), 0), to: vec2(F32(x), 1) } }
 
+// A ledger whose other water has all frozen, one speck in each step, along the top of the sheet.
+pub fn ledger_with(reserve: Int) -> Ledger {
+  var ledger = Ledger()
+  while ledger.reserve > reserve {
+    ledger.tick()
+    _ = ledger.freeze(seam_at(ledger.now))
+  }
+
+  ledger
+}
+
 test "freezing moves one speck from the reserve to the top of the ridges" {
   var ledger = Ledger()
   expect ledger.ice() == 18_000 and ledger.reserve == 9000

@@ -34,6 +34,18 @@ pub fn Moon.new(seed: Int, take ledger: Ledger = Ledger()) -> Moon {
 pub fn Moon.tide(self) -> Tide { Tide(@ledger.now, @strength) }
 
 pub fn Moon.step(edit self) {
+  spec before = old @ledger
+  spec sunk = max(ledger.low_reserve - before.reserve, 0)
+  spec kept = before.ridges.size - sunk
+
+  // The reserve is brought up to its low mark, and then each crack takes at most one speck of it.
+  claim @ledger.reserve >= max(before.reserve, ledger.low_reserve) - old @cracks.size
+
+  // Only the oldest ridge specks sink for that, and whatever freezes goes on top of the rest.
+  claim @ledger.now == before.now + 1 and @ledger.ridges.size >= kept
+  claim every k in 0..kept { identical(@ledger.ridges[k], before.ridges[sunk + k]) }
+  claim every k in kept..@ledger.ridges.size { @ledger.ridges[k].frozen_at == @ledger.now }
+
   @ledger.tick()
   @ledger.sink_oldest()
   tide_now = @tide()

@@ -1,4 +1,5 @@
 import shading { vec2 }
+import ./ledger { ledger_with }
 import ./sheet { broken_bonds }
 
 const middle = vec2(90, 50)
@@ -63,6 +64,22 @@ test "under a feeble tide a nick doesn't grow, and one speck freezes for each bo
   expect moon.cracks.is_empty() and broken_bonds(moon.sheet).is_empty()
   expect moon.ledger.ridges.size == broken and moon.ledger.reserve == 9000 - broken
   expect moon.ledger.ridges.all(speck => (speck.seam.to - middle).length() <= 5)
+}
+
+test "when water is short, a nick still freezes shut, and the oldest ridges sink to pay for it" {
+  reserve = each(0, 1000, 1005)
+  var moon = Moon(1, ledger_with(reserve))
+  moon.strength = 0
+  moon.nick(middle)
+  for _ in 0..20 { moon.step() }
+  broken = broken_bonds(moon.sheet).size
+
+  for _ in 0..1400 { moon.step() }
+  expect broken > 15 and moon.cracks.is_empty() and broken_bonds(moon.sheet).is_empty()
+  expect moon.ledger.reserve == 1000
+
+  sunk = 1000 + broken - reserve
+  expect moon.ledger.ridges[0].frozen_at == sunk + 1
 }
 
 test "a scratch follows the hand, and is left to the tide when it's let go" {
