@@ -20,14 +20,43 @@ const wearing_specks = 1800
 pub fn pieces(ledger: Ledger) -> List<Piece> {
   claim result.size == ledger.ridges.size
   claim every k in 0..result.size { identical(result[k].seam, ledger.ridges[k].seam) }
+  claim every k, piece in result {
+    identical(piece.age, days_in(ledger.now - ledger.ridges[k].frozen_at))
+  }
 
-  spare_water = F32(ledger.reserve - low_reserve)
+  // A later piece never stands lower, or an earlier one would show through it.
+  claim every later in 0..result.size {
+    every earlier in 0..later { result[later].height >= result[earlier].height }
+  }
+
+  // The youngest 6,000 stand at full height however low the water is, and a speck has worn away to
+  // nothing by the time that it's next to sink.
+  claim every k, piece in result {
+    if k >= result.size - 6000 { piece.height == 1 }
+  }
+
+  claim every k, piece in result {
+    if k <= low_reserve - ledger.reserve { piece.height == 0 }
+  }
+
+  spare_water = ledger.reserve - low_reserve
   List.filled_by(ledger.ridges.size, k => Piece {
     seam: ledger.ridges[k].seam,
-    age: F32(ledger.now - ledger.ridges[k].frozen_at) / tide.steps_per_day,
-    height: saturate((F32(k) + spare_water) / wearing_specks),
+    age: days_in(ledger.now - ledger.ridges[k].frozen_at),
+    height: height_behind(k + spare_water),
   })
 }
+
+fn days_in(steps: Int) -> F32 {
+  claim if steps >= 0 {
+    (F64(result) * 840 - F64(steps)).abs() <= F64(steps) * 1e-6 + 1e-9
+  }
+
+  F32(steps) / tide.steps_per_day
+}
+
+// A speck's height when this many more can freeze before it's next to sink.
+fn height_behind(specks: Int) -> F32 { F32(specks.clamp(0, wearing_specks)) / wearing_specks }
 
 pub fn draw(edit pass: RenderPass, all: gpu.Buffer<Piece>, scene: Scene) {
   pass.draw_quads(
