@@ -77,6 +77,9 @@ pub fn Crack.is_running(self, now: Int) -> Bool { now - @moved_at < 30 }
 
 pub fn Crack.is_healed(self) -> Bool { @drive is :spent and @openings.is_empty() }
 
+// Whether it's a nick or a scratch that's still being cut.
+pub spec fn Crack.is_forced(self) -> Bool { @drive is :wedge(_) | :hand(_) }
+
 pub fn Crack.step(edit self, edit sheet: Sheet, edit ledger: Ledger, tide: Tide) {
   spec before = old ledger
 

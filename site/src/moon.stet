@@ -2,7 +2,7 @@
 import random { Rng }
 import shading { Vec2, direction }
 import ./crack { Crack, Nature }
-import ./lattice
+import ./lattice { BondId }
 import ./ledger { Ledger }
 import ./meteors { Shower }
 import ./seam { Seam }
@@ -26,6 +26,12 @@ pub type Moon {
   pub meteor_aim: Vec2? = none,
   rng: Rng,
 }
+  // Over a whole step or touch, no limit changes, and each bond that's lost was snapped while it was
+  // stretched past its own.
+  claim every method { @sheet.has_limits_of(old @sheet) }
+  claim every method {
+    every bond: BondId { if @sheet.has_lost(bond, old @sheet) { sheet.was_overstretched(bond, old @sheet) } }
+  }
 
 pub fn Moon.new(seed: Int, take ledger: Ledger = Ledger()) -> Moon {
   Moon { sheet: Sheet(), ledger, rng: random.new(seed) }
@@ -45,6 +51,14 @@ pub fn Moon.step(edit self) {
   claim @ledger.now == before.now + 1 and @ledger.ridges.size >= kept
   claim every k in 0..kept { identical(@ledger.ridges[k], before.ridges[sunk + k]) }
   claim every k in kept..@ledger.ridges.size { @ledger.ridges[k].frozen_at == @ledger.now }
+
+  // A wedge can stretch any bond past its limit, so the tide must never use one. With no nick or
+  // scratch being cut, each bond that's lost is still past its limit in the sheet that's shown.
+  claim if every crack in old @cracks { not crack.is_forced() } {
+    every bond: BondId { if @sheet.has_lost(bond, old @sheet) { @sheet.is_past_limit(bond) } }
+  }
+
+  claim before Sheet.wedge(_, _) { any crack in old @cracks { crack.is_forced() } }
 
   @ledger.tick()
   @ledger.sink_oldest()
@@ -68,6 +82,10 @@ pub type Touch =
   | thaw(from: Vec2, to: Vec2)
 
 pub fn Moon.touch(edit self, touch: Touch) {
+  // A touch only starts or steers cracks, so bonds break in steps alone. Only a thaw takes ridges.
+  claim identical(@sheet, old @sheet)
+  claim touch is :thaw(_, _) or identical(@ledger, old @ledger)
+
   match touch {
     :nick(at) => @nick(at)
     :start_scratch(from, toward) => @start_scratch(from, toward)

@@ -41,6 +41,27 @@ pub unique type Sheet {
     and is_whole.size == lattice.bond_count
   // The sheet always has just the specks that the ledger counts it as having.
   claim @shifts.size == lattice.speck_count
+  // No method changes a limit or breaks a bond that's within its own, even one that's added later.
+  claim every method { @has_limits_of(old self) }
+  claim every method {
+    every bond: BondId {
+      if @has_lost(bond, old self) { (old self).is_past_limit(bond) }
+    }
+  }
+
+// Whether a bond that was whole before is broken now.
+pub spec fn Sheet.has_lost(self, bond: BondId, before: Sheet) -> Bool {
+  before.is_whole[bond] and not @is_whole[bond]
+}
+
+pub spec fn Sheet.has_limits_of(self, other: Sheet) -> Bool { identical(@bonds, other.bonds) }
+
+// Whether the call that's being judged has snapped a bond that was past the limit it had at first.
+pub spec fn was_overstretched(bond: BondId, at_first: Sheet) -> Bool {
+  any Sheet.snap(then, snapped) returned true {
+    snapped == bond and then.stretch(bond) > at_first.bonds[bond].limit
+  }
+}
 
 export fn Sheet.new() -> Sheet {
   claim every is_whole in result.is_whole { is_whole }
