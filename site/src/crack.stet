@@ -86,7 +86,9 @@ pub fn Crack.step(edit self, edit sheet: Sheet, edit ledger: Ledger, tide: Tide)
   // It freezes at most one speck, which goes on top of the others.
   claim ledger.now == before.now and 0 <= before.reserve - ledger.reserve <= 1
   claim every k in 0..before.ridges.size { identical(ledger.ridges[k], before.ridges[k]) }
-  claim every k in before.ridges.size..ledger.ridges.size { ledger.ridges[k].frozen_at == ledger.now }
+  claim every k in before.ridges.size..ledger.ridges.size {
+    ledger.ridges[k].frozen_at == ledger.now
+  }
 
   match @drive {
     :wedge(goal) => if @force_toward(goal, edit sheet, ledger.now) { @leave_to(tide) }

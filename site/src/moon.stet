@@ -26,11 +26,13 @@ pub type Moon {
   pub meteor_aim: Vec2? = none,
   rng: Rng,
 }
-  // Over a whole step or touch, no limit changes, and each bond that's lost was snapped while it was
-  // stretched past its own.
+  // Over a whole step or touch, no limit changes, and each bond that's lost was snapped while it
+  // was stretched past its own.
   claim every method { @sheet.has_limits_of(old @sheet) }
   claim every method {
-    every bond: BondId { if @sheet.has_lost(bond, old @sheet) { sheet.was_overstretched(bond, old @sheet) } }
+    every bond: BondId {
+      if @sheet.has_lost(bond, old @sheet) { sheet.was_overstretched(bond, old @sheet) }
+    }
   }
 
 pub fn Moon.new(seed: Int, take ledger: Ledger = Ledger()) -> Moon {
@@ -55,10 +57,14 @@ pub fn Moon.step(edit self) {
   // A wedge can stretch any bond past its limit, so the tide must never use one. With no nick or
   // scratch being cut, each bond that's lost is still past its limit in the sheet that's shown.
   claim if every crack in old @cracks { not crack.is_forced() } {
-    every bond: BondId { if @sheet.has_lost(bond, old @sheet) { @sheet.is_past_limit(bond) } }
+    every bond: BondId {
+      if @sheet.has_lost(bond, old @sheet) { @sheet.is_past_limit(bond) }
+    }
   }
 
-  claim before Sheet.wedge(_, _) { any crack in old @cracks { crack.is_forced() } }
+  claim before Sheet.wedge(_, _) {
+    any crack in old @cracks { crack.is_forced() }
+  }
 
   @ledger.tick()
   @ledger.sink_oldest()

@@ -17,6 +17,54 @@ expect stretch_of(vec2(2, 0), vec2(0.5, 0)) == 0.25
 expect stretch_of(vec2(2, 0), vec2(0, -0.5)) == 0.25
 expect stretch_of(vec2(2, 0), vec2(-0.5, 0)) == 0
 
+// A plain model of a bond's stretch, from where its two specks are. It shares none of the sheet's
+// arithmetic: it turns the bond to lie along the x axis, and sees where its far end has gone.
+fn measured_stretch(sheet: Sheet, bond: BondId) -> F32 {
+  link = lattice.link_of(bond)
+  (axis, rest) = (sheet.pull.axis, link.span.length())
+  tidal = (link.span.rotate(axis * vec2(1, -1)) * vec2(1 + sheet.pull.strain, 1)).rotate(axis)
+  end = (tidal + sheet.shifts[link.to] - sheet.shifts[link.from]).rotate(
+    link.span * vec2(1, -1) / rest
+  )
+  vec2(max(end.x - rest, 0), end.y).length() / rest
+}
+
+// A sheet with a cut in it, which is still springing open.
+fn cut_sheet(pull: Pull) -> Sheet {
+  var sheet = Sheet(), tip = vec2(172, 99.4)
+  while tip.x < 186 { tip = cut_next(edit sheet, tip) }
+  for _ in 0..40 { sheet.flex(pull) }
+  sheet
+}
+
+test "each bond's stretch agrees with where its specks are, whichever way the tide pulls" {
+  axis = each(vec2(1, 0), vec2(0, 1), vec2(0.6, 0.8), vec2(-0.8, 0.6))
+  sheet = cut_sheet(Pull { axis, strain: 0.03 })
+  for bond in 0..lattice.bond_count {
+    expect (sheet.stretch(bond) - measured_stretch(sheet, bond)).abs() < 1e-5
+  }
+}
+
+test "the loads that are drawn tell slack, overstretched and broken bonds apart" {
+  sheet = cut_sheet(Pull { axis: vec2(0, 1), strain: 0.03 })
+  loads = sheet.loads()
+  expect loads.any(load => load > 1) and loads.any(load => load < 0)
+  for bond, load in loads {
+    expect (load < 0) == not sheet.is_whole[bond]
+    expect (load > 1) == (sheet.is_whole[bond] and sheet.is_past_limit(bond))
+  }
+}
+
+test "every limit is from 3.6% to 4.4%, and a wedge can take any bond past it" {
+  var sheet = Sheet()
+  sheet.flex(Pull { axis: vec2(0.6, 0.8), strain: 0.03 })
+  for bond in 0..lattice.bond_count {
+    expect 0.036 <= sheet.bonds[bond].limit <= 0.044
+    sheet.wedge(bond)
+    expect (measured_stretch(sheet, bond) - 0.1).abs() < 1e-5 and sheet.snap(bond)
+  }
+}
+
 test "of two bonds that are stretched alike, only the one that's past its own limit breaks" {
   var sheet = Sheet()
   weak = sheet.bonds.find_where(bond => bond.limit < 0.038) else panic("no bond is weak")
