@@ -68,6 +68,10 @@ pub type Crack {
   nature: Nature,
   moved_at: Int,
 }
+  // Nothing sets a spent crack going again.
+  claim every pub method {
+    if old @drive is :spent { @drive is :spent }
+  }
 
 pub fn Crack.new(at: Vec2, drive: Drive, nature: Nature, now: Int) -> Crack {
   Crack { tip: at, drive, last: Seam { from: at, to: at }, nature, moved_at: now }
@@ -88,6 +92,20 @@ pub fn Crack.step(edit self, edit sheet: Sheet, edit ledger: Ledger, tide: Tide)
   claim every k in 0..before.ridges.size { identical(ledger.ridges[k], before.ridges[k]) }
   claim every k in before.ridges.size..ledger.ridges.size {
     ledger.ridges[k].frozen_at == ledger.now
+  }
+
+  // It's spent once its reach is used up, or the tide hasn't moved it for a day and a half.
+  claim if @nature.reach <= 0 { @drive is :spent }
+  claim if @drive is :tide(_) { ledger.now - @moved_at <= 1260 }
+
+  // From then on it breaks nothing, and while there's water it keeps freezing.
+  claim if old @drive is :spent {
+    every bond: BondId { not sheet.has_lost(bond, old sheet) }
+  }
+
+  claim if old @drive is :spent and (old @openings).first() is some(oldest) {
+    is_due = ledger.now % 3 == 0 and ledger.now - oldest.opened_at >= steps_to_freeze
+    if is_due and before.reserve > 0 { @openings.size == old @openings.size - 1 }
   }
 
   match @drive {
