@@ -84,6 +84,10 @@ pub fn Crack.is_healed(self) -> Bool { @drive is :spent and @openings.is_empty()
 // Whether it's a nick or a scratch that's still being cut.
 pub spec fn Crack.is_forced(self) -> Bool { @drive is :wedge(_) | :hand(_) }
 
+pub spec fn Crack.will_mend(self, bond: BondId) -> Bool {
+  any opening in @openings { opening.bond == bond }
+}
+
 pub fn Crack.step(edit self, edit sheet: Sheet, edit ledger: Ledger, tide: Tide) {
   spec before = old ledger
 
@@ -92,6 +96,13 @@ pub fn Crack.step(edit self, edit sheet: Sheet, edit ledger: Ledger, tide: Tide)
   claim every k in 0..before.ridges.size { identical(ledger.ridges[k], before.ridges[k]) }
   claim every k in before.ridges.size..ledger.ridges.size {
     ledger.ridges[k].frozen_at == ledger.now
+  }
+
+  // It keeps track of each bond that it breaks, until it has mended it.
+  claim every bond: BondId {
+    if (old sheet).holds(bond) or (old self).will_mend(bond) {
+      sheet.holds(bond) or @will_mend(bond)
+    }
   }
 
   // It's spent once its reach is used up, or the tide hasn't moved it for a day and a half.

@@ -50,6 +50,8 @@ pub unique type Sheet {
     }
   }
 
+pub spec fn Sheet.holds(self, bond: BondId) -> Bool { @is_whole[bond] }
+
 // Whether a bond that was whole before is broken now.
 pub spec fn Sheet.has_lost(self, bond: BondId, before: Sheet) -> Bool {
   before.is_whole[bond] and not @is_whole[bond]
