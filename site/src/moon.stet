@@ -27,7 +27,9 @@ pub type Moon {
   rng: Rng,
 }
   // No bond is broken and then forgotten.
-  claim every bond: BondId { @sheet.holds(bond) or any crack in @cracks { crack.will_mend(bond) } }
+  claim every bond: BondId {
+    @sheet.holds(bond) or any crack in @cracks { crack.will_mend(bond) }
+  }
   // Over a whole step or touch, no limit changes, and each bond that's lost was snapped while it
   // was stretched past its own.
   claim every method { @sheet.has_limits_of(old @sheet) }

@@ -105,29 +105,79 @@ test "meteors keep a few cracks open, and each nicks the ice where it lands" {
   expect 10 <= moon.cracks.size <= 14
 }
 
-type Act = nick(u8, u8) | start(u8, u8) | lead(u8, u8) | let_go | set_tide(Percent)
+test "a thaw across the shell's join goes the short way, and leaves an open crack to freeze" {
+  var moon = Moon(1, ledger_with(9000 - 180))
+  moon.strength = 0
+  moon.nick(vec2(0, 0))
+  for _ in 0..20 { moon.step() }
+  broken = broken_bonds(moon.sheet).size
+
+  moon.touch(:thaw(vec2(170.5, 0.5), vec2(10.5, 0.5)))
+  expect moon.ledger.ridges.map(speck => speck.seam.to.x) == List.filled_by(150, k => F32(16 + k))
+
+  for _ in 0..1400 { moon.step() }
+  expect broken > 15 and moon.cracks.is_empty() and moon.ledger.ridges.size == 150 + broken
+}
+
+type Act =
+  | nick(u8, u8)
+  | start(u8, u8)
+  | lead(u8, u8)
+  | let_go
+  | thaw(u8, u8)
+  | set_tide(Percent)
+  | wait(u8)
 
 // The touches are crowded together, so that cracks run into each other.
 fn crowded(x: u8, y: u8) -> Vec2 { vec2(F32(x), F32(y)) / 8 - 10 }
 
-test "whatever the viewer does, the broken bonds are just those that cracks will mend" (
-  acts: [Act; 6],
+// Ages the cracks without stepping the springs, which are nearly all of a step's cost.
+fn skip(edit moon: Moon, steps: Int) {
+  for _ in 0..steps { moon.ledger.tick() }
+}
+
+fn step_and_check(edit moon: Moon) {
+  (began_at, were_open) = (moon.ledger.now, moon.cracks.flat_map(crack => crack.openings))
+  for _ in 0..16 { moon.step() }
+
+  open = moon.cracks.flat_map(crack => crack.openings)
+  expect open.map(opening => opening.bond).sorted() == broken_bonds(moon.sheet)
+
+  // The new ridge specks lie just where openings have closed.
+  closed = were_open.filter(opening => not open.has(opening)).map(opening => opening.seam)
+  frozen = moon.ledger.ridges.filter(speck => speck.frozen_at > began_at).map(speck => speck.seam)
+  expect frozen.size == closed.size and closed.all(seam => frozen.has(seam))
+}
+
+test "whatever the viewer does, the broken bonds are just those that cracks will mend, and they do" (
+  acts: [Act; 8],
+  is_water_short: Bool,
 ) {
-  set_time_limit(120s)
-  var moon = Moon(1)
-  for _ in 0..350 { moon.ledger.tick() }
+  set_time_limit(10m)
+  var moon = Moon(1, ledger_with(if is_water_short { 1000 } else { 9000 }))
+  skip(edit moon, (350 - moon.ledger.now).floor_mod(tide.steps_per_day))
   for act in acts {
     match act {
-      :nick(x, y) => moon.nick(crowded(x, y))
+      :nick(x, y) => moon.touch(:nick(crowded(x, y)))
       :start(x, y) => moon.touch(:start_scratch(crowded(x, y), crowded(y, x)))
       :lead(x, y) => moon.touch(:scratch_to(crowded(x, y)))
       :let_go => moon.touch(:let_go)
+      :thaw(x, y) => moon.touch(:thaw(crowded(x, y), crowded(y, x)))
       :set_tide(strength) => moon.strength = strength
+      :wait(time) => skip(edit moon, 70 + Int(time) * 10)
     }
 
-    for _ in 0..16 { moon.step() }
+    step_and_check(edit moon)
   }
 
-  opened = moon.cracks.flat_map(crack => crack.openings.map(opening => opening.bond))
-  expect opened.sorted() == broken_bonds(moon.sheet)
+  // The viewer lets go and takes the tide away, and everything has to heal.
+  moon.touch(:let_go)
+  moon.strength = 0
+  for _ in 0..50 {
+    if moon.cracks.is_empty() { break }
+    skip(edit moon, tide.steps_per_day)
+    step_and_check(edit moon)
+  }
+
+  expect moon.cracks.is_empty() and broken_bonds(moon.sheet).is_empty()
 }
