@@ -58,8 +58,7 @@ test "cracks run with glinting tips, and stop when the slider takes the tide awa
   dial = visit.tab.bounding_box(css(".dial ellipse"))
   expect dial.height > dial.width * 1.2
 
-  visit.tab.type("Tide strength", "0")
-  visit.twin.strength = 0
+  visit.set_tide(0)
   visit.run(0.1)
   expect visit.tab.is_visible("0%") and visit.report() == "Day 1 · No tide · 6 cracks at rest"
   expect visit.twin.cracks.all(crack => visit.color_at(crack.tip).r < 230)
@@ -187,8 +186,7 @@ test "where a scratch crosses an old ridge, its own dark young ridge ends up on 
     speck => lattice.way(speck.seam.to, vec2(86, 66)).length() < 4
   )
   crossing = old_speck?.seam.to else panic("there's no ridge to cross")
-  visit.tab.type("Tide strength", "0")
-  visit.twin.strength = 0
+  visit.set_tide(0)
   visit.run(0.02)
   weathered = visit.color_at(crossing)
   expect weathered.r > weathered.b + 25 and 120 < weathered.g < 160

@@ -1,10 +1,11 @@
 // Helpers for the page's tests. A Visit is the page in a tab that has a GPU, and beside it a twin
 // of the page's moon, which says where in the picture to look for a thing.
-import shading { Vec2, vec2 }
+import shading { Vec2, round, vec2 }
 import test_tabs { BrowserTab, TestColor, css, open_blank_tab, wait }
 import ./camera { Camera }
 import ./history
 import ./moon { Moon }
+import ./tide { Percent }
 
 pub const canvas = css("canvas")
 const width = 960
@@ -66,15 +67,46 @@ pub fn Visit.point_at(self, place: Vec2) {
 }
 
 // Presses at the first place, drags through the others, and lets go. The twin isn't touched.
+// Pointer steps are slow while the GPU draws, so nothing is drawn until the next run.
 pub fn Visit.touch(self, path: [Vec2]) {
+  @tab.set_gpu_drawing(false)
   @point_at(path[0])
   @tab.pointer_down()
   for place in path[1..] { @point_at(place) }
   @tab.pointer_up()
 }
 
+// Drags between whole pixels, and returns the places that the page finds under them.
+fn Visit.drag(self, from: Vec2, to: Vec2) -> (Vec2, Vec2) {
+  camera = Camera { ..@camera, pull: @twin.tide().pull() }
+  ends =
+    [from, to].map(place => camera.place_at((camera.spot_of(place) * height).map(round) / height))
+  @touch(ends)
+  (ends[0], ends[1])
+}
+
+// These three do the same to the page and to its twin.
+pub fn Visit.set_tide(edit self, strength: Percent) {
+  @tab.type("Tide strength", "{strength}")
+  @twin.strength = strength
+}
+
+pub fn Visit.scratch(edit self, from: Vec2, to: Vec2) {
+  (start, end) = @drag(from, to)
+  @twin.touch(:start_scratch(start, end))
+  @twin.touch(:let_go)
+}
+
+pub fn Visit.thaw(edit self, from: Vec2, to: Vec2) {
+  @tab.click("Thaw")
+  (start, end) = @drag(from, to)
+  @tab.click("Thaw")
+  @twin.touch(:thaw(start, end))
+}
+
 // Rolls a place to the middle of the window, and zooms all the way in.
 pub fn Visit.zoom_in_on(edit self, place: Vec2) {
+  @tab.set_gpu_drawing(false)
   @camera.pull = @twin.tide().pull()
 
   // The drag is between whole pixels, since the zoom would magnify any rounding by the browser.
@@ -103,3 +135,5 @@ pub fn is_ice(color: TestColor) -> Bool { 130 < color.r < 235 and color.b > colo
 pub fn is_water(color: TestColor) -> Bool { color.r < 60 and color.r + 20 < color.b < 190 }
 
 pub fn is_rust(color: TestColor) -> Bool { color.r > color.g + 25 and color.r > color.b + 50 }
+
+pub fn is_slush(color: TestColor) -> Bool { color.b > 190 and color.b > color.r + 40 }
