@@ -105,6 +105,15 @@ pub fn Crack.step(edit self, edit sheet: Sheet, edit ledger: Ledger, tide: Tide)
     }
   }
 
+  // Left to the tide it stretches no bond, and only breaks those that it finds past their limits.
+  claim if not (old self).is_forced() {
+    every bond: BondId {
+      was_past_limit = (old sheet).is_past_limit(bond)
+      sheet.is_past_limit(bond) == was_past_limit
+        and (was_past_limit or not sheet.has_lost(bond, old sheet))
+    }
+  }
+
   // It's spent once its reach is used up, or the tide hasn't moved it for a day and a half.
   claim if @nature.reach <= 0 { @drive is :spent }
   claim if @drive is :tide(_) { ledger.now - @moved_at <= 1260 }

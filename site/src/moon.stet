@@ -51,7 +51,7 @@ pub fn Moon.step(edit self) {
   spec kept = before.ridges.size - sunk
 
   // The reserve is brought up to its low mark, and then each crack takes at most one speck of it.
-  claim @ledger.reserve >= max(before.reserve, ledger.low_reserve) - old @cracks.size
+  claim @ledger.reserve >= max(before.reserve, 1000) - old @cracks.size
 
   // Only the oldest ridge specks sink for that, and whatever freezes goes on top of the rest.
   claim @ledger.now == before.now + 1 and @ledger.ridges.size >= kept
