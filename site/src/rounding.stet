@@ -40,10 +40,6 @@ proof fn square_stays_near(u: F64, x: F64, sum: F64) {
   require u.abs() + x.abs() <= sum + 1e-8, 0 <= sum <= 16
 
   claim (u * u - x * x).abs() <= 1.1e-6 * sum + 1e-12
-
-  prove (u + x).abs() <= sum + 2e-8
-  prove ((u - x) * (u + x)).abs() <= 1.05e-6 * sum + 1e-13
-  prove ((u - x) * (u + x) - (u * u - x * x)).abs() <= 1e-13
 }
 
 proof fn root_stays_near(a: F64, b: F64) {
