@@ -95,6 +95,19 @@ test "a scratch follows the hand, and is left to the tide when it's let go" {
   expect moon.cracks[0].tip.y > middle.y + 22
 }
 
+test "a quick swipe down the window scratches the ice that it passed over" {
+  (top, bottom) = (vec2(90, 20), vec2(90, 90))
+  var moon = Moon(1)
+  moon.touch(:start_scratch(top, top + vec2(0, 10)))
+  for frame in 2..=7 {
+    moon.step()
+    moon.touch(:scratch_to(top + vec2(0, 10) * F32(frame)))
+  }
+
+  for _ in 0..60 { moon.step() }
+  expect (moon.cracks[0].tip - bottom).length() < 0.5
+}
+
 test "meteors keep a few cracks open, and each nicks the ice where it lands" {
   var moon = Moon(1)
   moon.meteor_aim = middle
@@ -117,6 +130,13 @@ test "a thaw across the shell's join goes the short way, and leaves an open crac
 
   for _ in 0..1400 { moon.step() }
   expect broken > 15 and moon.cracks.is_empty() and moon.ledger.ridges.size == 150 + broken
+}
+
+test "one long move of a thaw melts the ridges along it, and none behind it" {
+  var moon = Moon(1, ledger_with(9000 - 180))
+  moon.touch(:thaw(vec2(20.5, 0.5), vec2(150.5, 0.5)))
+  left = moon.ledger.ridges.map(speck => speck.seam.to.x)
+  expect left == List.filled_by(180, k => F32(k + 1)).filter(x => x < 15.5 or x > 155.5)
 }
 
 type Act =
