@@ -139,6 +139,68 @@ test "one long move of a thaw melts the ridges along it, and none behind it" {
   expect left == List.filled_by(180, k => F32(k + 1)).filter(x => x < 15.5 or x > 155.5)
 }
 
+// The window shows nearly all of the shell.
+fn in_window(x: u8, y: u8) -> Vec2 { vec2(F32(x), F32(y)) / 255 * vec2(170, 88) + vec2(5, 6) }
+
+// After a move, `steps` pass. A turn of the camera gives the same ice new coordinates.
+data Move { x: u8, y: u8, steps: u8, has_turned: Bool }
+
+test "at any speed, a scratch's tip stays among the pointer's places, and ends at the last one" (
+  first: Move,
+  moves: [Move; 4],
+) {
+  start = in_window(first.x, first.y)
+  var moon = Moon(1), hand = start, least = start, most = start
+  for k, move in moves {
+    to = in_window(move.x, move.y)
+    turn = if move.has_turned { lattice.size } else { Vec2.zero() }
+    moon.touch(if k == 0 { :start_scratch(hand, to) } else { :scratch_to(to + turn) })
+    (hand, least, most) = (to, least.min(to), most.max(to))
+
+    // The springs have no say in where a hand takes a tip.
+    for _ in 0..if k == 3 { 150 } else { move.steps % 16 } {
+      moon.cracks[0].step(edit moon.sheet, edit moon.ledger, Tide(0, 0))
+      tip = moon.cracks[0].tip
+      expect (tip - tip.max(least).min(most)).length() < 0.01
+    }
+  }
+
+  expect (moon.cracks[0].tip - hand).length() < 0.51
+}
+
+// A plain model, which tries the place on each side of the shell's joins.
+fn distance_to_stroke(place: Vec2, from: Vec2, to: Vec2) -> F32 {
+  var least: F32 = 1000
+  for k in 0..9 {
+    at = place + vec2(F32(k % 3 - 1), F32(k / 3 - 1)) * lattice.size
+    share = if from == to { 0 } else { (at - from).dot(to - from) / (to - from).length_squared() }
+    least = min(least, (at - from.mix(to, share.clamp(0, 1))).length())
+  }
+
+  least
+}
+
+test "a thaw of any length melts the ridges within five specks of it, and no others" (
+  first: Move,
+  last: Move,
+) {
+  places = List.filled_by(720, k => vec2(F32(k % 36), F32(k / 36)) * 5)
+  var ledger = Ledger()
+  for at in places { expect ledger.freeze(Seam { from: at, to: at }) }
+
+  // This can put both of the shell's joins in the window.
+  roll = if first.has_turned { lattice.size / 2 } else { Vec2.zero() }
+  (from, to) = (in_window(first.x, first.y) + roll, in_window(last.x, last.y) + roll)
+  var moon = Moon(1, ledger)
+  moon.touch(:thaw(from, to))
+  for at in places {
+    distance = distance_to_stroke(at, from, to)
+    if (distance - 5).abs() > 0.001 {
+      expect moon.ledger.ridges.any(speck => speck.seam.to == at) == (distance > 5)
+    }
+  }
+}
+
 type Act =
   | nick(u8, u8)
   | start(u8, u8)
