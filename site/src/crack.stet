@@ -207,8 +207,10 @@ fn Crack.freeze_oldest(edit self, edit sheet: Sheet, edit ledger: Ledger) {
 }
 
 // These two do nothing to a crack that isn't in the viewer's hand.
-pub fn Crack.lead_to(edit self, goal: Vec2) {
-  if @drive is :hand(_) { @drive = :hand(@tip + lattice.way(@tip, goal)) }
+pub fn Crack.lead(edit self, from: Vec2, to: Vec2) {
+  // The tip may lag far behind, so a move is measured from where the hand was. That's about `from`,
+  // though the camera may since have gone once around the shell.
+  if @drive is :hand(goal) { @drive = :hand(goal + lattice.way(goal, from) + (to - from)) }
 }
 
 pub fn Crack.let_go(edit self) {

@@ -84,10 +84,12 @@ pub fn Moon.step(edit self) {
   @thaws.retain(thaw => thaw.warmth() > 0)
 }
 
+// Two places are the ends of one straight move of the pointer, which may be longer than the way
+// around the back of the shell.
 pub type Touch =
   | nick(at: Vec2)
   | start_scratch(from: Vec2, toward: Vec2)
-  | scratch_to(at: Vec2)
+  | scratch_on(from: Vec2, to: Vec2)
   | let_go
   | thaw(from: Vec2, to: Vec2)
 
@@ -99,9 +101,9 @@ pub fn Moon.touch(edit self, touch: Touch) {
   match touch {
     :nick(at) => @nick(at)
     :start_scratch(from, toward) => @start_scratch(from, toward)
-    :scratch_to(at) => for edit crack in @cracks { crack.lead_to(at) }
+    :scratch_on(from, to) => for edit crack in @cracks { crack.lead(from, to) }
     :let_go => for edit crack in @cracks { crack.let_go() }
-    :thaw(from, to) => @warm(Thaw { stroke: Seam { from, to: from + lattice.way(from, to) } })
+    :thaw(from, to) => @warm(Thaw { stroke: Seam { from, to } })
   }
 }
 
@@ -114,10 +116,10 @@ pub fn Moon.nick(edit self, at: Vec2) {
 
 // One end of a scratch follows the hand, and the other is left to the tide.
 fn Moon.start_scratch(edit self, from: Vec2, toward: Vec2) {
-  ahead = lattice.way(from, toward)
+  behind = from - (toward - from).normalize_or_zero() * 2
   nature = Nature.random(edit @rng)
-  @cracks.push(Crack(from, :hand(from + ahead), nature, @ledger.now))
-  @cracks.push(Crack(from, :wedge(from - ahead.normalize_or_zero() * 2), nature, @ledger.now))
+  @cracks.push(Crack(from, :hand(toward), nature, @ledger.now))
+  @cracks.push(Crack(from, :wedge(behind), nature, @ledger.now))
 }
 
 fn Moon.warm(edit self, thaw: Thaw) {

@@ -86,7 +86,7 @@ test "a scratch follows the hand, and is left to the tide when it's let go" {
   var moon = Moon(1)
   moon.touch(:start_scratch(middle, middle + vec2(20, 0)))
   run_until(edit moon, 0.03)
-  moon.touch(:scratch_to(middle + vec2(20, 15)))
+  moon.touch(:scratch_on(middle + vec2(20, 0), middle + vec2(20, 15)))
   run_until(edit moon, 0.06)
   expect (moon.cracks[0].tip - (middle + vec2(20, 15))).length() < 0.5
 
@@ -99,9 +99,10 @@ test "a quick swipe down the window scratches the ice that it passed over" {
   (top, bottom) = (vec2(90, 20), vec2(90, 90))
   var moon = Moon(1)
   moon.touch(:start_scratch(top, top + vec2(0, 10)))
-  for frame in 2..=7 {
+  for frame in 1..7 {
     moon.step()
-    moon.touch(:scratch_to(top + vec2(0, 10) * F32(frame)))
+    hand = top + vec2(0, 10) * F32(frame)
+    moon.touch(:scratch_on(hand, hand + vec2(0, 10)))
   }
 
   for _ in 0..60 { moon.step() }
@@ -118,14 +119,14 @@ test "meteors keep a few cracks open, and each nicks the ice where it lands" {
   expect 10 <= moon.cracks.size <= 14
 }
 
-test "a thaw across the shell's join goes the short way, and leaves an open crack to freeze" {
+test "a thaw across the shell's join melts both sides of it, and leaves an open crack to freeze" {
   var moon = Moon(1, ledger_with(9000 - 180))
   moon.strength = 0
   moon.nick(vec2(0, 0))
   for _ in 0..20 { moon.step() }
   broken = broken_bonds(moon.sheet).size
 
-  moon.touch(:thaw(vec2(170.5, 0.5), vec2(10.5, 0.5)))
+  moon.touch(:thaw(vec2(170.5, 0.5), vec2(190.5, 0.5)))
   expect moon.ledger.ridges.map(speck => speck.seam.to.x) == List.filled_by(150, k => F32(16 + k))
 
   for _ in 0..1400 { moon.step() }
@@ -154,7 +155,7 @@ test "at any speed, a scratch's tip stays among the pointer's places, and ends a
   for k, move in moves {
     to = in_window(move.x, move.y)
     turn = if move.has_turned { lattice.size } else { Vec2.zero() }
-    moon.touch(if k == 0 { :start_scratch(hand, to) } else { :scratch_to(to + turn) })
+    moon.touch(if k == 0 { :start_scratch(hand, to) } else { :scratch_on(hand + turn, to + turn) })
     (hand, least, most) = (to, least.min(to), most.max(to))
 
     // The springs have no say in where a hand takes a tip.
@@ -242,7 +243,7 @@ test "whatever the viewer does, the broken bonds are just those that cracks will
     match act {
       :nick(x, y) => moon.touch(:nick(crowded(x, y)))
       :start(x, y) => moon.touch(:start_scratch(crowded(x, y), crowded(y, x)))
-      :lead(x, y) => moon.touch(:scratch_to(crowded(x, y)))
+      :lead(x, y) => moon.touch(:scratch_on(crowded(y, x), crowded(x, y)))
       :let_go => moon.touch(:let_go)
       :thaw(x, y) => moon.touch(:thaw(crowded(x, y), crowded(y, x)))
       :set_tide(strength) => moon.strength = strength

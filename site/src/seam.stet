@@ -1,6 +1,6 @@
 // A short piece of a crack's path, from one broken bond to the next. It's open at first, and later
 // holds one speck of ridge.
-import shading { Vec2, noise, saturate, vec2 }
+import shading { Vec2, noise, vec2 }
 import ./lattice
 
 // `approach` is the direction of the piece before this one, and `along` is the length of the path
@@ -24,10 +24,11 @@ pub fn Seam.lumps(self, at: Vec2, fineness: F32) -> F32 {
   noise((@from + lattice.way(@from, at)).rotate(vec2(0.8, 0.6) * fineness))
 }
 
-// The way to a place from the nearest point of the seam.
+// The way to a place from the nearest point of the seam. It's worked out from the middle, since a
+// thaw's stroke may be nearly as long as the shell.
 pub fn Seam.way_to(self, at: Vec2) -> Vec2 {
-  (offset, span) = (lattice.way(@from, at), @to - @from)
-  offset - span * saturate(offset.dot(span) / max(span.length_squared(), 1e-9))
+  (offset, span) = (lattice.way(@middle(), at), @to - @from)
+  offset - span * (offset.dot(span) / max(span.length_squared(), 1e-9)).clamp(-0.5, 0.5)
 }
 
 // Whether a place is left to the seam before this one. If both drew it, a ridge would look like a

@@ -54,7 +54,7 @@ fn move(event: PointerEvent) {
   match @drag {
     :rolling => roll(motion, event.width, event.height)
     :thawing => thaw(from, to)
-    :scratching => @touches.push(:scratch_to(@viewpoint.place_at(to)))
+    :scratching => @touches.push(:scratch_on(@viewpoint.place_at(from), @viewpoint.place_at(to)))
     :undecided => {
       @touches.push(:start_scratch(@viewpoint.place_at(from), @viewpoint.place_at(to)))
       @drag = :scratching
