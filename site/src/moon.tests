@@ -109,6 +109,30 @@ test "a quick swipe down the window scratches the ice that it passed over" {
   expect (moon.cracks[0].tip - bottom).length() < 0.5
 }
 
+// The springs have no say in where a hand takes a tip, so this saves their cost.
+fn step_scratch(edit moon: Moon) {
+  moon.cracks[0].step(edit moon.sheet, edit moon.ledger, Tide(0, 0))
+}
+
+// Drags through these places, slowly enough for the tip to keep up.
+fn scratched(path: [Vec2]) -> Moon {
+  var moon = Moon(1)
+  moon.touch(:start_scratch(path[0], path[0]))
+  for k in 1..path.size {
+    moon.touch(:scratch_on(path[k - 1], path[k]))
+    for _ in 0..30 { step_scratch(edit moon) }
+  }
+
+  moon
+}
+
+test "a scratch that goes back around its own corner opens nothing across the corner" {
+  (start, corner, end) = (vec2(79.7, 50), vec2(79.7, 62), vec2(91.7, 62))
+  crack = scratched([start, corner, end, corner, start, start - vec2(0, 5)]).cracks[0]
+  expect crack.openings.size > 50
+  expect crack.openings.all(opening => opening.seam.way_to(start + vec2(6, 6)).length() > 5)
+}
+
 test "meteors keep a few cracks open, and each nicks the ice where it lands" {
   var moon = Moon(1)
   moon.meteor_aim = middle
@@ -158,9 +182,8 @@ test "at any speed, a scratch's tip stays among the pointer's places, and ends a
     moon.touch(if k == 0 { :start_scratch(hand, to) } else { :scratch_on(hand + turn, to + turn) })
     (hand, least, most) = (to, least.min(to), most.max(to))
 
-    // The springs have no say in where a hand takes a tip.
     for _ in 0..if k == 3 { 150 } else { move.steps % 16 } {
-      moon.cracks[0].step(edit moon.sheet, edit moon.ledger, Tide(0, 0))
+      step_scratch(edit moon)
       tip = moon.cracks[0].tip
       expect (tip - tip.max(least).min(most)).length() < 0.01
     }
