@@ -1,5 +1,6 @@
 import shading { vec2 }
 import ./ledger { ledger_with }
+import ./openings
 import ./sheet { broken_bonds }
 
 const middle = vec2(90, 50)
@@ -202,6 +203,20 @@ fn distance_to_stroke(place: Vec2, from: Vec2, to: Vec2) -> F32 {
   }
 
   least
+}
+
+test "however a scratch doubles back, what it opens is on its path, and a thaw there would melt it" (
+  corners: [(u8, u8); 3],
+) {
+  out = corners.map(((x, y)) => in_window(x, y) / 6)
+  path = out[..] + out.reversed() + [out[0] - 5]
+  moves = List.filled_by(path.size - 1, k => (path[k], path[k + 1]))
+  for gap in openings.gaps(scratched(path)) {
+    for at in [gap.seam.from, gap.seam.middle(), gap.seam.to] {
+      expect moves.any(((from, to)) => distance_to_stroke(at, from, to) < 2)
+      expect Thaw { stroke: Seam { from: at, to: at } }.melts(gap.seam)
+    }
+  }
 }
 
 test "a thaw of any length melts the ridges within five specks of it, and no others" (
