@@ -13,6 +13,9 @@ const worked_openings = 34
 // An opening lasts for at least this many steps.
 const steps_to_freeze = 70
 
+// Bonds are closer together than this, so only a tip in open water goes so far without meeting one.
+const longest_seam: F32 = 3
+
 // A crack that hasn't moved for this long freezes shut.
 const patience = tide.steps_per_day * 3 / 2
 
@@ -59,7 +62,8 @@ pub fn course(tide: Tide, at: Vec2, side: Side) -> Vec2 {
 
 pub data Opening { bond: BondId, seam: Seam, opened_at: Int }
 
-// `last` is the newest seam, which ends at the last bond that the tip broke.
+// `last` is the newest seam. It ends at the last bond that the tip broke, or trails the tip through
+// open water.
 pub type Crack {
   pub readonly tip: Vec2,
   pub readonly drive: Drive,
@@ -178,6 +182,12 @@ fn Crack.force_toward(edit self, goal: Vec2, edit sheet: Sheet, now: Int) -> Boo
 fn Crack.move_by(edit self, offset: Vec2, now: Int) {
   @tip += offset
   @moved_at = now
+
+  // A seam is straight, so a long one would lie across ice that the tip had gone around.
+  behind = @last.to - @tip
+  if behind.length() > longest_seam {
+    @last = @nature.seam_after(@last, @tip + behind.normalize_or_zero() * longest_seam)
+  }
 }
 
 fn Crack.open(edit self, bond: BondId, edit sheet: Sheet, now: Int) {
