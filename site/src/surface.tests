@@ -1,5 +1,5 @@
 // What each gesture does to the ice.
-import test_tabs
+import test_tabs { css, wait }
 import ./visit { Visit, canvas }
 
 with test_tabs
@@ -17,4 +17,51 @@ test "with Thaw on, a pinch over a ridge doesn't melt it" {
   visit.tab.finger_up(finger: 1)
   visit.run(0.02)
   expect visit.figure(".water") == visit.twin.ledger.reserve
+}
+
+type Look = pinch | two_finger_tap | shift_drag | sky_drag | wheel | keys
+
+fn look_around(visit: Visit, look: Look) {
+  tab = visit.tab
+  match look {
+    :pinch | :two_finger_tap => {
+      tab.finger_down(canvas, 450, 350, finger: 1)
+      tab.finger_down(canvas, 510, 350, finger: 2)
+      if look == :pinch { tab.finger_move(canvas, 560, 350, finger: 2) }
+      tab.finger_up(finger: 2)
+      tab.finger_up(finger: 1)
+    }
+    :shift_drag | :sky_drag => {
+      if look == :shift_drag { tab.key_down("shift") }
+      tab.point_at(canvas, 480, if look == :sky_drag { 100 } else { 300 })
+      tab.pointer_down()
+      tab.point_at(canvas, 500, 350)
+      tab.pointer_up()
+      if look == :shift_drag { tab.key_up("shift") }
+    }
+    :wheel => tab.scroll_by(canvas, 0, -100)
+    :keys => for key in ["left", "up", "+", "-", "0"] { tab.press_in(canvas, key) }
+  }
+}
+
+// Any touch of the ice ends a pause, even one that finds nothing there to change.
+fn is_paused(visit: Visit) -> Bool { visit.tab.texts(css("[aria-pressed=true]")).has("Pause") }
+
+test "no way of looking around touches the ice, with Thaw on or off" {
+  set_time_limit(20m)
+  visit = Visit()
+  visit.tab.set_gpu_drawing(false)
+  for _ in 0..2 {
+    visit.tab.click("Thaw")
+    visit.tab.click("Pause")
+    for look in Look.all {
+      look_around(visit, look)
+      wait(200ms)
+      expect (look, is_paused(visit)) == (look, true)
+    }
+
+    visit.tab.tap(canvas)
+    wait(200ms)
+    expect not is_paused(visit)
+  }
 }
