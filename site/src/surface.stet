@@ -44,33 +44,33 @@ fn press(event: PointerEvent) {
   @pointers.press(event)
   is_in_sky = @viewpoint.depth(spot_of(event)) < 0
   is_rolling = is_in_sky or event.button != 0 or event.shift or @pointers.count() > 1
-  @drag = if is_rolling { :rolling } else if controls.is_thawing { :thawing } else { :undecided }
-  if @drag == :thawing { thaw(spot_of(event), spot_of(event)) }
+
+  // A press does nothing to the ice yet, since it may be the first finger of a pinch.
+  @drag = if is_rolling { :rolling } else { :undecided }
 }
 
 fn move(event: PointerEvent) {
   motion = @pointers.move(event) else return
-  (from, to) = ends_of(motion, event.width, event.height)
+  ends = ends_of(motion, event.width, event.height)
+  (from, to) = (@viewpoint.place_at(ends.0), @viewpoint.place_at(ends.1))
+  if @drag == :undecided and controls.is_thawing { @drag = :thawing }
   match @drag {
     :rolling => roll(motion, event.width, event.height)
-    :thawing => thaw(from, to)
-    :scratching => @touches.push(:scratch_on(@viewpoint.place_at(from), @viewpoint.place_at(to)))
+    :thawing => @touches.push(:thaw(from, to))
+    :scratching => @touches.push(:scratch_on(from, to))
     :undecided => {
-      @touches.push(:start_scratch(@viewpoint.place_at(from), @viewpoint.place_at(to)))
+      @touches.push(:start_scratch(from, to))
       @drag = :scratching
     }
   }
 }
 
-fn thaw(from: Vec2, to: Vec2) {
-  @touches.push(:thaw(@viewpoint.place_at(from), @viewpoint.place_at(to)))
+fn tap(at: Vec2) {
+  @touches.push(if controls.is_thawing { :thaw(at, at) } else { :nick(at) })
 }
 
 fn lift(event: PointerEvent) {
-  if @pointers.lift(event) and @drag == :undecided {
-    @touches.push(:nick(@viewpoint.place_at(spot_of(event))))
-  }
-
+  if @pointers.lift(event) and @drag == :undecided { tap(@viewpoint.place_at(spot_of(event))) }
   end_drag()
 }
 
