@@ -65,3 +65,14 @@ test "no way of looking around touches the ice, with Thaw on or off" {
     expect not is_paused(visit)
   }
 }
+
+test "with Thaw on, Enter melts ridges and makes no new crack" {
+  set_time_limit(20m)
+  var visit = Visit()
+  water = visit.figure(".water")
+  visit.tab.set_gpu_drawing(false)
+  visit.tab.click("Thaw")
+  visit.tab.press_in(canvas, "enter")
+  visit.run(0.02)
+  expect visit.figure(".water") > water and visit.report().contains("6 cracks")
+}
