@@ -76,3 +76,36 @@ test "with Thaw on, Enter melts ridges and makes no new crack" {
   visit.run(0.02)
   expect visit.figure(".water") > water and visit.report().contains("6 cracks")
 }
+
+type Tap = click | enter | held_enter
+
+// The twin is tapped once too, in the middle of the ice that shows.
+fn tap_middle(edit visit: Visit, way: Tap, is_thawing: Bool) {
+  middle = visit.camera.center
+  visit.tab.set_gpu_drawing(false)
+  if way == :click {
+    visit.touch([middle])
+  } else {
+    visit.tab.focus(canvas)
+    visit.tab.key_down("enter")
+    for _ in 0..if way == :held_enter { 3 } else { 0 } { visit.tab.key_repeat("enter") }
+    visit.tab.key_up("enter")
+  }
+
+  visit.twin.touch(if is_thawing { :thaw(middle, middle) } else { :nick(middle) })
+}
+
+test "Enter does just what a click does, with Thaw on or off, and however long it's held" {
+  set_time_limit(20m)
+  way = each(Tap.click, :enter, :held_enter)
+  var visit = Visit()
+  for is_thawing in [true, false] {
+    visit.tab.click("Thaw")
+    tap_middle(edit visit, way, is_thawing)
+    visit.run(0.02)
+
+    // A click lands on a whole pixel, so it may reach a speck more or less.
+    expect (visit.figure(".water") - visit.twin.ledger.reserve).abs() <= 2
+    expect visit.report().contains(if is_thawing { " 6 cracks" } else { " 8 cracks" })
+  }
+}
