@@ -88,13 +88,13 @@ fn end_drag() {
 fn steer(event: KeyEvent) {
   (width, height) = (F64(@viewpoint.aspect) * 1000, 1000.0)
   if gestures.key(event, width, height) is some(motion) { roll(motion, width, height) }
-  if event.key == "Enter" { @touches.push(:nick(@viewpoint.center)) }
+  if event.key == "Enter" and not event.repeat { tap(@viewpoint.center) }
 }
 
 pub view Surface() {
   <canvas
     role="img"
-    aria-label="The cracked ice of Europa, under Jupiter. Tap to nick it, or drag to scratch it. Enter nicks the middle, the arrow keys roll the globe, and plus and minus zoom."
+    aria-label="The cracked ice of Europa, under Jupiter. Tap to nick it, or drag to scratch it. Enter taps the middle, the arrow keys roll the globe, and plus and minus zoom."
     tabindex="0"
     on.mount={@canvas = element}
     on.pointerdown={press(event)}
