@@ -22,6 +22,10 @@ pub view About(on.close, children: view()) {
     </ul>
     <h3>"Keys"</h3>
     children()
+    <p>
+      "Tab to the ice, and then Enter taps its middle, the arrow keys roll the globe, and plus and "
+      "minus zoom."
+    </p>
     <button class="primary" on.click={on.close()}>"Back to the ice"</button>
   </Dialog>
 }
