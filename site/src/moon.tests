@@ -1,7 +1,7 @@
 import shading { vec2 }
 import ./ledger { ledger_with }
 import ./openings
-import ./sheet { broken_bonds }
+import ./sheet { broken_bonds, excess_of }
 
 const middle = vec2(90, 50)
 
@@ -38,6 +38,21 @@ test "a crack curves while the pull is strong, pauses as it eases, and sets off 
 
   while (moon.cracks[0].tip - resting_place).length() < 2 { moon.step() }
   expect late.cross(heading(moon)) < -0.5
+}
+
+test "each bond that the tide breaks is longer than its limit allows" {
+  var moon = nicked(), broken = 0
+  run_until(edit moon, 0.1)
+  while moon.ledger.now < tide.steps_per_day {
+    moon.step()
+    for opening in moon.cracks.flat_map(crack => crack.openings) {
+      if opening.opened_at < moon.ledger.now { continue }
+      expect excess_of(moon.sheet, opening.bond) > -1e-6
+      broken += 1
+    }
+  }
+
+  expect broken > 40
 }
 
 test "a nick is cut to its full length, wherever it's made" {

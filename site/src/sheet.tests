@@ -17,6 +17,19 @@ expect stretch_of(vec2(2, 0), vec2(0.5, 0)) == 0.25
 expect stretch_of(vec2(2, 0), vec2(0, -0.5)) == 0.25
 expect stretch_of(vec2(2, 0), vec2(-0.5, 0)) == 0
 
+// A plain model of how long a bond is, from where its two specks are. It shares none of the sheet's
+// arithmetic: it turns the tide's axis to lie along x, lengthens x, and turns it back.
+fn measured_length(sheet: Sheet, bond: BondId) -> F32 {
+  (link, axis) = (lattice.link_of(bond), sheet.pull.axis)
+  tidal = (link.span.rotate(axis * vec2(1, -1)) * vec2(1 + sheet.pull.strain, 1)).rotate(axis)
+  (tidal + sheet.shifts[link.to] - sheet.shifts[link.from]).length()
+}
+
+// By what share of its length at rest a bond is longer than its limit allows.
+pub fn excess_of(sheet: Sheet, bond: BondId) -> F32 {
+  measured_length(sheet, bond) / lattice.link_of(bond).span.length() - 1 - sheet.bonds[bond].limit
+}
+
 // A plain model of a bond's stretch, from where its two specks are. It shares none of the sheet's
 // arithmetic: it turns the bond to lie along the x axis, and sees where its far end has gone.
 fn measured_stretch(sheet: Sheet, bond: BondId) -> F32 {
