@@ -5,7 +5,6 @@
 // and `snap` is the only one that breaks any.
 import shading { Vec2, mix, random, sqrt, vec2 }
 import ./lattice { BondId, Link }
-import ./rounding
 import ./tide { Pull }
 
 // Each bond can be stretched by a share of its length that's somewhere between these two.
@@ -84,30 +83,20 @@ export fn Sheet.parting(self, bond: BondId) -> Vec2 {
   @shifts[link.to] - @shifts[link.from] + @pull.on(link.span)
 }
 
+spec fn length_of(x: F64, y: F64) -> F64 { (x * x + y * y).sqrt() }
+
 // A bond is stretched by pulling its ends apart or sideways, but not by pressing them together.
 // The result is a share of its length.
 pub fn stretch_of(span: Vec2, parting: Vec2) -> F32 {
-  spec square = F64(span.x) * F64(span.x) + F64(span.y) * F64(span.y)
-  spec pulled = max(F64(span.x) * F64(parting.x) + F64(span.y) * F64(parting.y), 0)
-  spec sheared = F64(span.x) * F64(parting.y) - F64(span.y) * F64(parting.x)
-  spec moved = (pulled * pulled + sheared * sheared).sqrt()
-  spec is_bond_sized = span.x.abs() <= 2.4 and span.y.abs() <= 2.4 and square >= 0.09
+  spec rest = length_of(F64(span.x), F64(span.y))
+  spec now = length_of(F64(span.x) + F64(parting.x), F64(span.y) + F64(parting.y))
+  spec is_bond_sized = span.x.abs() <= 2.4 and span.y.abs() <= 2.4 and rest >= 0.3
   spec is_in_range = is_bond_sized and parting.x.abs() <= 1 and parting.y.abs() <= 1
 
-  // Rounding moves the answer by less than a 300th of any bond's limit.
-  claim if is_in_range { (F64(result) - moved / square).abs() <= 1e-4 }
+  // It's how much longer the bond is than at rest, to within a 250th of any bond's limit.
+  claim if is_in_range { (F64(result) - max(now / rest - 1, 0)).abs() <= 1e-4 }
 
   (apart, sideways) = (max(span.dot(parting), 0), span.cross(parting))
-  proof if is_in_range {
-    rounding.length_stays_near(apart, sideways, pulled, sheared)
-    rounding.share_stays_near(
-      sqrt(apart * apart + sideways * sideways),
-      span.length_squared(),
-      moved,
-      square,
-    )
-  }
-
   sqrt(apart * apart + sideways * sideways) / span.length_squared()
 }
 

@@ -14,7 +14,8 @@ fn cut_next(edit sheet: Sheet, at: Vec2) -> Vec2 {
 }
 
 expect stretch_of(vec2(2, 0), vec2(0.5, 0)) == 0.25
-expect stretch_of(vec2(2, 0), vec2(0, -0.5)) == 0.25
+expect stretch_of(vec2(2, 0), vec2(0, -1.5)) == 0.25
+expect stretch_of(vec2(2, 0), vec2(-2, 2)) == 0
 expect stretch_of(vec2(2, 0), vec2(-0.5, 0)) == 0
 
 // A plain model of how long a bond is, from where its two specks are. It shares none of the sheet's
@@ -25,21 +26,13 @@ fn measured_length(sheet: Sheet, bond: BondId) -> F32 {
   (tidal + sheet.shifts[link.to] - sheet.shifts[link.from]).length()
 }
 
-// By what share of its length at rest a bond is longer than its limit allows.
-pub fn excess_of(sheet: Sheet, bond: BondId) -> F32 {
-  measured_length(sheet, bond) / lattice.link_of(bond).span.length() - 1 - sheet.bonds[bond].limit
+fn measured_stretch(sheet: Sheet, bond: BondId) -> F32 {
+  max(measured_length(sheet, bond) / lattice.link_of(bond).span.length() - 1, 0)
 }
 
-// A plain model of a bond's stretch, from where its two specks are. It shares none of the sheet's
-// arithmetic: it turns the bond to lie along the x axis, and sees where its far end has gone.
-fn measured_stretch(sheet: Sheet, bond: BondId) -> F32 {
-  link = lattice.link_of(bond)
-  (axis, rest) = (sheet.pull.axis, link.span.length())
-  tidal = (link.span.rotate(axis * vec2(1, -1)) * vec2(1 + sheet.pull.strain, 1)).rotate(axis)
-  end = (tidal + sheet.shifts[link.to] - sheet.shifts[link.from]).rotate(
-    link.span * vec2(1, -1) / rest
-  )
-  vec2(max(end.x - rest, 0), end.y).length() / rest
+// How far a bond is stretched past its own limit. It's negative for one that's within it.
+pub fn excess_of(sheet: Sheet, bond: BondId) -> F32 {
+  measured_stretch(sheet, bond) - sheet.bonds[bond].limit
 }
 
 // A sheet with a cut in it, which is still springing open.
