@@ -4,7 +4,7 @@ import shading { Vec2, direction, mix, noise, smoothstep }
 import ./lattice { BondId }
 import ./ledger { Ledger }
 import ./seam { Seam }
-import ./sheet { Sheet }
+import ./sheet { Obstacle, Sheet }
 import ./tide { Tide }
 
 // The tide works this many openings behind a tip too hard for them to freeze.
@@ -151,14 +151,29 @@ pub fn Crack.step(edit self, edit sheet: Sheet, edit ledger: Ledger, tide: Tide)
 // The tip only moves while the bond ahead of it is stretched past its limit. A stronger tide
 // moves it faster, which makes wider arcs.
 fn Crack.run(edit self, tide: Tide, side: Side, edit sheet: Sheet, now: Int) {
-  heading = course(tide, @tip, side)
-  ahead = sheet.bond_ahead(@tip, heading) else return
-  if not sheet.is_past_limit(ahead.bond) { return }
-
+  (heading, ahead) = way_on(sheet, @tip, course(tide, @tip, side)) else return
   stride = min(@nature.pace * mix(0.4, 1.4, F32(tide.strength) / 100), ahead.distance)
   @nature.reach -= stride
   @move_by(heading * stride, now)
   if stride == ahead.distance { @open(ahead.bond, edit sheet, now) }
+}
+
+// The tide hardly lengthens a bond that lies along a crack's course. So a tip that meets one tries
+// these turns, in radians, and goes around it.
+const swerves: List<F32> = [0, 0.4, -0.4, 0.8, -0.8]
+
+// The heading nearest to `straight` on which the first bond is past its limit, and that bond.
+fn way_on(sheet: Sheet, at: Vec2, straight: Vec2) -> (Vec2, Obstacle)? {
+  // Most tips are at rest, and this is much quicker than looking along each heading.
+  if not sheet.may_give_near(at) { return none }
+
+  for swerve in swerves {
+    heading = straight.rotate(direction(swerve))
+    ahead = sheet.bond_ahead(at, heading) else continue
+    if sheet.is_past_limit(ahead.bond) { return (heading, ahead) }
+  }
+
+  none
 }
 
 // Takes one stride toward a goal, wedging apart a bond that's in the way. Returns whether the tip

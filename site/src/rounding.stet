@@ -54,9 +54,8 @@ proof fn root_stays_near(a: F64, b: F64) {
 }
 
 pub proof fn share_stays_near(part: F32, whole: F32, exact_part: F64, exact_whole: F64) {
-  require 0 <= exact_part <= 8, 0 <= part <= 8, (F64(part) - exact_part).abs() <= 6.1e-6
-  require 0.09 <= exact_whole <= 12, 0.089 <= whole <= 12
-  require (F64(whole) - exact_whole).abs() <= exact_whole * 2e-7
+  require 0 <= exact_part <= 5, 0 <= part <= 5, (F64(part) - exact_part).abs() <= 6.1e-6
+  require 0.3 <= exact_whole <= 4, 0.299 <= whole <= 4, (F64(whole) - exact_whole).abs() <= 1e-6
 
-  claim (F64(part / whole) - exact_part / exact_whole).abs() <= 1e-4
+  claim (F64(part / whole) - exact_part / exact_whole).abs() <= 9e-5
 }

@@ -3,20 +3,22 @@
 //
 // Other modules can only change a Sheet by these methods. Each claims what it does to the bonds,
 // and `snap` is the only one that breaks any.
-import shading { Vec2, mix, random, sqrt, vec2 }
+import shading { Vec2, mix, random, vec2 }
 import ./lattice { BondId, Link }
+import ./rounding
 import ./tide { Pull }
 
 // Each bond can be stretched by a share of its length that's somewhere between these two.
-const least_limit: F32 = 0.036
-const greatest_limit: F32 = 0.044
+const least_limit: F32 = 0.028
+const greatest_limit: F32 = 0.034
 
 // A stiffer sheet passes its load on sooner, but a much stiffer one would shake itself apart.
 const stiffness: F32 = 0.16
 const speed_kept: F32 = 0.965
 
-// A wedge stretches a bond by this share of its length, however it was being pressed before.
-const wedge_stretch: F32 = 0.1
+// A wedge stretches a bond by this share of its length, however it was being pressed before. A
+// much harder blow would take the next bonds past their limits too.
+const wedge_stretch: F32 = 0.04
 
 // `grip` is how hard the bond tugs for each unit that its ends have parted.
 data Bond { link: Link, limit: F32, grip: F32 }
@@ -85,8 +87,8 @@ export fn Sheet.parting(self, bond: BondId) -> Vec2 {
 
 spec fn length_of(x: F64, y: F64) -> F64 { (x * x + y * y).sqrt() }
 
-// A bond is stretched by pulling its ends apart or sideways, but not by pressing them together.
-// The result is a share of its length.
+// A bond is only stretched by making it longer, and not by turning or pressing it. The result is a
+// share of its length at rest.
 pub fn stretch_of(span: Vec2, parting: Vec2) -> F32 {
   spec rest = length_of(F64(span.x), F64(span.y))
   spec now = length_of(F64(span.x) + F64(parting.x), F64(span.y) + F64(parting.y))
@@ -96,8 +98,14 @@ pub fn stretch_of(span: Vec2, parting: Vec2) -> F32 {
   // It's how much longer the bond is than at rest, to within a 250th of any bond's limit.
   claim if is_in_range { (F64(result) - max(now / rest - 1, 0)).abs() <= 1e-4 }
 
-  (apart, sideways) = (max(span.dot(parting), 0), span.cross(parting))
-  sqrt(apart * apart + sideways * sideways) / span.length_squared()
+  stretched = span + parting
+  proof if is_in_range {
+    (x, y) = (F64(span.x) + F64(parting.x), F64(span.y) + F64(parting.y))
+    rounding.length_stays_near(stretched.x, stretched.y, x, y)
+    rounding.share_stays_near(stretched.length(), span.length(), now, rest)
+  }
+
+  max(stretched.length() / span.length() - 1, 0)
 }
 
 export fn Sheet.stretch(self, bond: BondId) -> F32 {
@@ -171,6 +179,11 @@ export fn Sheet.mend(edit self, bond: BondId) {
   claim identical(@bonds, old @bonds)
 
   @is_whole[bond] = true
+}
+
+// Whether any of the bonds that `bond_ahead` could find from here is past its limit.
+export fn Sheet.may_give_near(self, at: Vec2) -> Bool {
+  lattice.bonds_near(at).any(bond => @is_whole[bond] and @is_past_limit(bond))
 }
 
 pub data Obstacle { bond: BondId, distance: F32 }

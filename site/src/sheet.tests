@@ -61,23 +61,23 @@ test "the loads that are drawn tell slack, overstretched and broken bonds apart"
   }
 }
 
-test "every limit is from 3.6% to 4.4%, and a wedge can take any bond past it" {
+test "every limit is from 2.8% to 3.4%, and a wedge can take any bond past it" {
   var sheet = Sheet()
   sheet.flex(Pull { axis: vec2(0.6, 0.8), strain: 0.03 })
   for bond in 0..lattice.bond_count {
-    expect 0.036 <= sheet.bonds[bond].limit <= 0.044
+    expect 0.028 <= sheet.bonds[bond].limit <= 0.034
     sheet.wedge(bond)
-    expect (measured_stretch(sheet, bond) - 0.1).abs() < 1e-5 and sheet.snap(bond)
+    expect (measured_stretch(sheet, bond) - 0.04).abs() < 1e-5 and sheet.snap(bond)
   }
 }
 
 test "of two bonds that are stretched alike, only the one that's past its own limit breaks" {
   var sheet = Sheet()
-  weak = sheet.bonds.find_where(bond => bond.limit < 0.038) else panic("no bond is weak")
-  strong = sheet.bonds.find_where(bond => bond.limit > 0.042) else panic("no bond is strong")
+  weak = sheet.bonds.find_where(bond => bond.limit < 0.03) else panic("no bond is weak")
+  strong = sheet.bonds.find_where(bond => bond.limit > 0.032) else panic("no bond is strong")
   for bond in [weak, strong] {
-    sheet.pull = Pull { axis: sheet.bonds[bond].link.span.normalize_or_zero(), strain: 0.04 }
-    expect (sheet.stretch(bond) - 0.04).abs() < 0.0001
+    sheet.pull = Pull { axis: sheet.bonds[bond].link.span.normalize_or_zero(), strain: 0.031 }
+    expect (sheet.stretch(bond) - 0.031).abs() < 0.0001
     expect sheet.snap(bond) == (bond == weak)
   }
 }
