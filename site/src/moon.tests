@@ -1,4 +1,5 @@
-import shading { vec2 }
+import math { pi }
+import shading { sin, vec2 }
 import ./ledger { ledger_with }
 import ./openings
 import ./sheet { broken_bonds, excess_of }
@@ -53,6 +54,36 @@ test "each bond that the tide breaks is longer than its limit allows" {
   }
 
   expect broken > 40
+}
+
+// Each crack is stepped by hand, to see the sheet just as its tip does.
+test "the tide moves a tip along its course if the bond there gives, and never over 46° off it" {
+  set_time_limit(2m)
+  var moon = nicked(strength: each(30, 60)), straight_moves = 0, swerved_moves = 0
+  for _ in 0..3 * tide.steps_per_day {
+    moon.ledger.tick()
+    tide_now = moon.tide()
+    moon.sheet.flex(tide_now.pull())
+    for edit cut in moon.cracks {
+      from = cut.tip
+      course = if cut.drive is :tide(side) { crack.course(tide_now, from, side) } else { none }
+      ahead = if course is some(way) { moon.sheet.bond_ahead(from, way) } else { none }
+      gives = ahead is some(obstacle) and moon.sheet.is_past_limit(obstacle.bond)
+      cut.step(edit moon.sheet, edit moon.ledger, tide_now)
+
+      way = course else continue
+      move = cut.tip - from
+      if move == Vec2.zero() { continue }
+
+      // A place this far from the origin is rounded by up to 0.00001.
+      most_degrees: F32 = if gives { 0 } else { 46 }
+      expect way.cross(move).abs() <= move.length() * sin(most_degrees * pi / 180) + 2e-5
+      expect way.dot(move) > -2e-5
+      if gives { straight_moves += 1 } else { swerved_moves += 1 }
+    }
+  }
+
+  expect straight_moves > 100 and swerved_moves > 100
 }
 
 test "a nick is cut to its full length, wherever it's made" {
