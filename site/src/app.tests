@@ -64,6 +64,27 @@ test "cracks run with glinting tips, and stop when the slider takes the tide awa
   expect visit.twin.cracks.all(crack => visit.color_at(crack.tip).r < 230)
 }
 
+// Waits for the page to say something else about its cracks.
+fn next_crack_words(visit: Visit) -> Text {
+  before = visit.crack_words()
+  expect becomes_true(20s, () => visit.crack_words() != before)
+  visit.crack_words()
+}
+
+test "the page opens on three cracks, and a tap makes one, which runs, rests and heals" {
+  set_time_limit(20m)
+  var visit = Visit()
+  expect visit.crack_words() == "3 cracks running"
+
+  visit.tab.set_gpu_drawing(false)
+  visit.set_tide(0)
+  expect becomes_true(20s, () => visit.crack_words() == "No open cracks")
+  visit.touch([clearing])
+  for words in ["1 crack running", "1 crack at rest", "No open cracks"] {
+    expect next_crack_words(visit) == words
+  }
+}
+
 test "water turns to ice while time runs, and the two always add up to the same total" {
   set_time_limit(20m)
   var visit = Visit()

@@ -18,3 +18,5 @@ test "the tide is named for the time of day" {
 expect reading_at(0).crack_words() == "No open cracks"
 expect reading_at(0, open: 3).crack_words() == "3 cracks at rest"
 expect reading_at(0, open: 3, running: 1).crack_words() == "1 crack running"
+
+expect Reading(history.old_moon()).crack_words() == "3 cracks running"

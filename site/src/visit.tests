@@ -124,6 +124,8 @@ pub fn Visit.zoom_in_on(edit self, place: Vec2) {
 
 pub fn Visit.report(self) -> Text { @tab.texts(css(".report")).join("") }
 
+pub fn Visit.crack_words(self) -> Text { @report().split_text(" · ").list()[2] }
+
 // The number at the start of an element's text.
 pub fn Visit.figure(self, selector: Str) -> Int {
   text = @tab.texts(css(selector)).join("")
