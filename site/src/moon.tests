@@ -299,7 +299,7 @@ type Act =
 fn crowded(x: u8, y: u8) -> Vec2 { vec2(F32(x), F32(y)) / 8 - 10 }
 
 // Ages the cracks without stepping the springs, which are nearly all of a step's cost.
-fn skip(edit moon: Moon, steps: Int) {
+pub fn skip(edit moon: Moon, steps: Int) {
   for _ in 0..steps { moon.ledger.tick() }
 }
 

@@ -1,3 +1,8 @@
+import shading { vec2 }
+import ./lattice
+import ./moon { skip }
+import ./sheet { broken_bonds }
+
 fn reading_at(hour: F32, open: Int = 0, running: Int = 0) -> Reading {
   Reading {
     day: 1,
@@ -20,3 +25,39 @@ expect reading_at(0, open: 3).crack_words() == "3 cracks at rest"
 expect reading_at(0, open: 3, running: 1).crack_words() == "1 crack running"
 
 expect Reading(history.old_moon()).crack_words() == "3 cracks running"
+
+// Each cut has a strip of the shell to itself, so the sheet alone tells how many are open.
+fn broken_strips(moon: Moon) -> Int {
+  strips = broken_bonds(moon.sheet).map(bond => lattice.link_of(bond).from % lattice.columns / 45)
+  Set.of(strips).size
+}
+
+data Cut { is_nick: Bool, length: u8, wait: u8 }
+
+test "each nick or scratch counts once, from when it's cut until its last bond has mended" (
+  cuts: [Cut; 3],
+) {
+  set_time_limit(5m)
+  var moon = Moon(1)
+  moon.strength = 0
+  for strip, cut in cuts {
+    at = vec2(F32(strip) * 45 + 22, 30)
+    if cut.is_nick {
+      moon.touch(:nick(at))
+    } else {
+      moon.touch(:start_scratch(at, at + vec2(0, 3 + F32(cut.length % 12))))
+      moon.touch(:let_go)
+    }
+
+    for _ in 0..5 { moon.step() }
+    expect Reading(moon).running == 1
+
+    for _ in 0..35 { moon.step() }
+    skip(edit moon, 30 + Int(cut.wait) * 10)
+    expect Reading(moon).running == 0
+    for _ in 0..15 {
+      for _ in 0..3 { moon.step() }
+      expect Reading(moon).open == broken_strips(moon)
+    }
+  }
+}
