@@ -51,8 +51,8 @@ test "cracks run with glinting tips, and stop when the slider takes the tide awa
   set_time_limit(20m)
   var visit = Visit()
   visit.run(0.25)
-  expect visit.report() == "Day 1 · High tide · 6 cracks running"
-  expect visit.twin.cracks.all(crack => visit.color_at(crack.tip).r > 240)
+  expect visit.report() == "Day 1 · High tide · 3 cracks running"
+  expect visit.twin.open_ends().all(end => visit.color_at(end.tip).r > 240)
 
   // The dial's moon is stretched the way that the ice is, which is nearly up and down.
   dial = visit.tab.bounding_box(css(".dial ellipse"))
@@ -60,15 +60,8 @@ test "cracks run with glinting tips, and stop when the slider takes the tide awa
 
   visit.set_tide(0)
   visit.run(0.1)
-  expect visit.tab.is_visible("0%") and visit.report() == "Day 1 · No tide · 6 cracks at rest"
-  expect visit.twin.cracks.all(crack => visit.color_at(crack.tip).r < 230)
-}
-
-// Waits for the page to say something else about its cracks.
-fn next_crack_words(visit: Visit) -> Text {
-  before = visit.crack_words()
-  expect becomes_true(20s, () => visit.crack_words() != before)
-  visit.crack_words()
+  expect visit.tab.is_visible("0%") and visit.report() == "Day 1 · No tide · 3 cracks at rest"
+  expect visit.twin.open_ends().all(end => visit.color_at(end.tip).r < 230)
 }
 
 test "the page opens on three cracks, and a tap makes one, which runs, rests and heals" {
@@ -80,9 +73,14 @@ test "the page opens on three cracks, and a tap makes one, which runs, rests and
   visit.set_tide(0)
   expect becomes_true(20s, () => visit.crack_words() == "No open cracks")
   visit.touch([clearing])
-  for words in ["1 crack running", "1 crack at rest", "No open cracks"] {
-    expect next_crack_words(visit) == words
+  var said = List<Text>()
+  for _ in 0..90 {
+    wait(100ms)
+    words = visit.crack_words()
+    if said.last() != words { said.push(words) }
   }
+
+  expect said == ["1 crack running", "1 crack at rest", "No open cracks"]
 }
 
 test "water turns to ice while time runs, and the two always add up to the same total" {
@@ -98,7 +96,7 @@ test "water turns to ice while time runs, and the two always add up to the same 
 
   visit.tab.click("Pause")
   visit.run(0.82)
-  expect visit.report() == "Day 2 · Slack tide · 6 cracks at rest"
+  expect visit.report() == "Day 2 · Slack tide · 3 cracks at rest"
   expect visit.figure(".ice") - ice == water - visit.figure(".water") > 0
   expect visit.figure(".water") == visit.twin.ledger.reserve
   expect visit.tab.has_text(css(".balance"), "= 27,000")
@@ -132,8 +130,9 @@ test "up close, a slack bond is blue, one past its limit is gold, and a broken o
   visit.run(0.2)
 
   loads = visit.twin.sheet.loads()
-  crack = visit.twin.cracks.min_by(crack => (crack.tip - vec2(52, 56)).length()) else panic("none")
-  near = lattice.bonds_near(crack.tip).filter(bond => lattice.link_of(bond).span.length() > 0.9)
+  nearest =
+    visit.twin.open_ends().min_by(end => (end.tip - vec2(52, 56)).length()) else panic("none")
+  near = lattice.bonds_near(nearest.tip).filter(bond => lattice.link_of(bond).span.length() > 0.9)
   slack = near.first_where(bond => 0 < loads[bond] < 0.6) else panic("no bond is slack")
   strained = near.first_where(bond => loads[bond] > 1.2) else panic("no bond is strained")
   broken = near.first_where(bond => loads[bond] < 0) else panic("no bond is broken")
@@ -151,7 +150,7 @@ test "in the eclipse, open water glows and geysers stand over it" {
   set_time_limit(20m)
   var visit = Visit()
   visit.run(0.79)
-  expect visit.twin.cracks.all(crack => visit.color_at(crack.openings[5].seam.to).b > 200)
+  expect visit.twin.open_ends().all(end => visit.color_at(end.openings[5].seam.to).b > 200)
 
   vents = geysers.vents(visit.twin)
   shining = vents.count(vent => visit.color_at(vent.at - vec2(0, 3)).g > 150)
@@ -179,7 +178,7 @@ test "a thaw wets the ice, melts a ridge away, and returns its water" {
     .any(color => color.r < 80)
 
   visit.run(0.25)
-  expect is_ice(visit.color_at(place)) and visit.report().contains("6 cracks")
+  expect is_ice(visit.color_at(place)) and visit.report().contains("3 cracks")
 }
 
 test "the keys work the switches, and the page fits a phone" {
@@ -230,14 +229,14 @@ test "two fingers zoom without cutting the ice, and Enter nicks it" {
   tab.finger_move(canvas, 430, 400, finger: 1)
   tab.finger_up(finger: 1)
   visit.run(0.2)
-  expect visit.report().contains("6 cracks")
+  expect visit.report().contains("3 cracks")
 
   // The zoom has carried every glint away from where it would have been.
-  expect visit.twin.cracks.all(crack => visit.color_at(crack.tip).r < 240)
+  expect visit.twin.open_ends().all(end => visit.color_at(end.tip).r < 240)
 
   tab.press_in(canvas, "enter")
   visit.run(0.02)
-  expect visit.report().contains("8 cracks")
+  expect visit.report().contains("4 cracks")
 }
 
 test "the moon outlasts the loss of the GPU" {

@@ -1,4 +1,5 @@
-// A crack has one tip, which breaks the bonds that it meets, and a trail of openings, which freeze.
+// A crack grows both ways from where it began. Each of its two ends has a tip, which breaks the
+// bonds that it meets, and a trail of openings, which freeze.
 import random { Rng }
 import shading { Vec2, direction, mix, noise, smoothstep }
 import ./lattice { BondId }
@@ -16,7 +17,7 @@ const steps_to_freeze = 70
 // Bonds are closer together than this, so only a tip in open water goes so far without meeting one.
 const longest_seam: F32 = 3
 
-// A crack that hasn't moved for this long freezes shut.
+// An end that hasn't moved for this long freezes shut.
 const patience = tide.steps_per_day * 3 / 2
 
 // A crack runs square to the pull, so it has two ways to go.
@@ -62,9 +63,41 @@ pub fn course(tide: Tide, at: Vec2, side: Side) -> Vec2 {
 
 pub data Opening { bond: BondId, seam: Seam, opened_at: Int }
 
+// The head of a scratch is the end that follows the hand. A nick's two ends are alike.
+pub type Crack { pub readonly head: End, pub readonly tail: End }
+
+pub fn Crack.new(at: Vec2, head: Drive, tail: Drive, nature: Nature, now: Int) -> Crack {
+  Crack { head: End(at, head, nature, now), tail: End(at, tail, nature, now) }
+}
+
+pub fn Crack.is_running(self, now: Int) -> Bool { @head.is_running(now) or @tail.is_running(now) }
+
+pub fn Crack.is_healed(self) -> Bool { @head.is_healed() and @tail.is_healed() }
+
+pub fn Crack.open_ends(self) -> List<End> { [@head, @tail].filter(end => not end.is_healed()) }
+
+pub fn Crack.open_end_count(self) -> Int {
+  (if @head.is_healed() { 0 } else { 1 }) + (if @tail.is_healed() { 0 } else { 1 })
+}
+
+pub spec fn Crack.is_forced(self) -> Bool { @head.is_forced() or @tail.is_forced() }
+
+pub spec fn Crack.will_mend(self, bond: BondId) -> Bool {
+  @head.will_mend(bond) or @tail.will_mend(bond)
+}
+
+pub fn Crack.step(edit self, edit sheet: Sheet, edit ledger: Ledger, tide: Tide) {
+  @head.step(edit sheet, edit ledger, tide)
+  @tail.step(edit sheet, edit ledger, tide)
+}
+
+pub fn Crack.lead(edit self, from: Vec2, to: Vec2) { @head.lead(from, to) }
+
+pub fn Crack.let_go(edit self) { @head.let_go() }
+
 // `last` is the newest seam. It ends at the last bond that the tip broke, or trails the tip through
 // open water.
-pub type Crack {
+pub type End {
   pub readonly tip: Vec2,
   pub readonly drive: Drive,
   pub readonly openings: List<Opening> = [],
@@ -72,27 +105,27 @@ pub type Crack {
   nature: Nature,
   moved_at: Int,
 }
-  // Nothing sets a spent crack going again.
+  // Nothing sets a spent end going again.
   claim every pub method {
     if old @drive is :spent { @drive is :spent }
   }
 
-pub fn Crack.new(at: Vec2, drive: Drive, nature: Nature, now: Int) -> Crack {
-  Crack { tip: at, drive, last: Seam { from: at, to: at }, nature, moved_at: now }
+fn End.new(at: Vec2, drive: Drive, nature: Nature, now: Int) -> End {
+  End { tip: at, drive, last: Seam { from: at, to: at }, nature, moved_at: now }
 }
 
-pub fn Crack.is_running(self, now: Int) -> Bool { now - @moved_at < 30 }
+pub fn End.is_running(self, now: Int) -> Bool { now - @moved_at < 30 }
 
-pub fn Crack.is_healed(self) -> Bool { @drive is :spent and @openings.is_empty() }
+fn End.is_healed(self) -> Bool { @drive is :spent and @openings.is_empty() }
 
 // Whether it's a nick or a scratch that's still being cut.
-pub spec fn Crack.is_forced(self) -> Bool { @drive is :wedge(_) | :hand(_) }
+spec fn End.is_forced(self) -> Bool { @drive is :wedge(_) | :hand(_) }
 
-pub spec fn Crack.will_mend(self, bond: BondId) -> Bool {
+spec fn End.will_mend(self, bond: BondId) -> Bool {
   any opening in @openings { opening.bond == bond }
 }
 
-pub fn Crack.step(edit self, edit sheet: Sheet, edit ledger: Ledger, tide: Tide) {
+pub fn End.step(edit self, edit sheet: Sheet, edit ledger: Ledger, tide: Tide) {
   spec before = old ledger
 
   // It freezes at most one speck, which goes on top of the others.
@@ -150,7 +183,7 @@ pub fn Crack.step(edit self, edit sheet: Sheet, edit ledger: Ledger, tide: Tide)
 
 // The tip only moves while the bond ahead of it is stretched past its limit. A stronger tide
 // moves it faster, which makes wider arcs.
-fn Crack.run(edit self, tide: Tide, side: Side, edit sheet: Sheet, now: Int) {
+fn End.run(edit self, tide: Tide, side: Side, edit sheet: Sheet, now: Int) {
   (heading, ahead) = way_on(sheet, @tip, course(tide, @tip, side)) else return
   stride = min(@nature.pace * mix(0.4, 1.4, F32(tide.strength) / 100), ahead.distance)
   @nature.reach -= stride
@@ -178,7 +211,7 @@ fn way_on(sheet: Sheet, at: Vec2, straight: Vec2) -> (Vec2, Obstacle)? {
 
 // Takes one stride toward a goal, wedging apart a bond that's in the way. Returns whether the tip
 // was already there.
-fn Crack.force_toward(edit self, goal: Vec2, edit sheet: Sheet, now: Int) -> Bool {
+fn End.force_toward(edit self, goal: Vec2, edit sheet: Sheet, now: Int) -> Bool {
   stride: F32 = 0.5
   if (goal - @tip).length() < stride { return true }
 
@@ -194,7 +227,7 @@ fn Crack.force_toward(edit self, goal: Vec2, edit sheet: Sheet, now: Int) -> Boo
   false
 }
 
-fn Crack.move_by(edit self, offset: Vec2, now: Int) {
+fn End.move_by(edit self, offset: Vec2, now: Int) {
   @tip += offset
   @moved_at = now
 
@@ -205,19 +238,19 @@ fn Crack.move_by(edit self, offset: Vec2, now: Int) {
   }
 }
 
-fn Crack.open(edit self, bond: BondId, edit sheet: Sheet, now: Int) {
+fn End.open(edit self, bond: BondId, edit sheet: Sheet, now: Int) {
   if not sheet.snap(bond) { return }
   @last = @nature.seam_after(@last, @tip)
   @openings.push(Opening { bond, seam: @last, opened_at: now })
 }
 
 // The tide carries the crack on to whichever side it was already going.
-fn Crack.leave_to(edit self, tide: Tide) {
+fn End.leave_to(edit self, tide: Tide) {
   goes_right = direction(tide.bearing).cross(@last.to - @last.from) >= 0
   @drive = :tide(if goes_right { :right } else { :left })
 }
 
-fn Crack.freeze_oldest(edit self, edit sheet: Sheet, edit ledger: Ledger) {
+fn End.freeze_oldest(edit self, edit sheet: Sheet, edit ledger: Ledger) {
   // An opening only closes by taking one speck of water from the reserve.
   claim old @openings.size - @openings.size == old ledger.reserve - ledger.reserve
 
@@ -231,13 +264,13 @@ fn Crack.freeze_oldest(edit self, edit sheet: Sheet, edit ledger: Ledger) {
   }
 }
 
-// These two do nothing to a crack that isn't in the viewer's hand.
-pub fn Crack.lead(edit self, from: Vec2, to: Vec2) {
+// These two do nothing to an end that isn't in the viewer's hand.
+pub fn End.lead(edit self, from: Vec2, to: Vec2) {
   // The tip may lag far behind, so a move is measured from where the hand was. That's about `from`,
   // though the camera may since have gone once around the shell.
   if @drive is :hand(goal) { @drive = :hand(goal + lattice.way(goal, from) + (to - from)) }
 }
 
-pub fn Crack.let_go(edit self) {
+pub fn End.let_go(edit self) {
   if @drive is :hand(goal) { @drive = :wedge(goal) }
 }

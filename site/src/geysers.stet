@@ -22,8 +22,8 @@ fn vigor(tide: Tide) -> F32 {
 pub fn vents(moon: Moon) -> List<Vent> {
   if vigor(moon.tide()) == 0 { return [] }
 
-  moon.cracks
-    .flat_map(crack => crack.openings.filter(opening => opening.bond % 11 == 0))
+  moon.open_ends()
+    .flat_map(end => end.openings.filter(opening => opening.bond % 11 == 0))
     .map(opening => Vent { at: opening.seam.to, seed: u16(opening.bond) })
 }
 

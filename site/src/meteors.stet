@@ -11,7 +11,8 @@ pub const steps_to_fade = 4 * tide.steps_per_day
 // Meteors land in a box of this size, around the place that the viewer is looking at.
 const spread = vec2(130, 52)
 
-const enough_cracks = 12
+// None is launched while this many ends of cracks are open.
+const enough_ends = 12
 const chance_per_step = 0.004
 
 // `age` counts the steps since it landed, and is negative while it falls.
@@ -21,8 +22,8 @@ pub type Shower { pub readonly meteors: List<Meteor> = [] }
 
 pub fn Shower.new() -> Shower { Shower {} }
 
-pub fn Shower.maybe_launch(edit self, aim: Vec2, open_cracks: Int, edit rng: Rng) {
-  if open_cracks < enough_cracks and rng.chance(chance_per_step) {
+pub fn Shower.maybe_launch(edit self, aim: Vec2, open_ends: Int, edit rng: Rng) {
+  if open_ends < enough_ends and rng.chance(chance_per_step) {
     (x, y) = rng.float32_pair()
     @meteors.push(Meteor { at: aim + (vec2(x, y) - 0.5) * spread, age: -steps_to_fall })
   }

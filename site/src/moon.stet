@@ -1,7 +1,7 @@
 // The whole simulation, with nothing in it about drawing: the sheet, its cracks and its water.
 import random { Rng }
 import shading { Vec2, direction }
-import ./crack { Crack, Nature }
+import ./crack { Crack, End, Nature }
 import ./lattice { BondId }
 import ./ledger { Ledger }
 import ./meteors { Shower }
@@ -45,13 +45,19 @@ pub fn Moon.new(seed: Int, take ledger: Ledger = Ledger()) -> Moon {
 
 pub fn Moon.tide(self) -> Tide { Tide(@ledger.now, @strength) }
 
+// The ends of its cracks that haven't healed yet.
+pub fn Moon.open_ends(self) -> List<End> { @cracks.flat_map(crack => crack.open_ends()) }
+
+fn Moon.open_end_count(self) -> Int { @cracks.sum(crack => crack.open_end_count()) }
+
 pub fn Moon.step(edit self) {
   spec before = old @ledger
   spec sunk = max(ledger.low_reserve - before.reserve, 0)
   spec kept = before.ridges.size - sunk
 
-  // The reserve is brought up to its low mark, and then each crack takes at most one speck of it.
-  claim @ledger.reserve >= max(before.reserve, 1000) - old @cracks.size
+  // The reserve is brought up to its low mark, and then each open end takes at most one speck of
+  // it.
+  claim @ledger.reserve >= max(before.reserve, 1000) - (old self).open_end_count()
 
   // Only the oldest ridge specks sink for that, and whatever freezes goes on top of the rest.
   claim @ledger.now == before.now + 1 and @ledger.ridges.size >= kept
@@ -77,7 +83,7 @@ pub fn Moon.step(edit self) {
   for edit crack in @cracks { crack.step(edit @sheet, edit @ledger, tide_now) }
   @cracks.retain(crack => not crack.is_healed())
 
-  if @meteor_aim is some(aim) { @shower.maybe_launch(aim, @cracks.size, edit @rng) }
+  if @meteor_aim is some(aim) { @shower.maybe_launch(aim, @open_end_count(), edit @rng) }
   for at in @shower.step() { @nick(at) }
 
   for edit thaw in @thaws { thaw.age += 1 }
@@ -107,19 +113,18 @@ pub fn Moon.touch(edit self, touch: Touch) {
   }
 }
 
-// Wedges open a short slit, across the day's strongest pull. Each of its ends is a crack.
+// Wedges open a short slit, across the day's strongest pull.
 pub fn Moon.nick(edit self, at: Vec2) {
   half = direction(@tide().bearing).perpendicular() * nick_reach
   nature = Nature.random(edit @rng)
-  for goal in [at + half, at - half] { @cracks.push(Crack(at, :wedge(goal), nature, @ledger.now)) }
+  @cracks.push(Crack(at, :wedge(at + half), :wedge(at - half), nature, @ledger.now))
 }
 
 // One end of a scratch follows the hand, and the other is left to the tide.
 fn Moon.start_scratch(edit self, from: Vec2, toward: Vec2) {
   behind = from - (toward - from).normalize_or_zero() * 2
   nature = Nature.random(edit @rng)
-  @cracks.push(Crack(from, :hand(toward), nature, @ledger.now))
-  @cracks.push(Crack(from, :wedge(behind), nature, @ledger.now))
+  @cracks.push(Crack(from, :hand(toward), :wedge(behind), nature, @ledger.now))
 }
 
 fn Moon.warm(edit self, thaw: Thaw) {

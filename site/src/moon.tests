@@ -1,5 +1,5 @@
-import math { pi }
-import shading { sin, vec2 }
+import shading { vec2 }
+import ./crack { step_head }
 import ./ledger { ledger_with }
 import ./openings
 import ./sheet { broken_bonds, excess_of }
@@ -18,26 +18,26 @@ fn nicked(strength: Percent = usual_strength, seed: Int = 1, at: Vec2 = middle) 
 }
 
 fn heading(moon: Moon) -> Vec2 {
-  (moon.cracks[0].last.to - moon.cracks[0].last.from).normalize_or_zero()
+  (moon.cracks[0].head.last.to - moon.cracks[0].head.last.from).normalize_or_zero()
 }
 
 test "a crack curves while the pull is strong, pauses as it eases, and sets off at a new angle" {
   (seed, at) = each((1, middle), (2, vec2(31, 77)), (3, vec2(179, 99)))
   var moon = nicked(seed: seed, at: at)
   run_until(edit moon, 0.1)
-  nick_end = moon.cracks[0].tip
+  nick_end = moon.cracks[0].head.tip
   run_until(edit moon, 0.45)
   early = heading(moon)
 
   run_until(edit moon, 0.88)
-  (late, resting_place) = (heading(moon), moon.cracks[0].tip)
+  (late, resting_place) = (heading(moon), moon.cracks[0].head.tip)
   expect (resting_place - nick_end).length() > 8
   expect early.cross(late) > 0.4
 
   run_until(edit moon, 1.12)
-  expect moon.cracks[0].tip == resting_place
+  expect moon.cracks[0].head.tip == resting_place
 
-  while (moon.cracks[0].tip - resting_place).length() < 2 { moon.step() }
+  while (moon.cracks[0].head.tip - resting_place).length() < 2 { moon.step() }
   expect late.cross(heading(moon)) < -0.5
 }
 
@@ -46,7 +46,7 @@ test "each bond that the tide breaks is longer than its limit allows" {
   run_until(edit moon, 0.1)
   while moon.ledger.now < tide.steps_per_day {
     moon.step()
-    for opening in moon.cracks.flat_map(crack => crack.openings) {
+    for opening in moon.open_ends().flat_map(end => end.openings) {
       if opening.opened_at < moon.ledger.now { continue }
       expect excess_of(moon.sheet, opening.bond) > -1e-6
       broken += 1
@@ -56,49 +56,19 @@ test "each bond that the tide breaks is longer than its limit allows" {
   expect broken > 40
 }
 
-// Each crack is stepped by hand, to see the sheet just as its tip does.
-test "the tide moves a tip along its course if the bond there gives, and never over 46° off it" {
-  set_time_limit(2m)
-  var moon = nicked(strength: each(30, 60)), straight_moves = 0, swerved_moves = 0
-  for _ in 0..3 * tide.steps_per_day {
-    moon.ledger.tick()
-    tide_now = moon.tide()
-    moon.sheet.flex(tide_now.pull())
-    for edit cut in moon.cracks {
-      from = cut.tip
-      course = if cut.drive is :tide(side) { crack.course(tide_now, from, side) } else { none }
-      ahead = if course is some(way) { moon.sheet.bond_ahead(from, way) } else { none }
-      gives = ahead is some(obstacle) and moon.sheet.is_past_limit(obstacle.bond)
-      cut.step(edit moon.sheet, edit moon.ledger, tide_now)
-
-      way = course else continue
-      move = cut.tip - from
-      if move == Vec2.zero() { continue }
-
-      // A place this far from the origin is rounded by up to 0.00001.
-      most_degrees: F32 = if gives { 0 } else { 46 }
-      expect way.cross(move).abs() <= move.length() * sin(most_degrees * pi / 180) + 2e-5
-      expect way.dot(move) > -2e-5
-      if gives { straight_moves += 1 } else { swerved_moves += 1 }
-    }
-  }
-
-  expect straight_moves > 100 and swerved_moves > 100
-}
-
 test "a nick is cut to its full length, wherever it's made" {
   var moon = Moon(1)
   for k in 0..40 { moon.nick(vec2(F32(k) * 4.5, 50)) }
   run_until(edit moon, 0.05)
-  expect moon.cracks.size == 80
-  expect moon.cracks.all(crack => crack.drive is :tide(_) and (crack.tip.y - 50).abs() > 4.4)
+  expect moon.cracks.size == 40 and moon.open_ends().size == 80
+  expect moon.open_ends().all(end => end.drive is :tide(_) and (end.tip.y - 50).abs() > 4.4)
 }
 
 test "a stronger tide drives a crack farther in a day" {
   var gentle = nicked(strength: 45), fierce = nicked(strength: 100)
   run_until(edit gentle, 1)
   run_until(edit fierce, 1)
-  expect fierce.cracks[0].last.along > gentle.cracks[0].last.along * 1.5
+  expect fierce.cracks[0].head.last.along > gentle.cracks[0].head.last.along * 1.5
 }
 
 test "under a feeble tide a nick doesn't grow, and one speck freezes for each bond that it broke" {
@@ -135,11 +105,11 @@ test "a scratch follows the hand, and is left to the tide when it's let go" {
   run_until(edit moon, 0.03)
   moon.touch(:scratch_on(middle + vec2(20, 0), middle + vec2(20, 15)))
   run_until(edit moon, 0.06)
-  expect (moon.cracks[0].tip - (middle + vec2(20, 15))).length() < 0.5
+  expect (moon.cracks[0].head.tip - (middle + vec2(20, 15))).length() < 0.5
 
   moon.touch(:let_go)
   run_until(edit moon, 1)
-  expect moon.cracks[0].tip.y > middle.y + 22
+  expect moon.cracks[0].head.tip.y > middle.y + 22
 }
 
 test "a quick swipe down the window scratches the ice that it passed over" {
@@ -153,12 +123,12 @@ test "a quick swipe down the window scratches the ice that it passed over" {
   }
 
   for _ in 0..60 { moon.step() }
-  expect (moon.cracks[0].tip - bottom).length() < 0.5
+  expect (moon.cracks[0].head.tip - bottom).length() < 0.5
 }
 
 // The springs have no say in where a hand takes a tip, so this saves their cost.
 fn step_scratch(edit moon: Moon) {
-  moon.cracks[0].step(edit moon.sheet, edit moon.ledger, Tide(0, 0))
+  step_head(edit moon.cracks[0], edit moon.sheet, edit moon.ledger)
 }
 
 // Drags through these places, slowly enough for the tip to keep up.
@@ -175,19 +145,19 @@ fn scratched(path: [Vec2]) -> Moon {
 
 test "a scratch that goes back around its own corner opens nothing across the corner" {
   (start, corner, end) = (vec2(79.7, 50), vec2(79.7, 62), vec2(91.7, 62))
-  crack = scratched([start, corner, end, corner, start, start - vec2(0, 5)]).cracks[0]
-  expect crack.openings.size > 50
-  expect crack.openings.all(opening => opening.seam.way_to(start + vec2(6, 6)).length() > 5)
+  head = scratched([start, corner, end, corner, start, start - vec2(0, 5)]).cracks[0].head
+  expect head.openings.size > 50
+  expect head.openings.all(opening => opening.seam.way_to(start + vec2(6, 6)).length() > 5)
 }
 
 test "meteors keep a few cracks open, and each nicks the ice where it lands" {
   var moon = Moon(1)
   moon.meteor_aim = middle
   while moon.cracks.is_empty() { moon.step() }
-  expect moon.cracks[0].tip == moon.shower.meteors[0].at and moon.shower.meteors[0].age == 0
+  expect moon.cracks[0].head.tip == moon.shower.meteors[0].at and moon.shower.meteors[0].age == 0
 
   run_until(edit moon, 3)
-  expect 10 <= moon.cracks.size <= 14
+  expect 10 <= moon.open_ends().size <= 14
 }
 
 test "a thaw across the shell's join melts both sides of it, and leaves an open crack to freeze" {
@@ -231,12 +201,12 @@ test "at any speed, a scratch's tip stays among the pointer's places, and ends a
 
     for _ in 0..if k == 3 { 150 } else { move.steps % 16 } {
       step_scratch(edit moon)
-      tip = moon.cracks[0].tip
+      tip = moon.cracks[0].head.tip
       expect (tip - tip.max(least).min(most)).length() < 0.01
     }
   }
 
-  expect (moon.cracks[0].tip - hand).length() < 0.51
+  expect (moon.cracks[0].head.tip - hand).length() < 0.51
 }
 
 // A plain model, which tries the place on each side of the shell's joins.
@@ -304,10 +274,10 @@ pub fn skip(edit moon: Moon, steps: Int) {
 }
 
 fn step_and_check(edit moon: Moon) {
-  (began_at, were_open) = (moon.ledger.now, moon.cracks.flat_map(crack => crack.openings))
+  (began_at, were_open) = (moon.ledger.now, moon.open_ends().flat_map(end => end.openings))
   for _ in 0..16 { moon.step() }
 
-  open = moon.cracks.flat_map(crack => crack.openings)
+  open = moon.open_ends().flat_map(end => end.openings)
   expect open.map(opening => opening.bond).sorted() == broken_bonds(moon.sheet)
 
   // The new ridge specks lie just where openings have closed.

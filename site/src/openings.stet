@@ -12,12 +12,12 @@ pub data Gap { seam: Seam, gape: F32 }
 // A gap is as wide as its bond's specks have really parted, so cracks breathe with the tide.
 pub fn gaps(moon: Moon) -> List<Gap> {
   var all = List<Gap>()
-  for crack in moon.cracks {
+  for end in moon.open_ends() {
     var gape: F32 = 0.05
-    all.push(Gap { seam: Seam { from: crack.last.to, to: crack.tip }, gape })
+    all.push(Gap { seam: Seam { from: end.last.to, to: end.tip }, gape })
 
     // Each gap is blended with those nearer the tip, which keeps the sides smooth.
-    for opening in reverse crack.openings {
+    for opening in reverse end.openings {
       gape = mix(gape, 0.14 + moon.sheet.parting(opening.bond).length() * 0.45, 0.22)
       all.push(Gap { seam: opening.seam, gape })
     }
@@ -59,7 +59,7 @@ pub fn water(texel: Rgba, scene: Scene) -> Rgba {
 
 // The tips that are on the move.
 pub fn draw_tips(edit pass: RenderPass, moon: Moon, scene: Scene) {
-  tips = moon.cracks.filter(crack => crack.is_running(moon.ledger.now)).map(crack => crack.tip)
+  tips = moon.open_ends().filter(end => end.is_running(moon.ledger.now)).map(end => end.tip)
   pass.draw_quads(
     gpu.Buffer.of(tips),
     :add,

@@ -26,6 +26,26 @@ expect reading_at(0, open: 3, running: 1).crack_words() == "1 crack running"
 
 expect Reading(history.old_moon()).crack_words() == "3 cracks running"
 
+test "a crack is running while either one of its tips moves" {
+  var moon = Moon(1)
+  moon.touch(:start_scratch(vec2(90, 50), vec2(90, 80)))
+
+  // The hand holds the head still while the tide takes the tail.
+  for _ in 0..60 { moon.step() }
+  (head, tail) = (moon.cracks[0].head.tip, moon.cracks[0].tail.tip)
+  expect Reading(moon).crack_words() == "1 crack at rest"
+  while (moon.cracks[0].tail.tip - tail).length() < 3 { moon.step() }
+  expect moon.cracks[0].head.tip == head and Reading(moon).crack_words() == "1 crack running"
+
+  // Then the tide goes, and the hand moves on.
+  moon.strength = 0
+  for _ in 0..100 { moon.step() }
+  expect Reading(moon).crack_words() == "1 crack at rest"
+  moon.touch(:scratch_on(head, head + vec2(5, 0)))
+  moon.step()
+  expect Reading(moon).crack_words() == "1 crack running"
+}
+
 // Each cut has a strip of the shell to itself, so the sheet alone tells how many are open.
 fn broken_strips(moon: Moon) -> Int {
   strips = broken_bonds(moon.sheet).map(bond => lattice.link_of(bond).from % lattice.columns / 45)

@@ -74,7 +74,7 @@ test "with Thaw on, Enter melts ridges and makes no new crack" {
   visit.tab.click("Thaw")
   visit.tab.press_in(canvas, "enter")
   visit.run(0.02)
-  expect visit.figure(".water") > water and visit.report().contains("6 cracks")
+  expect visit.figure(".water") > water and visit.report().contains("3 cracks")
 }
 
 type Tap = click | enter | held_enter
@@ -106,6 +106,6 @@ test "Enter does just what a click does, with Thaw on or off, and however long i
 
     // A click lands on a whole pixel, so it may reach a speck more or less.
     expect (visit.figure(".water") - visit.twin.ledger.reserve).abs() <= 2
-    expect visit.report().contains(if is_thawing { " 6 cracks" } else { " 8 cracks" })
+    expect visit.report().contains(if is_thawing { " 3 cracks" } else { " 4 cracks" })
   }
 }
