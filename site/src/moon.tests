@@ -1,3 +1,4 @@
+import math { tau }
 import shading { vec2 }
 import ./crack { step_head }
 import ./ledger { ledger_with }
@@ -219,6 +220,86 @@ fn distance_to_stroke(place: Vec2, from: Vec2, to: Vec2) -> F32 {
   }
 
   least
+}
+
+fn distance_to_path(place: Vec2, path: [Vec2]) -> F32 {
+  distances = List.filled_by(path.size - 1, k => distance_to_stroke(place, path[k], path[k + 1]))
+  distances.min() else panic("a path has two places")
+}
+
+// The corners of a path, and places between them that are at most `spacing` apart.
+fn places_along(path: [Vec2], spacing: F32) -> List<Vec2> {
+  var places: List<Vec2> = [path[0]]
+  for k in 1..path.size {
+    parts = ((path[k] - path[k - 1]).length() / spacing).to_int_clamped(0, 10_000) + 1
+    for part in 1..=parts {
+      places.push(path[k - 1].mix(path[k], F32(part) / F32(parts)))
+    }
+  }
+
+  places
+}
+
+// Drags along a path at an even speed, in this many steps, and lifts.
+fn drag(edit moon: Moon, path: [Vec2], steps: Int) {
+  places = places_along(path, 1)
+  moon.touch(:start_scratch(places[0], places[1]))
+  var next = 2
+  for step in 1..=steps {
+    while next < places.size * step / steps {
+      moon.touch(:scratch_on(places[next - 1], places[next]))
+      next += 1
+    }
+
+    moon.step()
+  }
+
+  moon.touch(:let_go)
+}
+
+fn tideless() -> Moon {
+  var moon = Moon(1)
+  moon.strength = 0
+  moon
+}
+
+// Each point of these paths has a ridge within 2 specks, and the other way around.
+fn expect_to_heal_along(edit moon: Moon, paths: [List<Vec2>]) {
+  run_until(edit moon, 2)
+  expect moon.cracks.is_empty()
+
+  seams = moon.ledger.ridges.map(speck => speck.seam)
+  for place in paths.flat_map(path => places_along(path, 0.25)) {
+    expect seams.any(seam => seam.way_to(place).length() <= 2)
+  }
+
+  for place in seams.flat_map(seam => [seam.from, seam.middle(), seam.to]) {
+    expect paths.any(path => distance_to_path(place, path) <= 2)
+  }
+}
+
+const zed: List<Vec2> = [vec2(60, 35), vec2(120, 35), vec2(60, 65), vec2(120, 65)]
+
+fn ring() -> List<Vec2> {
+  List.filled_by(121, k => middle + direction(F32(k) * tau / 120) * 20)
+}
+
+test "a quick Z or ring is cut within a second of the lift, and heals into just what was drawn" {
+  (path, steps) = each((zed, 30), (ring(), 15))
+  var moon = tideless()
+  drag(edit moon, path, steps)
+  for _ in 0..60 { moon.step() }
+  expect moon.open_ends().all(end => end.drive is :tide(_))
+  expect_to_heal_along(edit moon, [path])
+}
+
+test "a second scratch leaves the first to finish, and nothing opens between the two" {
+  line: List<Vec2> = [vec2(20, 80), vec2(50, 80)]
+  var moon = tideless()
+  drag(edit moon, zed, 30)
+  moon.step()
+  drag(edit moon, line, 10)
+  expect_to_heal_along(edit moon, [zed, line])
 }
 
 test "however a scratch doubles back, what it opens is on its path, and a thaw there would melt it" (
