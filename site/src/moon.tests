@@ -302,6 +302,53 @@ test "a second scratch leaves the first to finish, and nothing opens between the
   expect_to_heal_along(edit moon, [zed, line])
 }
 
+// What the viewer does next, while the scratch may still be being cut.
+type Sequel = nothing | nick | scratch | thaw
+
+test "at any speed, and whatever comes next, a scratch is cut along its whole path and in order" (
+  first: Move,
+  moves: [Move; 4],
+  sequel: Sequel,
+) {
+  path = ([first][..] + moves[..]).map(move => in_window(move.x, move.y) / 4)
+  var moon = Moon(1)
+  for k, move in moves {
+    turn = if move.has_turned { lattice.size } else { Vec2.zero() }
+    (from, to) = (path[k], path[k + 1])
+    moon.touch(if k == 0 { :start_scratch(from, to) } else { :scratch_on(from + turn, to + turn) })
+    for _ in 0..move.steps % 16 { step_scratch(edit moon) }
+  }
+
+  moon.touch(:let_go)
+  match sequel {
+    :nothing => {}
+    :nick => moon.touch(:nick(middle))
+    :scratch => {
+      moon.touch(:start_scratch(middle, middle + 1))
+      moon.touch(:scratch_on(middle + 1, middle + 9))
+    }
+    :thaw => moon.touch(:thaw(path[0], path[4]))
+  }
+
+  while moon.cracks[0].head.drive is not :tide(_) { step_scratch(edit moon) }
+  expect (moon.cracks[0].head.tip - path[4]).length() < 0.51
+
+  // The ledger's clock has stood still, so all that it cut is still open.
+  seams = moon.cracks[0].head.openings.map(opening => opening.seam)
+  places = places_along(path, 0.5)
+  var reached = 0
+  for seam in seams {
+    ahead = places[reached..].find_where(place => (place - seam.to).length() <= 2)
+    expect ahead is not none
+    reached += ahead else 0
+  }
+
+  for place in places {
+    is_near_start = (place - path[0]).length() <= 2
+    expect is_near_start or seams.any(seam => seam.way_to(place).length() <= 2)
+  }
+}
+
 test "however a scratch doubles back, what it opens is on its path, and a thaw there would melt it" (
   corners: [(u8, u8); 3],
 ) {
