@@ -4,6 +4,7 @@ import random { Rng }
 import shading { Vec2, direction, mix, noise, smoothstep }
 import ./lattice { BondId }
 import ./ledger { Ledger }
+import ./route { Route }
 import ./seam { Seam }
 import ./sheet { Obstacle, Sheet }
 import ./tide { Tide }
@@ -17,6 +18,10 @@ const steps_to_freeze = 70
 // Bonds are closer together than this, so only a tip in open water goes so far without meeting one.
 const longest_seam: F32 = 3
 
+// A wedge takes one stride in a step, and a hand takes several. Neither strides past a bond.
+const forced_stride: F32 = 0.5
+const strides_by_hand = 8
+
 // An end that hasn't moved for this long freezes shut.
 const patience = tide.steps_per_day * 3 / 2
 
@@ -26,8 +31,8 @@ pub table Side | sign: F32 {
   right        | 1
 }
 
-// What moves the tip. A wedge leaves off at its goal, and a hand waits there for a new one.
-pub type Drive = wedge(goal: Vec2) | hand(goal: Vec2) | tide(side: Side) | spent
+// What moves the tip. A wedge leaves off at its goal, and a hand where the pointer was lifted.
+pub type Drive = wedge(goal: Vec2) | hand(route: Route) | tide(side: Side) | spent
 
 // What makes one crack unlike another. `pace` is how far the usual tide moves it in a step, and
 // `reach` is how much farther it can move it in all.
@@ -167,7 +172,7 @@ pub fn End.step(edit self, edit sheet: Sheet, edit ledger: Ledger, tide: Tide) {
 
   match @drive {
     :wedge(goal) => if @force_toward(goal, edit sheet, ledger.now) { @leave_to(tide) }
-    :hand(goal) => for _ in 0..8 { _ = @force_toward(goal, edit sheet, ledger.now) }
+    :hand(_) => for _ in 0..strides_by_hand { @follow_hand(tide, edit sheet, ledger.now) }
     :tide(side) => @run(tide, side, edit sheet, ledger.now)
     :spent => {}
   }
@@ -209,19 +214,27 @@ fn way_on(sheet: Sheet, at: Vec2, straight: Vec2) -> (Vec2, Obstacle)? {
   none
 }
 
+// Takes one stride along the route. At its end, the tip waits for as long as the pointer is down.
+fn End.follow_hand(edit self, tide: Tide, edit sheet: Sheet, now: Int) {
+  if edit @drive is :hand(route) {
+    route.pass(@tip, forced_stride)
+    (goal, is_held) = (route.goal, route.is_held)
+    if @force_toward(goal, edit sheet, now) and not is_held { @leave_to(tide) }
+  }
+}
+
 // Takes one stride toward a goal, wedging apart a bond that's in the way. Returns whether the tip
 // was already there.
 fn End.force_toward(edit self, goal: Vec2, edit sheet: Sheet, now: Int) -> Bool {
-  stride: F32 = 0.5
-  if (goal - @tip).length() < stride { return true }
+  if (goal - @tip).length() < forced_stride { return true }
 
   heading = (goal - @tip).normalize_or_zero()
-  if sheet.bond_ahead(@tip, heading) is some(ahead) and ahead.distance <= stride {
+  if sheet.bond_ahead(@tip, heading) is some(ahead) and ahead.distance <= forced_stride {
     if not sheet.is_past_limit(ahead.bond) { sheet.wedge(ahead.bond) }
     @move_by(heading * ahead.distance, now)
     @open(ahead.bond, edit sheet, now)
   } else {
-    @move_by(heading * stride, now)
+    @move_by(heading * forced_stride, now)
   }
 
   false
@@ -246,7 +259,7 @@ fn End.open(edit self, bond: BondId, edit sheet: Sheet, now: Int) {
 
 // The tide carries the crack on to whichever side it was already going.
 fn End.leave_to(edit self, tide: Tide) {
-  goes_right = direction(tide.bearing).cross(@last.to - @last.from) >= 0
+  goes_right = direction(tide.bearing).cross(@tip - @last.from) >= 0
   @drive = :tide(if goes_right { :right } else { :left })
 }
 
@@ -266,11 +279,9 @@ fn End.freeze_oldest(edit self, edit sheet: Sheet, edit ledger: Ledger) {
 
 // These two do nothing to an end that isn't in the viewer's hand.
 pub fn End.lead(edit self, from: Vec2, to: Vec2) {
-  // The tip may lag far behind, so a move is measured from where the hand was. That's about `from`,
-  // though the camera may since have gone once around the shell.
-  if @drive is :hand(goal) { @drive = :hand(goal + lattice.way(goal, from) + (to - from)) }
+  if edit @drive is :hand(route) { route.extend(from, to) }
 }
 
 pub fn End.let_go(edit self) {
-  if @drive is :hand(goal) { @drive = :wedge(goal) }
+  if edit @drive is :hand(route) { route.let_go() }
 }

@@ -5,6 +5,7 @@ import ./crack { Crack, End, Nature }
 import ./lattice { BondId }
 import ./ledger { Ledger }
 import ./meteors { Shower }
+import ./route { Route }
 import ./seam { Seam }
 import ./sheet { Sheet }
 import ./thaw { Thaw }
@@ -14,6 +15,9 @@ pub const usual_strength = 60
 
 // A nick reaches this far each way. A much shorter one gathers too little strain to grow.
 const nick_reach: F32 = 5
+
+// A scratch's tail is cut this far behind its start, which keeps it within 2 specks of the path.
+const tail_reach: F32 = 1.5
 
 // No meteors are launched while `meteor_aim` is none.
 pub type Moon {
@@ -122,9 +126,9 @@ pub fn Moon.nick(edit self, at: Vec2) {
 
 // One end of a scratch follows the hand, and the other is left to the tide.
 fn Moon.start_scratch(edit self, from: Vec2, toward: Vec2) {
-  behind = from - (toward - from).normalize_or_zero() * 2
+  behind = from - (toward - from).normalize_or_zero() * tail_reach
   nature = Nature.random(edit @rng)
-  @cracks.push(Crack(from, :hand(toward), :wedge(behind), nature, @ledger.now))
+  @cracks.push(Crack(from, :hand(Route(toward)), :wedge(behind), nature, @ledger.now))
 }
 
 fn Moon.warm(edit self, thaw: Thaw) {

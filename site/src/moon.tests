@@ -200,7 +200,7 @@ test "at any speed, a scratch's tip stays among the pointer's places, and ends a
     moon.touch(if k == 0 { :start_scratch(hand, to) } else { :scratch_on(hand + turn, to + turn) })
     (hand, least, most) = (to, least.min(to), most.max(to))
 
-    for _ in 0..if k == 3 { 150 } else { move.steps % 16 } {
+    for _ in 0..if k == 3 { 400 } else { Int(move.steps % 16) } {
       step_scratch(edit moon)
       tip = moon.cracks[0].head.tip
       expect (tip - tip.max(least).min(most)).length() < 0.01
