@@ -49,7 +49,30 @@ fn press(event: PointerEvent) {
   @drag = if is_rolling { :rolling } else { :undecided }
 }
 
+// A browser merges a frame's moves into one event, which would cut a quick scratch's corners.
+fn moves_in(event: PointerEvent) -> List<PointerEvent> {
+  merged = browser.event_of(event.handle)?.as<browser.PointerEvent>() else return [event]
+  moves = merged.get_coalesced_events().map(part => PointerEvent {
+    ..event,
+    x: event.x + (part.client_x - event.client_x),
+    y: event.y + (part.client_y - event.client_y),
+    client_x: part.client_x,
+    client_y: part.client_y,
+  })
+
+  if moves.is_empty() { [event] } else { moves }
+}
+
 fn move(event: PointerEvent) {
+  may_scratch = @drag is :undecided | :scratching
+  if may_scratch {
+    for part in moves_in(event) { follow(part) }
+  } else {
+    follow(event)
+  }
+}
+
+fn follow(event: PointerEvent) {
   motion = @pointers.move(event) else return
   ends = ends_of(motion, event.width, event.height)
   (from, to) = (@viewpoint.place_at(ends.0), @viewpoint.place_at(ends.1))

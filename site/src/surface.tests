@@ -1,6 +1,7 @@
 // What each gesture does to the ice.
+import shading { Vec2, vec2 }
 import test_tabs { css, wait }
-import ./visit { Visit, canvas }
+import ./visit { Visit, canvas, is_rust }
 
 with test_tabs
 
@@ -17,6 +18,27 @@ test "with Thaw on, a pinch over a ridge doesn't melt it" {
   visit.tab.finger_up(finger: 1)
   visit.run(0.02)
   expect visit.figure(".water") == visit.twin.ledger.reserve
+}
+
+// It looks within a speck each way, since one pixel could be in a ridge's dark trough.
+fn shows_rust_near(visit: Visit, place: Vec2) -> Bool {
+  List.filled_by(9, k => visit.color_at(place + vec2(F32(k % 3 - 1), F32(k / 3 - 1)))).any(is_rust)
+}
+
+test "a quick Z on the page leaves a ridge at each corner, and none on the way to the next scratch" {
+  set_time_limit(20m)
+  (corners, next) = ([vec2(120, 35), vec2(60, 65)], vec2(40, 72))
+  var visit = Visit()
+  visit.set_tide(0)
+  visit.run(0.02)
+  between = vec2(120, 65).mix(next, 0.625)
+  for place in corners[..] + [between] { expect not shows_rust_near(visit, place) }
+
+  visit.touch([vec2(60, 35), corners[0], corners[1], vec2(120, 65)])
+  visit.touch([next, next + vec2(10, 0)])
+  visit.run(0.55)
+  expect corners.all(corner => shows_rust_near(visit, corner))
+  expect not shows_rust_near(visit, between)
 }
 
 type Look = pinch | two_finger_tap | shift_drag | sky_drag | wheel | keys
