@@ -3,7 +3,7 @@ import gpu
 import graphics { RenderPass }
 import math { tau }
 import shading { Rgb, Rgba, Vec2, exp, mix, rgb, rgba, saturate, sin, smoothstep, vec2 }
-import ./ledger { Ledger, low_reserve }
+import ./ledger { Ledger, full_height, low_reserve }
 import ./scene { Scene }
 import ./seam { Seam }
 import ./tide
@@ -11,9 +11,6 @@ import ./tide
 // A speck of ridge as it's drawn. `age` is in days, and `height` falls from 1.0 to 0.0 as its turn
 // to sink comes near.
 pub data Piece { seam: Seam, age: F32, height: F32 }
-
-// A speck begins to wear down when this many others are left to sink before it.
-const wearing_specks = 1800
 
 // There's a piece for each of the ledger's specks, in the same order. A later quad covers an
 // earlier one, so wherever two ridges cross, the younger is on top.
@@ -29,21 +26,20 @@ pub fn pieces(ledger: Ledger) -> List<Piece> {
     every earlier in 0..later { result[later].height >= result[earlier].height }
   }
 
-  // The youngest 6,000 stand at full height however low the water is, and a speck has worn away to
-  // nothing by the time that it's next to sink.
-  claim every k, piece in result {
-    if k >= result.size - 6000 { piece.height == 1 }
-  }
-
+  // A speck has worn away to nothing by the time that it's next to sink.
   claim every k, piece in result {
     if k <= low_reserve - ledger.reserve { piece.height == 0 }
   }
 
-  spare_water = ledger.reserve - low_reserve
+  // Each is drawn at its speck's share of the full height.
+  claim every k, piece in result {
+    (F64(piece.height) * 1800 - F64(ledger.height(k))).abs() <= F64(ledger.height(k)) * 1e-6
+  }
+
   List.filled_by(ledger.ridges.size, k => Piece {
     seam: ledger.ridges[k].seam,
     age: days_in(ledger.now - ledger.ridges[k].frozen_at),
-    height: height_behind(k + spare_water),
+    height: F32(ledger.height(k)) / full_height,
   })
 }
 
@@ -54,9 +50,6 @@ fn days_in(steps: Int) -> F32 {
 
   F32(steps) / tide.steps_per_day
 }
-
-// A speck's height when this many more can freeze before it's next to sink.
-fn height_behind(specks: Int) -> F32 { F32(specks.clamp(0, wearing_specks)) / wearing_specks }
 
 pub fn draw(edit pass: RenderPass, all: gpu.Buffer<Piece>, scene: Scene) {
   pass.draw_quads(
