@@ -1,6 +1,6 @@
 // What each gesture does to the ice.
 import shading { Vec2, vec2 }
-import test_tabs { css, wait }
+import test_tabs { becomes_true, css, wait }
 import ./visit { Visit, canvas, is_rust }
 
 with test_tabs
@@ -129,5 +129,38 @@ test "Enter does just what a click does, with Thaw on or off, and however long i
     // A click lands on a whole pixel, so it may reach a speck more or less.
     expect (visit.figure(".water") - visit.twin.ledger.reserve).abs() <= 2
     expect visit.report().contains(if is_thawing { " 3 cracks" } else { " 4 cracks" })
+  }
+}
+
+// The page says that it needs WebGPU by the time that this returns.
+fn lose_picture(visit: Visit) {
+  visit.tab.set_gpu_drawing(false)
+  visit.tab.lose_gpu(missing_for: 3s)
+  expect becomes_true(3s, () => visit.tab.is_visible("This page needs WebGPU."))
+}
+
+fn wait_for_picture(visit: Visit) {
+  expect becomes_true(5s, () => visit.tab.is_visible(css(".report")))
+  wait(300ms)
+}
+
+// All that the page says about its cracks, its ice and its water.
+fn figures(visit: Visit) -> List<Text> { visit.tab.texts(css(".report, .balance")) }
+
+test "taps, a drag and Enter do nothing while the GPU is lost, with Thaw on or off" {
+  set_time_limit(20m)
+  visit = Visit()
+  visit.tab.set_gpu_drawing(false)
+  visit.tab.click("Pause")
+  wait(200ms)
+  before = figures(visit)
+  for _ in 0..2 {
+    lose_picture(visit)
+    for k in 0..5 { visit.touch([vec2(70 + F32(k) * 10, 50)]) }
+    visit.touch([vec2(100, 60), vec2(112, 72)])
+    visit.tab.press_in(canvas, "enter")
+    wait_for_picture(visit)
+    expect is_paused(visit) and figures(visit) == before
+    visit.tab.click("Thaw")
   }
 }
