@@ -164,3 +164,70 @@ test "taps, a drag and Enter do nothing while the GPU is lost, with Thaw on or o
     visit.tab.click("Thaw")
   }
 }
+
+type Stroke = down | move(x: F32) | up
+
+fn make_strokes(visit: Visit, strokes: [Stroke]) {
+  for stroke in strokes {
+    match stroke {
+      :down => {
+        visit.point_at(vec2(70, 72))
+        visit.tab.pointer_down()
+      }
+      :move(x) => visit.point_at(vec2(x, 72))
+      :up => visit.tab.pointer_up()
+    }
+  }
+}
+
+const tap_and_drag: List<List<Stroke>> = [[:down, :up], [:down, :move(80), :move(90), :up]]
+
+// A touch ends a pause, and so does one that lands late.
+test "wherever in a gesture the picture goes and returns, the rest of it doesn't touch the ice" {
+  set_time_limit(20m)
+  visit = Visit()
+  visit.tab.set_gpu_drawing(false)
+  if each(false, true) { visit.tab.click("Thaw") }
+  for gesture in tap_and_drag {
+    for goes in 0..gesture.size {
+      for returns in max(goes, 1)..=gesture.size {
+        make_strokes(visit, gesture[..goes])
+        wait(200ms)
+        if not is_paused(visit) { visit.tab.press("p") }
+        wait(200ms)
+        expect is_paused(visit)
+        before = figures(visit)
+
+        // These come before the page has said anything about it.
+        visit.tab.lose_gpu(missing_for: 1s)
+        make_strokes(visit, gesture[goes..returns])
+        wait(2500ms)
+        make_strokes(visit, gesture[returns..])
+        wait(200ms)
+        expect (goes, returns, is_paused(visit), figures(visit)) == (goes, returns, true, before)
+      }
+    }
+  }
+
+  visit.tab.tap(canvas)
+  wait(200ms)
+  expect not is_paused(visit)
+}
+
+test "a scratch that's under way when the picture goes ends there, though the pointer stays down" {
+  set_time_limit(20m)
+  var visit = Visit()
+  visit.tab.set_gpu_drawing(false)
+  visit.set_tide(0)
+  make_strokes(visit, [:down, :move(80)])
+  lose_picture(visit)
+  make_strokes(visit, [:move(100)])
+  wait_for_picture(visit)
+  make_strokes(visit, [:move(120)])
+
+  // A tip that's still in the viewer's hand never heals.
+  expect becomes_true(20s, () => visit.crack_words() == "No open cracks")
+  visit.tab.set_gpu_drawing(true)
+  wait(1s)
+  expect shows_rust_near(visit, vec2(75, 72)) and not shows_rust_near(visit, vec2(90, 72))
+}
