@@ -28,6 +28,7 @@ task find_gpu {
       @gpu_painter = Painter()
       await gpu.lost()
       @gpu_painter = none
+      surface.lose_picture()
     }
 
     await sleep(2s)
@@ -61,16 +62,13 @@ task run_world {
 fn obey_viewer(edit moon: Moon) {
   moon.strength = controls.strength
   moon.meteor_aim = if controls.has_meteors { surface.viewpoint.center } else { none }
-  for touch in surface.take_touches() {
-    // A touch would seem to do nothing while time stood still.
-    controls.resume()
-    moon.touch(touch)
-  }
+  for touch in surface.take_touches() { moon.touch(touch) }
 }
 
 fn show(moon: Moon, canvas: HTMLCanvasElement, painter: Painter) {
   graphics.resize_to_display(canvas, most_pixels: most_pixels)
   surface.fit(F32(canvas.width) / F32(max(canvas.height, 1)), moon.tide().pull())
   painter.draw(canvas, moon, surface.viewpoint, controls.shows_bonds)
+  surface.gain_picture()
   @latest = Reading(moon)
 }

@@ -16,9 +16,29 @@ pub var viewpoint = Camera {}
 var touches = List<Touch>()
 var pointers = Pointers()
 var drag = Drag.undecided
+var has_picture = false
 
 // The touches since this was last called, in order.
 pub fn take_touches() -> List<Touch> { replace(edit @touches, []) }
+
+// Every touch that the viewer makes goes through here, so none is made blind.
+fn send(touch: Touch) {
+  if not @has_picture { return }
+
+  // A touch would seem to do nothing while time stood still.
+  controls.resume()
+  @touches.push(touch)
+}
+
+pub fn gain_picture() { @has_picture = true }
+
+// A gesture that's under way ends here. That's not the viewer's doing, so it doesn't end a pause.
+pub fn lose_picture() {
+  if @drag == :scratching { @touches.push(:let_go) }
+  @has_picture = false
+  @pointers = Pointers()
+  @drag = :rolling
+}
 
 pub fn fit(aspect: F32, pull: Pull) { @viewpoint = Camera { ..@viewpoint, aspect, pull } }
 
@@ -40,6 +60,9 @@ fn roll(motion: Motion, width: F64, height: F64) {
 }
 
 fn press(event: PointerEvent) {
+  // The picture might be back by the time that this pointer moved or lifted.
+  if not @has_picture { return }
+
   end_drag()
   @pointers.press(event)
   is_in_sky = @viewpoint.depth(spot_of(event)) < 0
@@ -79,17 +102,17 @@ fn follow(event: PointerEvent) {
   if @drag == :undecided and controls.is_thawing { @drag = :thawing }
   match @drag {
     :rolling => roll(motion, event.width, event.height)
-    :thawing => @touches.push(:thaw(from, to))
-    :scratching => @touches.push(:scratch_on(from, to))
+    :thawing => send(:thaw(from, to))
+    :scratching => send(:scratch_on(from, to))
     :undecided => {
-      @touches.push(:start_scratch(from, to))
+      send(:start_scratch(from, to))
       @drag = :scratching
     }
   }
 }
 
 fn tap(at: Vec2) {
-  @touches.push(if controls.is_thawing { :thaw(at, at) } else { :nick(at) })
+  send(if controls.is_thawing { :thaw(at, at) } else { :nick(at) })
 }
 
 fn lift(event: PointerEvent) {
@@ -104,7 +127,7 @@ fn cancel(event: PointerEvent) {
 
 // A finger that's still down can go on rolling the globe, but doesn't start a new scratch.
 fn end_drag() {
-  if @drag == :scratching { @touches.push(:let_go) }
+  if @drag == :scratching { send(:let_go) }
   @drag = :rolling
 }
 

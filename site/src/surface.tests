@@ -133,7 +133,7 @@ test "Enter does just what a click does, with Thaw on or off, and however long i
 }
 
 // The page says that it needs WebGPU by the time that this returns.
-fn lose_picture(visit: Visit) {
+fn take_picture_away(visit: Visit) {
   visit.tab.set_gpu_drawing(false)
   visit.tab.lose_gpu(missing_for: 3s)
   expect becomes_true(3s, () => visit.tab.is_visible("This page needs WebGPU."))
@@ -155,7 +155,7 @@ test "taps, a drag and Enter do nothing while the GPU is lost, with Thaw on or o
   wait(200ms)
   before = figures(visit)
   for _ in 0..2 {
-    lose_picture(visit)
+    take_picture_away(visit)
     for k in 0..5 { visit.touch([vec2(70 + F32(k) * 10, 50)]) }
     visit.touch([vec2(100, 60), vec2(112, 72)])
     visit.tab.press_in(canvas, "enter")
@@ -220,14 +220,13 @@ test "a scratch that's under way when the picture goes ends there, though the po
   visit.tab.set_gpu_drawing(false)
   visit.set_tide(0)
   make_strokes(visit, [:down, :move(80)])
-  lose_picture(visit)
+  take_picture_away(visit)
   make_strokes(visit, [:move(100)])
   wait_for_picture(visit)
   make_strokes(visit, [:move(120)])
 
   // A tip that's still in the viewer's hand never heals.
   expect becomes_true(20s, () => visit.crack_words() == "No open cracks")
-  visit.tab.set_gpu_drawing(true)
-  wait(1s)
+  visit.wait_for_hour(0.5)
   expect shows_rust_near(visit, vec2(75, 72)) and not shows_rust_near(visit, vec2(90, 72))
 }

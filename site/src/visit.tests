@@ -51,6 +51,20 @@ pub fn Visit.run_until(edit self, is_ready: fn(Moon) -> Bool) {
   expect @tab.attribute(css(".hour"), "stroke-dasharray") == "{@twin.tide().hour} 1"
 }
 
+// The time of day that the page's dial shows.
+pub fn Visit.hour(self) -> F64 {
+  dashes = @tab.attribute(css(".hour"), "stroke-dasharray") else panic("there's no dial")
+  dashes.cut(' ').0.to_float() else panic("there's no hour")
+}
+
+// Draws the next frame that's at about this time of day. The twin is left behind.
+pub fn Visit.wait_for_hour(self, hour: F64) {
+  @tab.set_gpu_drawing(false)
+  while not (0 < hour - @hour() <= 0.03) { wait(frame) }
+  @tab.set_gpu_drawing(true)
+  wait(frame)
+}
+
 pub fn Visit.pixel_of(self, place: Vec2) -> (F64, F64) {
   spot = Camera { ..@camera, pull: @twin.tide().pull() }.spot_of(place)
   (F64(spot.x) * height + width / 2, F64(spot.y) * height)
