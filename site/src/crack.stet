@@ -15,6 +15,12 @@ const worked_openings = 34
 // An opening lasts for at least this many steps.
 const steps_to_freeze = 70
 
+// A ridge narrows over this distance from each end of its crack.
+const taper_length: F32 = 5
+
+// A scratch's tail is cut this far behind its start, which keeps it within 2 specks of the path.
+pub const tail_reach: F32 = 1.5
+
 // Bonds are closer together than this, so only a tip in open water goes so far without meeting one.
 const longest_seam: F32 = 3
 
@@ -92,8 +98,19 @@ pub spec fn Crack.will_mend(self, bond: BondId) -> Bool {
 }
 
 pub fn Crack.step(edit self, edit sheet: Sheet, edit ledger: Ledger, tide: Tide) {
-  @head.step(edit sheet, edit ledger, tide)
-  @tail.step(edit sheet, edit ledger, tide)
+  is_scratching = @head.drive is :hand(_)
+  @head.step(edit sheet, edit ledger, tide, @tail)
+  @tail.step(edit sheet, edit ledger, tide, @head)
+  if is_scratching and @tail.drive is not :spent { @give_start_to_tail() }
+}
+
+// A scratch's tail is too short to taper by itself, and it isn't yet known whether the tide will
+// carry it on. So it takes over the first few openings, which then freeze when it does.
+fn Crack.give_start_to_tail(edit self) {
+  while @head.openings.first() is some(first) and first.seam.along < taper_length - tail_reach {
+    opening = @head.openings.remove(0)
+    @tail.openings.insert(0, Opening { ..opening, seam: opening.seam.reversed() })
+  }
 }
 
 pub fn Crack.lead(edit self, from: Vec2, to: Vec2) { @head.lead(from, to) }
@@ -130,7 +147,8 @@ spec fn End.will_mend(self, bond: BondId) -> Bool {
   any opening in @openings { opening.bond == bond }
 }
 
-pub fn End.step(edit self, edit sheet: Sheet, edit ledger: Ledger, tide: Tide) {
+// `other` is the crack's other end.
+pub fn End.step(edit self, edit sheet: Sheet, edit ledger: Ledger, tide: Tide, other: End) {
   spec before = old ledger
 
   // It freezes at most one speck, which goes on top of the others.
@@ -182,7 +200,7 @@ pub fn End.step(edit self, edit sheet: Sheet, edit ledger: Ledger, tide: Tide) {
   }
 
   if ledger.now % 3 == 0 or @openings.size > 2 * worked_openings {
-    @freeze_oldest(edit sheet, edit ledger)
+    @freeze_oldest(edit sheet, edit ledger, other)
   }
 }
 
@@ -263,7 +281,7 @@ fn End.leave_to(edit self, tide: Tide) {
   @drive = :tide(if goes_right { :right } else { :left })
 }
 
-fn End.freeze_oldest(edit self, edit sheet: Sheet, edit ledger: Ledger) {
+fn End.freeze_oldest(edit self, edit sheet: Sheet, edit ledger: Ledger, other: End) {
   // An opening only closes by taking one speck of water from the reserve.
   claim old @openings.size - @openings.size == old ledger.reserve - ledger.reserve
 
@@ -271,10 +289,23 @@ fn End.freeze_oldest(edit self, edit sheet: Sheet, edit ledger: Ledger) {
   is_worked = @drive is not :spent and @openings.size <= worked_openings
   if is_worked or ledger.now - oldest.opened_at < steps_to_freeze { return }
 
-  if ledger.freeze(oldest.seam) {
+  if ledger.freeze(@tapered(oldest.seam, other)) {
     sheet.mend(oldest.bond)
     _ = @openings.remove(0)
   }
+}
+
+// How far it has been cut from where the crack began.
+fn End.length(self) -> F32 { @last.along + @last.length() }
+
+// However soon a crack stops, its ridge narrows toward both ends.
+fn End.tapered(self, seam: Seam, other: End) -> Seam {
+  if @drive is not :spent { return seam }
+
+  along = seam.along + seam.length() / 2
+  from_end = min(@length() - along, other.length() + along)
+  widest = @nature.breadth * mix(0.25, 1, smoothstep(0, taper_length, from_end))
+  Seam { ..seam, breadth: min(seam.breadth, widest) }
 }
 
 // These two do nothing to an end that isn't in the viewer's hand.

@@ -24,7 +24,7 @@ fn Bench.step(edit self, strength: Percent) {
   @ledger.tick()
   tide_now = Tide(@ledger.now, strength)
   @sheet.flex(tide_now.pull())
-  @end.step(edit @sheet, edit @ledger, tide_now)
+  @end.step(edit @sheet, edit @ledger, tide_now, End(vec2(90, 40), :spent, @end.nature, 0))
 }
 
 test "cracks are given from 45 to 110 specks of reach" {
@@ -62,18 +62,24 @@ test "a crack waits a day and a half for the tide, and after that no tide moves 
 }
 
 pub fn step_head(edit crack: Crack, edit sheet: Sheet, edit ledger: Ledger) {
-  crack.head.step(edit sheet, edit ledger, Tide(0, 0))
+  crack.head.step(edit sheet, edit ledger, Tide(0, 0), crack.tail)
 }
 
 type Move = straight | swerved
 
 // Steps an end, and checks any move that the tide gives it against the sheet that its tip saw.
-fn checked_move(edit end: End, edit sheet: Sheet, edit ledger: Ledger, tide_now: Tide) -> Move? {
+fn checked_move(
+  edit end: End,
+  other: End,
+  edit sheet: Sheet,
+  edit ledger: Ledger,
+  tide_now: Tide,
+) -> Move? {
   from = end.tip
   way = if end.drive is :tide(side) { course(tide_now, from, side) } else { none }
   ahead = if way is some(heading) { sheet.bond_ahead(from, heading) } else { none }
   gives = ahead is some(obstacle) and sheet.is_past_limit(obstacle.bond)
-  end.step(edit sheet, edit ledger, tide_now)
+  end.step(edit sheet, edit ledger, tide_now, other)
 
   (straight, move) = (try way, end.tip - from)
   if move == Vec2.zero() { return none }
@@ -95,8 +101,8 @@ test "the tide moves a tip along its course if the bond there gives, and never o
     ledger.tick()
     tide_now = Tide(ledger.now, strength)
     sheet.flex(tide_now.pull())
-    moves.push(checked_move(edit crack.head, edit sheet, edit ledger, tide_now))
-    moves.push(checked_move(edit crack.tail, edit sheet, edit ledger, tide_now))
+    moves.push(checked_move(edit crack.head, crack.tail, edit sheet, edit ledger, tide_now))
+    moves.push(checked_move(edit crack.tail, crack.head, edit sheet, edit ledger, tide_now))
   }
 
   for kind in Move.all { expect moves.count(move => move == kind) > 100 }

@@ -1,7 +1,7 @@
 // The whole simulation, with nothing in it about drawing: the sheet, its cracks and its water.
 import random { Rng }
 import shading { Vec2, direction }
-import ./crack { Crack, End, Nature }
+import ./crack { Crack, End, Nature, tail_reach }
 import ./lattice { BondId }
 import ./ledger { Ledger }
 import ./meteors { Shower }
@@ -15,9 +15,6 @@ pub const usual_strength = 60
 
 // A nick reaches this far each way. A much shorter one gathers too little strain to grow.
 const nick_reach: F32 = 5
-
-// A scratch's tail is cut this far behind its start, which keeps it within 2 specks of the path.
-const tail_reach: F32 = 1.5
 
 // No meteors are launched while `meteor_aim` is none.
 pub type Moon {

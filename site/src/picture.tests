@@ -68,3 +68,22 @@ test "while the oldest ridges are sinking, the youngest is still on top" {
   expect_younger_on_top(visit)
   expect visit.figure(".water") <= 1000 and visit.twin.ledger.ridges[0].frozen_at > oldest
 }
+
+// How many of 60 places on a line across the ridge are rusty.
+fn rust_across(visit: Visit, x: F32) -> Int {
+  List
+    .filled_by(60, k => vec2(x, crossing.y + F32(k - 30) / 20))
+    .count(place => is_rust(visit.color_at(place)))
+}
+
+test "a scratch that heals with no tide is drawn at most half as broad at its ends as in between" {
+  set_time_limit(20m)
+  var visit = Visit()
+  visit.set_tide(0)
+  visit.run(0.02)
+  visit.scratch(crossing - vec2(2, 0), crossing + vec2(12, 0))
+  visit.zoom_in_on(crossing + vec2(4, 0))
+  visit.run(2.2)
+  middle = rust_across(visit, crossing.x + 4)
+  for x in [crossing.x - 2.3, crossing.x + 10.8] { expect 0 < rust_across(visit, x) <= middle / 2 }
+}

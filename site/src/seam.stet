@@ -18,6 +18,12 @@ pub fn Seam.middle(self) -> Vec2 { @from.mix(@to, 0.5) }
 
 pub fn Seam.length(self) -> F32 { (@to - @from).length() }
 
+// The same seam, as part of the path that leads the other way from where this one's began. It comes
+// before that path's start, so its `along` is negative.
+pub fn Seam.reversed(self) -> Seam {
+  Seam { ..self, from: @to, to: @from, approach: Vec2.zero(), along: -(@along + @length()) }
+}
+
 // Smooth noise around the seam. It's laid out from the seam's own place, so it doesn't jump where
 // the shell wraps around.
 pub fn Seam.lumps(self, at: Vec2, fineness: F32) -> F32 {
@@ -34,5 +40,5 @@ pub fn Seam.way_to(self, at: Vec2) -> Vec2 {
 // Whether a place is left to the seam before this one. If both drew it, a ridge would look like a
 // string of beads.
 pub fn Seam.is_behind(self, at: Vec2) -> Bool {
-  @along > 0 and lattice.way(@from, at).dot(@approach + (@to - @from).normalize_or_zero()) < -0.02
+  @along != 0 and lattice.way(@from, at).dot(@approach + (@to - @from).normalize_or_zero()) < -0.02
 }
