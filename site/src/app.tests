@@ -25,7 +25,7 @@ test "pale ice lies under a dark sky, where Jupiter is full at high tide and the
   // The sun is on its way toward Jupiter from the left.
   visit.run(0.36)
   expect List
-    .filled_by(60, k => visit.tab.color_at(canvas, 300 + F64(k) * 4, 99))
+    .filled_by(60, k => visit.tab.color_at(canvas, 300 + F64(k) * 4, 135))
     .any(color => color.b > 240)
 
   visit.run(0.11)

@@ -17,10 +17,11 @@ fn jupiter(scene: Scene) -> Disk {
   }
 }
 
-// The sun is only in the window for a while on each side of the eclipse.
+// The sun is only in the window for a while on each side of the eclipse. It skims the horizon, so
+// that it passes under the words at the top left, and its halo ends short of them.
 fn sun_spot(scene: Scene) -> Vec2 {
   from_midnight = scene.tide.hour - round(scene.tide.hour)
-  jupiter(scene).center + vec2(from_midnight * 2.4 + from_midnight.powi(3) * 40, -0.07)
+  jupiter(scene).center + vec2(from_midnight * 2.4 + from_midnight.powi(3) * 40, -0.01)
 }
 
 pub fn color_at(spot: Vec2, scene: Scene) -> Rgb {
@@ -47,11 +48,13 @@ fn stars(spot: Vec2, scene: Scene) -> Rgb {
   rgb(0.7, 0.8, 1).mix(rgb(1, 0.8, 0.6), random(seed + 2)) * (shine * random(seed + 3).powi(18))
 }
 
+const halo_radius: F32 = 0.065
+
 fn sunshine(spot: Vec2, scene: Scene) -> Rgb {
   offset = spot - sun_spot(scene)
   streak = exp(offset.y.abs() * -500 - offset.x.abs() * 22)
-  rgb(1, 0.85, 0.65)
-    * (exp(offset.length() * -220) * 14 + exp(offset.length() * -22) * 0.2 + streak)
+  halo = max(1 - offset.length() / halo_radius, 0).powi(3) * 0.4
+  rgb(1, 0.85, 0.65) * (exp(offset.length() * -220) * 14 + halo + streak)
 }
 
 // `at` is measured from the middle of the disk, in radii.
