@@ -6,7 +6,7 @@ import ./lattice { BondId }
 import ./ledger { Ledger }
 import ./route { Route }
 import ./seam { Seam }
-import ./sheet { Obstacle, Sheet }
+import ./sheet { Obstacle, Sheet, was_overstretched }
 import ./tide { Tide }
 
 // The tide works this many openings behind a tip too hard for them to freeze.
@@ -98,6 +98,22 @@ pub spec fn Crack.will_mend(self, bond: BondId) -> Bool {
 }
 
 pub fn Crack.step(edit self, edit sheet: Sheet, edit ledger: Ledger, tide: Tide) {
+  // Each end that's still open freezes at most one speck.
+  claim 0 <= old ledger.reserve - ledger.reserve <= (old self).open_end_count()
+
+  // No limit changes, and each bond that's lost was snapped while it was past its own.
+  claim sheet.has_limits_of(old sheet)
+  claim every bond: BondId {
+    if sheet.has_lost(bond, old sheet) { was_overstretched(bond, old sheet) }
+  }
+
+  // Between them, they keep track of each bond that they break, until it's mended.
+  claim every bond: BondId {
+    if (old sheet).holds(bond) or (old self).will_mend(bond) {
+      sheet.holds(bond) or @will_mend(bond)
+    }
+  }
+
   is_scratching = @head.drive is :hand(_)
   @head.step(edit sheet, edit ledger, tide, @tail)
   @tail.step(edit sheet, edit ledger, tide, @head)
@@ -107,6 +123,10 @@ pub fn Crack.step(edit self, edit sheet: Sheet, edit ledger: Ledger, tide: Tide)
 // A scratch's tail is too short to taper by itself, and it isn't yet known whether the tide will
 // carry it on. So it takes over the first few openings, which then freeze when it does.
 fn Crack.give_start_to_tail(edit self) {
+  claim every bond: BondId {
+    if (old self).will_mend(bond) { @will_mend(bond) }
+  }
+
   while @head.openings.first() is some(first) and first.seam.along < taper_length - tail_reach {
     opening = @head.openings.remove(0)
     @tail.openings.insert(0, Opening { ..opening, seam: opening.seam.reversed() })
@@ -156,6 +176,14 @@ pub fn End.step(edit self, edit sheet: Sheet, edit ledger: Ledger, tide: Tide, o
   claim every k in 0..before.ridges.size { identical(ledger.ridges[k], before.ridges[k]) }
   claim every k in before.ridges.size..ledger.ridges.size {
     ledger.ridges[k].frozen_at == ledger.now
+  }
+
+  claim if (old self).is_healed() { ledger.reserve == before.reserve }
+
+  // No limit changes, and each bond that's lost was snapped while it was past its own.
+  claim sheet.has_limits_of(old sheet)
+  claim every bond: BondId {
+    if sheet.has_lost(bond, old sheet) { was_overstretched(bond, old sheet) }
   }
 
   // It keeps track of each bond that it breaks, until it has mended it.

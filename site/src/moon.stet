@@ -81,7 +81,15 @@ pub fn Moon.step(edit self) {
   @ledger.sink_oldest()
   tide_now = @tide()
   @sheet.flex(tide_now.pull())
-  for edit crack in @cracks { crack.step(edit @sheet, edit @ledger, tide_now) }
+  spec cracks_before = @cracks
+  spec water = @ledger.reserve
+  for k, edit crack in @cracks {
+    invariant @ledger.reserve
+      >= water - cracks_before[..k].sum(each_crack => each_crack.open_end_count())
+
+    crack.step(edit @sheet, edit @ledger, tide_now)
+  }
+
   @cracks.retain(crack => not crack.is_healed())
 
   if @meteor_aim is some(aim) { @shower.maybe_launch(aim, @open_end_count(), edit @rng) }

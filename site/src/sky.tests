@@ -43,5 +43,4 @@ test "the sun's glare stays off the words at the top left, on a desktop and on a
   for k, x in xs {
     if (x - sun_x).abs() < 80 { expect visit.tab.color_at(canvas, x, bottom) == at_noon[k] }
   }
-
 }
