@@ -76,6 +76,11 @@ pub data Opening { bond: BondId, seam: Seam, opened_at: Int }
 
 // The head of a scratch is the end that follows the hand. A nick's two ends are alike.
 pub type Crack { pub readonly head: End, pub readonly tail: End }
+  // Nothing sets a spent end going again.
+  claim every pub method {
+    (old @head.drive is not :spent or @head.drive is :spent)
+      and (old @tail.drive is not :spent or @tail.drive is :spent)
+  }
 
 pub fn Crack.new(at: Vec2, head: Drive, tail: Drive, nature: Nature, now: Int) -> Crack {
   Crack { head: End(at, head, nature, now), tail: End(at, tail, nature, now) }
