@@ -44,6 +44,22 @@ pub fn Moon.new(seed: Int, take ledger: Ledger = Ledger()) -> Moon {
   Moon { sheet: Sheet(), ledger, rng: random.new(seed) }
 }
 
+// The same moon, down to its luck.
+pub fn Moon.duplicate(self) -> Moon {
+  claim identical(result, self)
+
+  Moon {
+    sheet: @sheet.duplicate(),
+    ledger: @ledger,
+    cracks: @cracks,
+    shower: @shower,
+    thaws: @thaws,
+    strength: @strength,
+    meteor_aim: @meteor_aim,
+    rng: @rng,
+  }
+}
+
 pub fn Moon.tide(self) -> Tide { Tide(@ledger.now, @strength) }
 
 // The ends of its cracks that haven't healed yet.

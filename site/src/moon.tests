@@ -3,9 +3,30 @@ import shading { vec2 }
 import ./crack { step_head }
 import ./ledger { ledger_with }
 import ./openings
-import ./sheet { broken_bonds, excess_of }
+import ./sheet { SheetState, broken_bonds, excess_of, sheet_state }
 
 const middle = vec2(90, 50)
+
+// All that a moon holds, as a value that can be kept and compared.
+pub data MoonState {
+  sheet: SheetState,
+  rest: (Ledger, List<Crack>, Shower, List<Thaw>),
+  settings: (Percent, Vec2?),
+  luck: u64,
+}
+
+pub fn state_of(moon: Moon) -> MoonState {
+  var rng = copy moon.rng
+  MoonState {
+    sheet: sheet_state(moon.sheet),
+    rest: (moon.ledger, moon.cracks, moon.shower, moon.thaws),
+    settings: (moon.strength, moon.meteor_aim),
+    luck: rng.next(),
+  }
+}
+
+// A failing `expect` of two states would print every speck.
+pub fn is_in_state(moon: Moon, state: MoonState) -> Bool { state_of(moon) == state }
 
 fn run_until(edit moon: Moon, day: F64) {
   while F64(moon.ledger.now) < day * tide.steps_per_day { moon.step() }

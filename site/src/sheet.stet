@@ -29,11 +29,12 @@ fn Bond.new(id: BondId) -> Bond {
   Bond { link, limit, grip: stiffness / link.span.length() }
 }
 
-// `shifts` says how far each speck is from where the tide alone would put it.
+// `shifts` says how far each speck is from where the tide alone would put it. The bonds never change
+// and are most of a sheet's size, so its duplicates share them.
 pub unique type Sheet {
   shifts: List<Vec2>,
   velocities: List<Vec2>,
-  bonds: List<Bond>,
+  bonds: Frozen<List<Bond>>,
   is_whole: List<Bool>,
   pull: Pull,
 }
@@ -73,9 +74,21 @@ export fn Sheet.new() -> Sheet {
   Sheet {
     shifts: List.filled(lattice.speck_count, Vec2.zero()),
     velocities: List.filled(lattice.speck_count, Vec2.zero()),
-    bonds: List.filled_by(lattice.bond_count, id => Bond(id)),
+    bonds: Frozen.of(List.filled_by(lattice.bond_count, id => Bond(id))),
     is_whole: List.filled(lattice.bond_count, true),
     pull: Pull { axis: vec2(1, 0), strain: 0 },
+  }
+}
+
+export fn Sheet.duplicate(self) -> Sheet {
+  claim identical(result, self)
+
+  Sheet {
+    shifts: @shifts,
+    velocities: @velocities,
+    bonds: @bonds,
+    is_whole: @is_whole,
+    pull: @pull,
   }
 }
 

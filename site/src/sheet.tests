@@ -110,3 +110,22 @@ test "the sheet settles under the strongest pull, and doesn't shake itself apart
   settle(edit sheet, tide.strongest_strain)
   expect sheet.velocities.all(velocity => velocity.length() < 0.001)
 }
+
+// All that a sheet holds, as a value that can be kept and compared. The loads stand for the limits.
+pub data SheetState {
+  shifts: List<Vec2>,
+  velocities: List<Vec2>,
+  is_whole: List<Bool>,
+  pull: Pull,
+  loads: List<F32>,
+}
+
+pub fn sheet_state(sheet: Sheet) -> SheetState {
+  SheetState {
+    shifts: sheet.shifts,
+    velocities: sheet.velocities,
+    is_whole: sheet.is_whole,
+    pull: sheet.pull,
+    loads: sheet.loads(),
+  }
+}
