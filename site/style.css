@@ -44,9 +44,10 @@ canvas:focus-visible { outline: 1px solid #5cc8f088; outline-offset: -1px; }
 .console {
   position: fixed;
   inset: auto 0 1rem;
-  display: flex;
+  display: grid;
+  grid-template-columns: repeat(4, auto);
   align-items: center;
-  gap: 1.4rem;
+  gap: 0 1.2rem;
   width: fit-content;
   margin: auto;
   padding: 0.5rem 0.75rem;
@@ -57,15 +58,19 @@ canvas:focus-visible { outline: 1px solid #5cc8f088; outline-offset: -1px; }
   white-space: nowrap;
 }
 
-.dial { flex: none; width: 3.5rem; fill: none; stroke-width: 2; stroke-linecap: round; }
+.dial { width: 3.5rem; fill: none; stroke-width: 2; stroke-linecap: round; }
 .dial .orbit { stroke: #ffffff22; }
 .dial .hour { stroke: var(--rust); }
 .dial ellipse { fill: var(--ice); }
 .dial path { stroke: var(--water); }
 
-.tide { gap: 0.2rem; width: 10rem; font: inherit; }
-.tide span { display: flex; justify-content: space-between; }
-.tide input { width: 100%; height: 1.25rem; min-height: 0; margin: 0; }
+.tide, .time { gap: 0.2rem; font: inherit; }
+.tide { width: 10rem; }
+.time { flex: 1; }
+:is(.tide, .time) span { display: flex; justify-content: space-between; }
+:is(.tide, .time) input { width: 100%; height: 1.25rem; min-height: 0; margin: 0; }
+
+.past { grid-column: 1 / -1; display: flex; align-items: center; gap: 0.9rem; padding: 0.2rem 0.25rem 0.5rem; }
 
 .balance { min-width: 15.5rem; color: var(--faint); }
 .balance .ice { color: var(--ice); }
@@ -85,7 +90,7 @@ canvas:focus-visible { outline: 1px solid #5cc8f088; outline-offset: -1px; }
 .about > * { margin-block: 0 0.7rem; }
 
 @media (max-width: 940px) {
-  .console { display: grid; grid-template-columns: auto 1fr; gap: 0.1rem 0.9rem; bottom: 0.5rem; }
+  .console { grid-template-columns: auto 1fr; gap: 0.1rem 0.9rem; bottom: 0.5rem; }
   .dial { grid-row: span 2; }
   .tide { width: auto; }
   .balance { min-width: 0; }
@@ -94,4 +99,6 @@ canvas:focus-visible { outline: 1px solid #5cc8f088; outline-offset: -1px; }
 
 @media (max-width: 600px) {
   .masthead { top: 1rem; max-width: calc(100vw - 2rem); font-size: 0.8rem; }
+  .switches { gap: 0; }
+  .switches button { min-width: 2.75rem; padding-inline: 0.15rem; }
 }

@@ -3,6 +3,7 @@ import site
 import ./controls { Hint, Switches, TideSlider }
 import ./gauges { Balance, Dial, Status }
 import ./play
+import ./rewind { TimeSlider }
 import ./surface { Surface }
 
 // The springs are nearly all of a step's work, and run several times faster as Wasm.
@@ -12,7 +13,13 @@ view Page() {
   <main class="dark" on.keydown={controls.press(event)}>
     <Surface/>
     <header class="masthead">
-      <h1>"Cracks of Europa"</h1>
+      <h1>
+        if play.lookback is some(lookback) {
+          "Looking back at {lookback.day_words()}"
+        } else {
+          "Cracks of Europa"
+        }
+      </h1>
       if play.lacks_gpu {
         <p role="alert">"This page needs WebGPU."</p>
       } else if play.latest is some(reading) {
@@ -22,6 +29,9 @@ view Page() {
     </header>
     if play.latest is some(reading) {
       <section class="console" aria-label="Controls">
+        if play.lookback is some(lookback) {
+          <div class="past"><TimeSlider lookback={lookback}/></div>
+        }
         <Dial tide={reading.tide}/>
         <TideSlider/>
         <Balance reading={reading}/>

@@ -2,7 +2,8 @@
 import icons { Icon }
 import widgets/shortcuts { Command }
 import ./about { About }
-import ./moon
+import ./moon { Moon }
+import ./rewind
 import ./tide { Percent }
 
 const hurried_speed = 3
@@ -21,12 +22,18 @@ pub live speed = if @is_paused { 0 } else if @is_hurried { hurried_speed } else 
 
 pub fn resume() { @is_paused = false }
 
-type Setting = thaw | bonds | meteors | pause | hurry | about
+pub fn take_settings_of(shown: Moon) {
+  @strength = shown.strength
+  @has_meteors = shown.meteor_aim is not none
+}
+
+type Setting = thaw | bonds | meteors | rewind | pause | hurry | about
 
 const commands: List<Command<Setting>> = [
   Command { id: :thaw, label: "Thaw ridges", keys: "t" },
   Command { id: :bonds, label: "Show the bonds", keys: "b" },
   Command { id: :meteors, label: "Let meteors fall", keys: "m" },
+  Command { id: :rewind, label: "Rewind", keys: "r" },
   Command { id: :pause, label: "Pause", keys: "p" },
   Command { id: :hurry, label: "Hurry", keys: "h" },
   Command { id: :about, label: "About", keys: "?" },
@@ -38,6 +45,7 @@ pub fn press(key: KeyEvent) {
     :thaw => @is_thawing = not @is_thawing
     :bonds => @shows_bonds = not @shows_bonds
     :meteors => @has_meteors = not @has_meteors
+    :rewind => rewind.ask(:toggle)
     :pause => @is_paused = not @is_paused
     :hurry => @is_hurried = not @is_hurried
     :about => @shows_about = true
@@ -46,7 +54,9 @@ pub fn press(key: KeyEvent) {
 
 pub view Hint() {
   <p class="hint">
-    if @is_thawing {
+    if rewind.is_on {
+      "While you look back, taps, drags and Enter do nothing to the ice."
+    } else if @is_thawing {
       "Drag over ridges to melt them back into water."
     } else if @shows_bonds {
       "A crack's tip can only break a gold bond, which is past its limit."
@@ -68,6 +78,10 @@ pub view Switches() {
     <Switch label="Thaw" is_on={edit @is_thawing}><Icon name={icons.flame}/></Switch>
     <Switch label="Bonds" is_on={edit @shows_bonds}><Icon name={icons.waypoints}/></Switch>
     <Switch label="Meteors" is_on={edit @has_meteors}><Icon name={icons.sparkles}/></Switch>
+    <button class="ghost" aria-pressed={rewind.is_on} on.click={rewind.ask(:toggle)}>
+      <Icon name={icons.rewind}/>
+      "Rewind"
+    </button>
     <Switch label="Pause" is_on={edit @is_paused}><Icon name={icons.pause}/></Switch>
     <Switch label="Hurry" is_on={edit @is_hurried}><Icon name={icons.fast_forward}/></Switch>
     <Switch label="About" is_on={edit @shows_about}><Icon name={icons.info}/></Switch>

@@ -2,12 +2,15 @@
 import browser
 import gpu
 import graphics
+import shading { Vec2 }
 import ./controls
 import ./history
 import ./moon { Moon }
 import ./picture { Painter }
-import ./reading { Reading }
+import ./reading { Lookback, Reading }
+import ./rewind { Request }
 import ./surface
+import ./timeline { Timeline }
 
 const steps_per_second = 60
 
@@ -16,6 +19,7 @@ const most_pixels = 3_000_000
 
 pub var lacks_gpu = false
 pub var latest: Reading? = none
+pub var lookback: Lookback? = none
 
 // This is all that lasts on the GPU, so the moon itself survives the loss of one.
 var gpu_painter: Painter? = none
@@ -38,31 +42,65 @@ task find_gpu {
 task run_world {
   run while surface.canvas is some(canvas)
 
-  var moon = history.old_moon()
+  var first_moon = history.old_moon()
+  first_moon.meteor_aim = meteor_aim()
+  var timeline = Timeline(first_moon)
   var last_frame = await Window.next_frame(), steps_due = 0.25
   loop {
-    now = await Window.next_frame()
+    frame = await next_frame_or_request()
+    obey_viewer(edit timeline)
+    now = frame else continue
 
     // A hidden tab gets no frames, so the gap is limited.
     seconds = min(now - last_frame, 100) / 1000
     last_frame = now
     painter = @gpu_painter else continue
 
-    obey_viewer(edit moon)
     steps_due += seconds * steps_per_second * F64(controls.speed)
     while steps_due >= 1 {
-      moon.step()
+      timeline.step()
       steps_due -= 1
     }
 
-    show(moon, canvas, painter)
+    show(timeline.shown(), canvas, painter)
   }
 }
 
-fn obey_viewer(edit moon: Moon) {
-  moon.strength = controls.strength
-  moon.meteor_aim = if controls.has_meteors { surface.viewpoint.center } else { none }
-  for touch in surface.take_touches() { moon.touch(touch) }
+// A request doesn't wait for a frame, since it may reset the very control that the viewer uses
+// next.
+fn next_frame_or_request() -> F64? {
+  await race(
+    () => some(await Window.next_frame()),
+    () => {
+      await until rewind.has_requests
+      none
+    },
+  )
+}
+
+fn meteor_aim() -> Vec2? {
+  if controls.has_meteors { surface.viewpoint.center } else { none }
+}
+
+fn obey_viewer(edit timeline: Timeline) {
+  timeline.set(controls.strength, meteor_aim())
+  for touch in surface.take_touches() { timeline.touch(touch) }
+  for request in rewind.take_requests() { carry_out(request, edit timeline) }
+}
+
+fn carry_out(request: Request, edit timeline: Timeline) {
+  match request {
+    :toggle if timeline.looking_at is none => {
+      timeline.rewind()
+      surface.drop_gesture()
+    }
+    :toggle => timeline.return_to_now()
+    :look_at(moment) => timeline.look_at(moment)
+  }
+
+  controls.take_settings_of(timeline.shown())
+  @lookback = reading.lookback(timeline)
+  @latest = Reading(timeline.shown())
 }
 
 fn show(moon: Moon, canvas: HTMLCanvasElement, painter: Painter) {

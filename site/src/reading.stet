@@ -2,6 +2,7 @@
 import ./history
 import ./moon { Moon }
 import ./tide { Tide }
+import ./timeline { Timeline }
 
 // Of the `open` cracks, `running` are on the move.
 pub data Reading { day: Int, tide: Tide, open: Int, running: Int, ice: Int, reserve: Int }
@@ -31,4 +32,23 @@ pub fn Reading.crack_words(self) -> Text {
   if @running > 0 { return "{@running.with_noun("crack", "cracks")} running" }
   if @open > 0 { return "{@open.with_noun("crack", "cracks")} at rest" }
   "No open cracks"
+}
+
+// Where the viewer is in the past. `hundredths` counts days as the page does.
+pub data Lookback { moment: Int, last_moment: Int, hundredths: Int }
+
+pub fn lookback(timeline: Timeline) -> Lookback? {
+  Lookback {
+    moment: try timeline.looking_at,
+    last_moment: timeline.last_moment(),
+    hundredths: timeline.shown().ledger.now * 100 / tide.steps_per_day - (history.days - 1) * 100,
+  }
+}
+
+pub fn Lookback.day_words(self) -> Text {
+  "Day {@hundredths / 100}.{(@hundredths % 100).zero_pad(2)}"
+}
+
+pub fn Lookback.moment_words(self) -> Text {
+  if @moment == @last_moment { "Now" } else { @day_words() }
 }

@@ -29,8 +29,8 @@ fn Bond.new(id: BondId) -> Bond {
   Bond { link, limit, grip: stiffness / link.span.length() }
 }
 
-// `shifts` says how far each speck is from where the tide alone would put it. The bonds never change
-// and are most of a sheet's size, so its duplicates share them.
+// `shifts` says how far each speck is from where the tide alone would put it. The bonds never
+// change and are most of a sheet's size, so its duplicates share them.
 pub unique type Sheet {
   shifts: List<Vec2>,
   velocities: List<Vec2>,

@@ -15,6 +15,11 @@ test "the sun's glare stays off the words at the top left, on a desktop and on a
   visit.tab.click("Bonds")
   words = visit.tab.bounding_box(css(".masthead"))
   visit.tab.click("Bonds")
+
+  // The words for looking back come no lower.
+  visit.tab.click("Rewind")
+  expect visit.tab.bounding_box(css(".masthead")).height <= words.height
+  visit.tab.click("Rewind")
   pixels = List.filled_by(
     600,
     k => (words.x + words.width * F64(k % 60) / 59, words.y + words.height * F64(k / 60) / 9),

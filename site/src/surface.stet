@@ -6,10 +6,11 @@ import extra/gestures { Motion, Pointers }
 import ./camera { Camera }
 import ./controls
 import ./moon { Touch }
+import ./rewind
 import ./tide { Pull }
 
 // What a drag that's under way is doing.
-type Drag = undecided | scratching | thawing | rolling
+type Drag = undecided | scratching | thawing | rolling | idle
 
 pub var canvas: HTMLCanvasElement? = none
 pub var viewpoint = Camera {}
@@ -21,9 +22,9 @@ var has_picture = false
 // The touches since this was last called, in order.
 pub fn take_touches() -> List<Touch> { replace(edit @touches, []) }
 
-// Every touch that the viewer makes goes through here, so none is made blind.
+// Every touch that the viewer makes goes through here, so none is made blind or in the past.
 fn send(touch: Touch) {
-  if not @has_picture { return }
+  if not @has_picture or rewind.is_on { return }
 
   // A touch would seem to do nothing while time stood still.
   controls.resume()
@@ -38,6 +39,12 @@ pub fn lose_picture() {
   @has_picture = false
   @pointers = Pointers()
   @drag = :rolling
+}
+
+// The rest of a tap, a scratch or a thaw does nothing. It mustn't roll the globe either, since that
+// would move the meteors' aim.
+pub fn drop_gesture() {
+  if @drag != :rolling { @drag = :idle }
 }
 
 pub fn fit(aspect: F32, pull: Pull) { @viewpoint = Camera { ..@viewpoint, aspect, pull } }
@@ -69,7 +76,7 @@ fn press(event: PointerEvent) {
   is_rolling = is_in_sky or event.button != 0 or event.shift or @pointers.count() > 1
 
   // A press does nothing to the ice yet, since it may be the first finger of a pinch.
-  @drag = if is_rolling { :rolling } else { :undecided }
+  @drag = if is_rolling { :rolling } else if rewind.is_on { :idle } else { :undecided }
 }
 
 // A browser merges a frame's moves into one event, which would cut a quick scratch's corners.
@@ -102,6 +109,7 @@ fn follow(event: PointerEvent) {
   if @drag == :undecided and controls.is_thawing { @drag = :thawing }
   match @drag {
     :rolling => roll(motion, event.width, event.height)
+    :idle => {}
     :thawing => send(:thaw(from, to))
     :scratching => send(:scratch_on(from, to))
     :undecided => {

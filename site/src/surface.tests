@@ -1,6 +1,6 @@
 // What each gesture does to the ice.
 import shading { Vec2, vec2 }
-import test_tabs { becomes_true, css, wait }
+import test_tabs { TestColor, becomes_true, css, wait }
 import ./visit { Visit, canvas, is_rust }
 
 with test_tabs
@@ -67,7 +67,7 @@ fn look_around(visit: Visit, look: Look) {
 }
 
 // Any touch of the ice ends a pause, even one that finds nothing there to change.
-fn is_paused(visit: Visit) -> Bool { visit.tab.texts(css("[aria-pressed=true]")).has("Pause") }
+fn is_paused(visit: Visit) -> Bool { visit.is_on("Pause") }
 
 test "no way of looking around touches the ice, with Thaw on or off" {
   set_time_limit(20m)
@@ -133,7 +133,7 @@ test "Enter does just what a click does, with Thaw on or off, and however long i
 }
 
 // The page says that it needs WebGPU by the time that this returns.
-fn take_picture_away(visit: Visit) {
+pub fn take_picture_away(visit: Visit) {
   visit.tab.set_gpu_drawing(false)
   visit.tab.lose_gpu(missing_for: 3s)
   expect becomes_true(3s, () => visit.tab.is_visible("This page needs WebGPU."))
@@ -167,14 +167,14 @@ test "taps, a drag and Enter do nothing while the GPU is lost, with Thaw on or o
 
 type Stroke = down | move(x: F32) | up
 
-fn make_strokes(visit: Visit, strokes: [Stroke]) {
+fn make_strokes(visit: Visit, strokes: [Stroke], y: F32 = 72) {
   for stroke in strokes {
     match stroke {
       :down => {
-        visit.point_at(vec2(70, 72))
+        visit.point_at(vec2(70, y))
         visit.tab.pointer_down()
       }
-      :move(x) => visit.point_at(vec2(x, 72))
+      :move(x) => visit.point_at(vec2(x, y))
       :up => visit.tab.pointer_up()
     }
   }
@@ -229,4 +229,45 @@ test "a scratch that's under way when the picture goes ends there, though the po
   expect becomes_true(20s, () => visit.crack_words() == "No open cracks")
   visit.wait_for_hour(0.5)
   expect shows_rust_near(visit, vec2(75, 72)) and not shows_rust_near(visit, vec2(90, 72))
+}
+
+fn colors_at_first_stop(visit: Visit) -> List<TestColor> {
+  visit.tab.press("r")
+  visit.tab.type("Time", "0")
+  visit.draw_frame()
+  visit.tab.press("r")
+  [vec2(50, 40), vec2(90, 50), vec2(130, 60)].map(place => visit.color_at(place)).list()
+}
+
+test "wherever in a gesture Rewind goes on and off, the rest of it doesn't touch the ice or roll it" {
+  set_time_limit(20m)
+  var visit = Visit()
+  visit.run(0.02, is_drawn: false)
+  unrolled = colors_at_first_stop(visit)
+  if each(false, true) { visit.tab.click("Thaw") }
+  for gesture in tap_and_drag {
+    for on in 0..gesture.size {
+      for off in max(on, 1)..=gesture.size {
+        make_strokes(visit, gesture[..on], y: 50)
+        wait(200ms)
+        if not is_paused(visit) { visit.tab.press("p") }
+        wait(200ms)
+        before = figures(visit)
+
+        visit.tab.press("r")
+        make_strokes(visit, gesture[on..off], y: 50)
+        visit.tab.press("r")
+        make_strokes(visit, gesture[off..], y: 50)
+        wait(200ms)
+        expect (on, off, is_paused(visit), figures(visit)) == (on, off, true, before)
+      }
+    }
+  }
+
+  expect colors_at_first_stop(visit) == unrolled
+
+  // A tip that's still in the viewer's hand never heals.
+  visit.tab.press("p")
+  visit.set_tide(0)
+  expect becomes_true(20s, () => visit.crack_words() == "No open cracks")
 }

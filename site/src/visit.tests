@@ -21,6 +21,9 @@ pub data Visit { tab: BrowserTab, twin: Moon, camera: Camera = Camera {} }
 pub fn Visit.new() -> Visit {
   tab = open_blank_tab()
   tab.add_gpu()
+
+  // An earlier visit may have left this off, and the terrain is only painted once.
+  tab.set_gpu_drawing(true)
   tab.resize(width, height)
   tab.set_frame_rate(10)
   tab.visit("/")
@@ -31,12 +34,12 @@ pub fn Visit.new() -> Visit {
 }
 
 // Lets about this many of the moon's days pass, and draws only the last frame.
-pub fn Visit.run(edit self, days: F64) {
+pub fn Visit.run(edit self, days: F64, is_drawn: Bool = true) {
   end = F64(@twin.ledger.now) + days * 840
-  @run_until(twin => F64(twin.ledger.now) >= end)
+  @run_until(twin => F64(twin.ledger.now) >= end, is_drawn: is_drawn)
 }
 
-pub fn Visit.run_until(edit self, is_ready: fn(Moon) -> Bool) {
+pub fn Visit.run_until(edit self, is_ready: fn(Moon) -> Bool, is_drawn: Bool = true) {
   @tab.set_gpu_drawing(false)
   loop {
     for _ in 0..steps_per_frame { @twin.step() }
@@ -44,11 +47,17 @@ pub fn Visit.run_until(edit self, is_ready: fn(Moon) -> Bool) {
     wait(frame)
   }
 
-  @tab.set_gpu_drawing(true)
+  @tab.set_gpu_drawing(is_drawn)
   wait(frame)
 
   // The page's dial has to show the twin's time of day, to the step.
   expect @tab.attribute(css(".hour"), "stroke-dasharray") == "{@twin.tide().hour} 1"
+}
+
+pub fn Visit.draw_frame(self) {
+  @tab.set_gpu_drawing(true)
+  wait(frame)
+  @tab.set_gpu_drawing(false)
 }
 
 // The time of day that the page's dial shows.
@@ -135,6 +144,12 @@ pub fn Visit.zoom_in_on(edit self, place: Vec2) {
   for _ in 0..12 { @tab.scroll_by(canvas, 0, -300) }
   @camera.follow(spot, middle, 100)
 }
+
+pub fn Visit.is_on(self, switch: Str) -> Bool {
+  @tab.texts(css("[aria-pressed=true]")).any(label => label == switch)
+}
+
+pub fn Visit.heading(self) -> Text { @tab.texts(css("h1")).join("") }
 
 pub fn Visit.report(self) -> Text { @tab.texts(css(".report")).join("") }
 

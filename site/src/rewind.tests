@@ -1,0 +1,175 @@
+// The ticket's cases, on the page. A rewound page is compared with how it looked before, or with
+// another visit that's never rewound.
+import shading { vec2 }
+import test_tabs { TestColor, becomes_true, css, wait }
+import ./surface { take_picture_away }
+import ./visit { Visit, canvas }
+
+with test_tabs
+
+// All that the page says of the moon, and the picture at a dozen places on the ice.
+data Looks { words: List<Text>, colors: List<TestColor> }
+
+fn words_of(visit: Visit) -> List<Text> {
+  visit.tab.texts(css(".report, .balance, .tide")) + ["{visit.hour()} {visit.is_on("Meteors")}"]
+}
+
+fn looks_of(visit: Visit) -> Looks {
+  colors =
+    List.filled_by(12, k => visit.tab.color_at(canvas, 100 + F64(k) * 70, 240 + F64(k % 4) * 70))
+  Looks { words: words_of(visit), colors }
+}
+
+fn with_meteors() -> Visit {
+  var visit = Visit()
+  visit.tab.click("Meteors")
+  visit.twin.meteor_aim = visit.camera.center
+  visit
+}
+
+test "Rewind starts at now, and each stop looks as the page did when it first passed that moment" {
+  set_time_limit(20m)
+  var visit = with_meteors(), said = Map<Int, List<Text>>(), seen = Map<Int, Looks>()
+
+  // Every seventh frame falls on a stop, and those are three stops apart.
+  for stop in 3..=60 by 3 {
+    visit.run(0.149, is_drawn: stop is 24 | 57)
+    said[stop] = words_of(visit)
+    if stop is 24 | 57 { seen[stop] = looks_of(visit) }
+    match stop {
+      6 => visit.touch([vec2(60, 30)])
+      15 => visit.scratch(vec2(60, 50), vec2(120, 50))
+      24 => visit.thaw(vec2(30, 50), vec2(150, 50))
+      36 => visit.set_tide(85)
+      48 => visit.tab.click("Meteors")
+      else => {}
+    }
+  }
+
+  visit.run(0.02, is_drawn: false)
+  now = words_of(visit)
+  expect not visit.tab.is_visible("Time")
+  visit.tab.click("Rewind")
+  wait(1s)
+  expect visit.heading() == "Looking back at Day 4.22" and visit.tab.is_visible("Now")
+  expect visit.tab.value("Time") == "61" and words_of(visit) == now
+
+  for k in 0..20 {
+    stop = 3 + k * 7 % 20 * 3
+    visit.tab.type("Time", "{stop}")
+    expect visit.heading() == "Looking back at Day {(1.2 + F64(stop) / 20).to_fixed(2)}"
+    expect words_of(visit) == said[stop]
+    if seen.get(stop) is some(looks) {
+      visit.draw_frame()
+      expect looks_of(visit) == looks
+    }
+  }
+
+  visit.tab.press_in("Time", "home")
+  expect visit.heading() == "Looking back at Day 1.20" and visit.is_on("Meteors")
+  expect (visit.figure(".ice"), visit.figure(".water")) == (21_220, 5780)
+  visit.tab.press("right")
+  expect visit.heading() == "Looking back at Day 1.25"
+}
+
+test "moving Time sets the tide and Meteors afresh, and changing them doesn't change the past" {
+  set_time_limit(20m)
+  var visit = Visit()
+  visit.run(0.2, is_drawn: false)
+  visit.set_tide(90)
+  visit.tab.press("r")
+  expect visit.tab.value("Tide strength") == "90"
+  visit.tab.type("Time", "2")
+  visit.draw_frame()
+  before = looks_of(visit)
+  expect visit.tab.value("Tide strength") == "60" and not visit.is_on("Meteors")
+
+  visit.tab.type("Tide strength", "0")
+  visit.tab.click("Meteors")
+  visit.draw_frame()
+  expect visit.tab.value("Tide strength") == "0" and visit.is_on("Meteors")
+  expect looks_of(visit).colors == before.colors and visit.report() == before.words[0]
+
+  visit.tab.type("Time", "1")
+  visit.tab.type("Time", "2")
+  expect words_of(visit) == before.words
+
+  // The slider goes back even while it has the focus.
+  visit.tab.press_in("Tide strength", "left")
+  visit.tab.press("r")
+  expect visit.tab.value("Tide strength") == "90" and visit.heading() == "Cracks of Europa"
+}
+
+test "in the past, zooming, rolling and Bonds change the picture just as they did then" {
+  set_time_limit(20m)
+  var first = Visit()
+  first.run(0.149, is_drawn: false)
+  first.tab.click("Pause")
+  first.zoom_in_on(vec2(90, 48))
+  first.tab.click("Bonds")
+  first.draw_frame()
+  then = looks_of(first)
+  first.tab.close()
+
+  var visit = Visit()
+  visit.run(0.149, is_drawn: false)
+  wait(2s)
+  visit.tab.click("Rewind")
+  visit.tab.type("Time", "3")
+  wait(100ms)
+  visit.zoom_in_on(vec2(90, 48))
+  visit.tab.click("Bonds")
+  visit.draw_frame()
+  expect looks_of(visit) == then
+}
+
+fn meddle_with_the_past(visit: Visit) {
+  visit.tab.click("Rewind")
+  visit.tab.type("Time", "4")
+  before = words_of(visit)
+  for _ in 0..2 {
+    expect visit.tab.is_visible("While you look back, taps, drags and Enter do nothing to the ice.")
+    visit.touch([vec2(70, 50)])
+    visit.touch([vec2(100, 40), vec2(130, 55)])
+    visit.tab.press_in(canvas, "enter")
+    wait(200ms)
+    expect words_of(visit) == before
+    visit.tab.click("Thaw")
+  }
+
+  visit.draw_frame()
+  colors = looks_of(visit).colors
+  visit.tab.type("Tide strength", "5")
+  visit.tab.click("Meteors")
+  take_picture_away(visit)
+
+  // The new GPU has to paint the terrain.
+  visit.tab.set_gpu_drawing(true)
+  expect becomes_true(5s, () => visit.tab.is_visible(css(".report")))
+  visit.draw_frame()
+  expect visit.heading() == "Looking back at Day 1.40" and looks_of(visit).colors == colors
+
+  visit.tab.click("Rewind")
+  wait(200ms)
+  expect visit.is_on("Pause") and visit.is_on("Meteors") and not visit.is_on("Rewind")
+  expect visit.tab.value("Tide strength") == "60"
+}
+
+test "whatever is done in the past, a paused Z is finished as if Rewind had never been on" {
+  set_time_limit(20m)
+  var endings = List<Looks>()
+  for is_rewound in [false, true] {
+    var visit = with_meteors()
+    visit.run(0.5, is_drawn: false)
+    visit.touch([vec2(60, 35), vec2(120, 35), vec2(60, 65), vec2(120, 65)])
+    visit.run(0.02, is_drawn: false)
+    visit.tab.click("Pause")
+    if is_rewound { meddle_with_the_past(visit) }
+    visit.tab.click("Pause")
+    visit.run(2)
+    endings.push(looks_of(visit))
+    visit.tab.close()
+  }
+
+  expect endings[0] == endings[1]
+}
