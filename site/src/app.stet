@@ -3,7 +3,7 @@ import site
 import ./controls { Hint, Switches, TideSlider }
 import ./gauges { Balance, Dial, Status }
 import ./play
-import ./rewind { TimeSlider }
+import ./rewind { TimeControls }
 import ./surface { Surface }
 
 // The springs are nearly all of a step's work, and run several times faster as Wasm.
@@ -29,9 +29,7 @@ view Page() {
     </header>
     if play.latest is some(reading) {
       <section class="console" aria-label="Controls">
-        if play.lookback is some(lookback) {
-          <div class="past"><TimeSlider lookback={lookback}/></div>
-        }
+        <TimeControls/>
         <Dial tide={reading.tide}/>
         <TideSlider/>
         <Balance reading={reading}/>

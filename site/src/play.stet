@@ -96,9 +96,13 @@ fn carry_out(request: Request, edit timeline: Timeline) {
     }
     :toggle => timeline.return_to_now()
     :look_at(moment) => timeline.look_at(moment)
+    :go_on => {
+      timeline.go_on()
+      controls.resume()
+    }
   }
 
-  controls.take_settings_of(timeline.shown())
+  if request is :toggle | :look_at(_) { controls.take_settings_of(timeline.shown()) }
   @lookback = reading.lookback(timeline)
   @latest = Reading(timeline.shown())
 }

@@ -3,7 +3,7 @@
 import ./play
 import ./reading { Lookback }
 
-pub type Request = toggle | look_at(moment: Int)
+pub type Request = toggle | look_at(moment: Int) | go_on
 
 var requests = List<Request>()
 pub live has_requests = not @requests.is_empty()
@@ -17,7 +17,16 @@ pub fn ask(request: Request) {
 // The requests since this was last called, in order.
 pub fn take_requests() -> List<Request> { replace(edit @requests, []) }
 
-pub view TimeSlider(lookback: Lookback) {
+pub view TimeControls() {
+  if play.lookback is some(lookback) {
+    <div class="past">
+      <TimeSlider lookback={lookback}/>
+      <button class="primary small" on.click={ask(:go_on)}>"Go on from here"</button>
+    </div>
+  }
+}
+
+view TimeSlider(lookback: Lookback) {
   <label class="time">
     <span>"Time"<b>{lookback.moment_words()}</b></span>
     <input

@@ -173,3 +173,50 @@ test "whatever is done in the past, a paused Z is finished as if Rewind had neve
 
   expect endings[0] == endings[1]
 }
+
+test "Go on from here ends a pause, takes the new tide, and leaves the stop as it first was" {
+  set_time_limit(20m)
+  var visit = Visit()
+  visit.tab.set_gpu_drawing(false)
+  wait(2s)
+  visit.touch([vec2(60, 30)])
+  wait(2s)
+  visit.tab.click("Pause")
+  visit.tab.click("Rewind")
+  visit.tab.type("Time", "3")
+  then = words_of(visit)
+  visit.tab.type("Tide strength", "100")
+  visit.tab.click("Go on from here")
+  expect not visit.is_on("Rewind") and not visit.is_on("Pause") and not visit.tab.is_visible("Time")
+
+  // The twin has never had the nick.
+  for _ in 0..3 * 42 { visit.twin.step() }
+  visit.twin.strength = 100
+  visit.run(0.6, is_drawn: false)
+  expect visit.figure(".water") == visit.twin.ledger.reserve < 5780
+  expect visit.crack_words().starts_with("3 cracks")
+
+  visit.tab.click("Rewind")
+  expect visit.tab.value("Time") == "15" and visit.tab.value("Tide strength") == "100"
+  visit.tab.type("Time", "3")
+  expect words_of(visit) == then
+}
+
+test "after going on from the middle of a drag, the scratch heals, though the pointer is still down" {
+  set_time_limit(20m)
+  var visit = Visit()
+  visit.set_tide(0)
+  visit.run(0.02, is_drawn: false)
+  visit.point_at(vec2(60, 50))
+  visit.tab.pointer_down()
+  for frame in 1..=30 {
+    visit.point_at(vec2(60 + F32(frame) * 2, 50))
+    wait(100ms)
+  }
+
+  visit.tab.press("r")
+  visit.tab.type("Time", "6")
+  visit.tab.press_in("Go on from here", "enter")
+  visit.point_at(vec2(120, 30))
+  expect becomes_true(14s, () => visit.crack_words() == "No open cracks")
+}

@@ -60,3 +60,15 @@ pub fn Timeline.look_at(edit self, moment: Int) {
 }
 
 pub fn Timeline.return_to_now(edit self) { @looking_at = none }
+
+// Makes the shown moment now, and drops the later ones. Nobody holds a scratch that was in hand
+// then.
+pub fn Timeline.go_on(edit self) {
+  if @looking_at is some(moment) and moment < @last_moment() {
+    @present = @stops[moment].duplicate()
+    @present.touch(:let_go)
+    @stops.truncate(moment + 1)
+  }
+
+  @looking_at = none
+}

@@ -2,6 +2,7 @@
 import shading { vec2 }
 import ./history
 import ./moon { MoonState, is_in_state, state_of }
+import ./ridges
 
 const middle = vec2(90, 50)
 
@@ -18,6 +19,17 @@ fn first_moon() -> Moon {
 
 fn run_to(edit timeline: Timeline, day: F64) {
   while timeline.present.ledger.now < step_of(day) { timeline.step() }
+}
+
+fn look_at_day(edit timeline: Timeline, day: F64) {
+  timeline.rewind()
+  timeline.look_at((step_of(day) - timeline.stops[0].ledger.now) / 42)
+  expect timeline.shown().ledger.now == step_of(day)
+}
+
+fn go_on_from(edit timeline: Timeline, day: F64) {
+  look_at_day(edit timeline, day)
+  timeline.go_on()
 }
 
 // The step of each moment that Rewind offers.
@@ -85,7 +97,7 @@ test "as the visit begins, now is the only moment, and the first stop is a step 
   expect moments_of(edit timeline) == [step_of(1.2), step_of(1.2) + 1]
 }
 
-test "only the last ten days are kept" {
+test "only the last ten days are kept, and going on brings no older ones back" {
   set_time_limit(5m)
   var timeline = Timeline(first_moon())
   run_to(edit timeline, 15)
@@ -94,6 +106,14 @@ test "only the last ten days are kept" {
     timeline.step()
     expect moments_of(edit timeline) == stops_between(5.05, 15) + [timeline.present.ledger.now]
   }
+
+  go_on_from(edit timeline, 8)
+  timeline.set(100, none)
+  run_to(edit timeline, 8.5)
+  expect moments_of(edit timeline) == stops_between(5.05, 8.5)
+
+  // No stop is from the dropped days, which had the usual tide.
+  expect timeline.stops.all(stop => (stop.strength == 100) == (stop.ledger.now > step_of(8)))
 }
 
 test "Rewind lets go of a scratch, and then nothing changes the moon until it's turned off" {
@@ -118,4 +138,138 @@ test "Rewind lets go of a scratch, and then nothing changes the moon until it's 
   plain.touch(:let_go)
   for _ in 0..100 { plain.step() }
   expect is_in_state(timeline.shown(), state_of(plain))
+}
+
+test "a thaw is taken back, with the heights and the water, and the same meteors fall" {
+  set_time_limit(10m)
+  var timeline = Timeline(first_moon()), plain = first_moon()
+  run_to(edit timeline, 26.2)
+  for _ in 0..10 { timeline.step() }
+  timeline.touch(:thaw(vec2(30, 50), vec2(150, 50)))
+  expect timeline.present.ledger.reserve > 1500
+  run_to(edit timeline, 27.2)
+
+  while plain.ledger.now < step_of(26.2) { plain.step() }
+  look_at_day(edit timeline, 26.2)
+  expect is_in_state(timeline.shown(), state_of(plain)) and plain.ledger.reserve <= 1000
+
+  timeline.go_on()
+  var before = ridges.pieces(plain.ledger)
+  for _ in 0..2 * 840 {
+    timeline.step()
+    plain.step()
+    after = ridges.pieces(timeline.present.ledger)
+    kept = after.count(piece => piece.age > 0)
+    for k in 0..kept {
+      expect after[k].height <= before[before.size - kept + k].height
+    }
+
+    before = after
+  }
+
+  expect is_in_state(timeline.present, state_of(plain))
+}
+
+// Drags from (60, 50) to (120, 50) in three seconds, on bare ice with no tide, and lifts.
+fn dragged() -> Timeline {
+  var timeline = Timeline(Moon(1))
+  timeline.set(0, none)
+  for step in 0..180 {
+    (from, to) = (vec2(60 + F32(step) / 3, 50), vec2(60 + F32(step + 1) / 3, 50))
+    timeline.touch(if step == 0 { :start_scratch(from, to) } else { :scratch_on(from, to) })
+    timeline.step()
+  }
+
+  timeline.touch(:let_go)
+  timeline
+}
+
+test "a scratch that was in hand ends where the pointer was then, and a new drag doesn't lead it" {
+  var timeline = dragged()
+
+  // The pointer was at (88, 50) after 84 steps.
+  timeline.rewind()
+  timeline.look_at(2)
+  timeline.go_on()
+  timeline.touch(:start_scratch(vec2(60, 70), vec2(65, 70)))
+  timeline.touch(:scratch_on(vec2(65, 70), vec2(110, 70)))
+  timeline.touch(:let_go)
+  for _ in 0..3 * 840 { timeline.step() }
+  expect timeline.present.cracks.is_empty()
+
+  places = timeline.present.ledger.ridges.map(speck => speck.seam.to)
+  expect places.all(at => (at.y - 50).abs() < 1 or (at.y - 70).abs() < 1)
+  expect places.all(at => at.y > 60 or at.x < 90) and places.any(at => at.y < 60 and at.x > 86)
+  expect places.any(at => at.y > 60 and at.x > 108)
+}
+
+type Act = wait(u8) | nick(u8) | scratch(u8) | thaw(u8) | set(Percent, Bool) | look(u8) | go_on(u8)
+
+// What has been done to the moon, in order. It has no way to go back but to begin again.
+type Deed = step | touch(Touch) | set(Percent, Vec2?)
+
+fn replayed(deeds: [Deed]) -> MoonState {
+  var moon = Moon(1)
+  for deed in deeds {
+    match deed {
+      :step => moon.step()
+      :touch(touch) => moon.touch(touch)
+      :set(strength, aim) => (moon.strength, moon.meteor_aim) = (strength, aim)
+    }
+  }
+
+  state_of(moon)
+}
+
+fn deeds_of(act: Act) -> List<Deed> {
+  match act {
+    :wait(steps) => List.filled(Int(steps % 5) * 21, :step)
+    :nick(x) => [:touch(:nick(vec2(F32(x), 50)))]
+    :scratch(x) => [:touch(:start_scratch(vec2(F32(x), 20), vec2(F32(x), 80)))]
+    :thaw(x) => [:touch(:thaw(vec2(0, 25), vec2(F32(x), 25)))]
+    :set(strength, has_meteors) => [:set(strength, if has_meteors { middle } else { none })]
+    :look(_) | :go_on(_) => [:touch(:let_go)]
+  }
+}
+
+// The deeds up to and including this many steps.
+fn up_to_step(deeds: [Deed], steps: Int) -> List<Deed> {
+  var kept = List<Deed>()
+  while kept.count(deed => deed is :step) < steps { kept.push(deeds[kept.size]) }
+  kept
+}
+
+test "after any looking and going on, the moon is what the deeds that weren't dropped would make" (
+  acts: [(Act, u8); 6],
+) {
+  set_time_limit(10m)
+  var timeline = Timeline(Moon(1)), deeds = List<Deed>()
+  for (act, pause) in acts {
+    for deed in deeds_of(act) + deeds_of(:wait(pause)) {
+      match deed {
+        :step => timeline.step()
+        :touch(touch) => timeline.touch(touch)
+        :set(strength, aim) => timeline.set(strength, aim)
+      }
+
+      deeds.push(deed)
+    }
+
+    if act is :look(choice) | :go_on(choice) {
+      steps = deeds.count(deed => deed is :step)
+      moment = Int(choice) % (steps.ceil_div(42) + 1)
+      then = if moment * 42 < steps { up_to_step(deeds, moment * 42) } else { deeds }
+      timeline.rewind()
+      timeline.look_at(moment)
+      expect is_in_state(timeline.shown(), replayed(then))
+      if act is :go_on(_) {
+        timeline.go_on()
+        deeds = then + [:touch(:let_go)]
+      } else {
+        timeline.return_to_now()
+      }
+    }
+  }
+
+  expect is_in_state(timeline.present, replayed(deeds))
 }
