@@ -70,7 +70,12 @@ canvas:focus-visible { outline: 1px solid #5cc8f088; outline-offset: -1px; }
 :is(.tide, .time) span { display: flex; justify-content: space-between; }
 :is(.tide, .time) input { width: 100%; height: 1.25rem; min-height: 0; margin: 0; }
 
-.past { grid-column: 1 / -1; display: flex; align-items: center; gap: 0.9rem; padding: 0.2rem 0.25rem 0.5rem; }
+.past { grid-column: 1 / -1; contain: inline-size; display: flex; align-items: center; gap: 0.3rem 0.75rem; padding: 0.2rem 0.25rem 0.5rem; }
+.past button { font-size: inherit; }
+.past p { color: var(--faint); }
+
+/* Clear trace turns up on the left, so that a double click on Go on doesn't reach it. */
+.past .primary { margin-left: auto; }
 
 .balance { min-width: 15.5rem; color: var(--faint); }
 .balance .ice { color: var(--ice); }
@@ -99,6 +104,8 @@ canvas:focus-visible { outline: 1px solid #5cc8f088; outline-offset: -1px; }
 
 @media (max-width: 600px) {
   .masthead { top: 1rem; max-width: calc(100vw - 2rem); font-size: 0.8rem; }
+  .past { flex-wrap: wrap; padding-block: 0 0.2rem; }
+  .time { flex-basis: 100%; }
   .switches { gap: 0; }
   .switches button { min-width: 2.75rem; padding-inline: 0.15rem; }
 }

@@ -55,7 +55,7 @@ pub fn press(key: KeyEvent) {
 pub view Hint() {
   <p class="hint">
     if rewind.is_on {
-      "While you look back, taps, drags and Enter do nothing to the ice."
+      "During Rewind, taps, drags and Enter do nothing to the ice."
     } else if @is_thawing {
       "Drag over ridges to melt them back into water."
     } else if @shows_bonds {

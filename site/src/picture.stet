@@ -4,6 +4,7 @@ import gpu
 import graphics { Fragment, Frame, Texture }
 import shading { Rgb, Vec2, black, exp, rgb, smoothstep, transparent }
 import ./camera { Camera }
+import ./dots
 import ./geysers
 import ./ice { Ice }
 import ./impacts
@@ -23,12 +24,13 @@ pub fn Painter.draw(
   self,
   canvas: HTMLCanvasElement,
   moon: Moon,
+  trace: [Vec2],
   camera: Camera,
   shows_bonds: Bool,
 ) {
   var frame = Frame.new(canvas)
   scene = Scene(camera, moon.tide(), frame.height)
-  ground = @draw_ground(edit frame, moon, scene, shows_bonds)
+  ground = @draw_ground(edit frame, moon, trace, scene, shows_bonds)
   frame.render_to_screen(black, (edit pass) => {
     pass.camera = camera.window()
     pass.fill(pixel => develop(under_sky(pixel, ground, scene)))
@@ -41,6 +43,7 @@ fn Painter.draw_ground(
   self,
   edit frame: Frame,
   moon: Moon,
+  trace: [Vec2],
   scene: Scene,
   shows_bonds: Bool,
 ) -> Texture {
@@ -64,6 +67,7 @@ fn Painter.draw_ground(
     pass.camera = scene.camera.window()
     pass.fill(pixel => @ice.color_at(pixel, pixel.sample(stains, pixel.uv), scene))
     impacts.draw_frost(edit pass, moon.shower.meteors, scene)
+    dots.draw(edit pass, trace, if shows_bonds { 1 / web.dimming } else { 1 }, scene)
     ridges.draw(edit pass, pieces, scene)
     pass.fill_with_alpha(:alpha, pixel => openings.water(pixel.sample(gaps, pixel.uv), scene))
     if shows_bonds {

@@ -1,8 +1,9 @@
 // Which ridge is on top in the page's picture. A ridge is blue slush when it has just frozen, and
 // rusty a fifth of a day later, so one pixel tells the younger from the older.
 import shading { vec2 }
-import test_tabs
-import ./visit { Visit, is_rust, is_slush }
+import test_tabs { css }
+import ./history
+import ./visit { Visit, is_rust, is_slush, is_trace, is_water }
 
 with test_tabs
 
@@ -86,4 +87,67 @@ test "a scratch that heals with no tide is drawn at most half as broad at its en
   visit.run(2.2)
   middle = rust_across(visit, crossing.x + 4)
   for x in [crossing.x - 2.3, crossing.x + 10.8] { expect 0 < rust_across(visit, x) <= middle / 2 }
+}
+
+// The ice is bare here too, and clear of the controls while they offer Clear trace.
+const traced = vec2(64, 41)
+
+// Scratches the ice and takes that back. Returns the place of one of the dots that it leaves.
+fn leave_trace(edit visit: Visit) -> Vec2 {
+  visit.set_tide(0)
+  visit.run(0.02, is_drawn: false)
+  visit.scratch(traced - vec2(8, 0), traced + vec2(20, 0))
+  visit.run(0.4, is_drawn: false)
+  all = dots.added_since(history.old_moon().ledger.now, visit.twin)
+
+  visit.tab.click("Rewind")
+  visit.tab.type("Time", "0")
+  visit.tab.click("Meteors")
+  visit.tab.click("Go on from here")
+  visit.twin = history.old_moon()
+  visit.set_tide(0)
+  visit.run(0.02, is_drawn: false)
+  all.min_by(dot => (dot - traced).length()) else panic("there's no trace")
+}
+
+test "the trace is dotted, shows by day, by night, with Bonds and in the past, and can be cleared" {
+  set_time_limit(20m)
+  var visit = Visit()
+  expect not visit.tab.is_visible("Clear trace")
+  dot = leave_trace(edit visit)
+  visit.zoom_in_on(dot)
+  visit.run(0.25)
+  expect is_trace(visit.color_at(dot)) and is_trace(visit.color_at(dot + vec2(0.9, 0)))
+  expect not is_trace(visit.color_at(dot + vec2(0.45, 0)))
+
+  visit.thaw(dot, dot + vec2(1, 0))
+  visit.run(0.5)
+  expect visit.hour() > 0.99 and is_trace(visit.color_at(dot))
+
+  // With no tide the ice lies still, so the dot is at the same pixel at every stop.
+  visit.tab.click("Rewind")
+  visit.tab.type("Time", "5")
+  visit.tab.click("Bonds")
+  visit.draw_frame()
+  expect [-0.9, 0, 0.9].any(along => is_trace(visit.color_at(dot + vec2(F32(along), 0))))
+
+  visit.tab.click("Bonds")
+  before = visit.tab.texts(css("h1, .report, .balance"))
+  visit.tab.click("Clear trace")
+  visit.draw_frame()
+  expect not is_trace(visit.color_at(dot)) and not visit.tab.is_visible("Clear trace")
+  expect visit.tab.texts(css("h1, .report, .balance")) == before
+}
+
+test "a crack that opens across the trace covers it, and so does its ridge" {
+  set_time_limit(20m)
+  var visit = Visit()
+  dot = leave_trace(edit visit)
+  visit.zoom_in_on(dot)
+  visit.scratch(dot + vec2(0, 2), dot - vec2(0, 6))
+  visit.run(0.04)
+  expect is_water(visit.color_at(dot)) and is_trace(visit.color_at(dot + vec2(1.8, 0)))
+
+  visit.run(2.2)
+  expect is_rust(visit.color_at(dot)) and is_trace(visit.color_at(dot + vec2(1.8, 0)))
 }

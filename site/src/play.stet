@@ -20,6 +20,7 @@ const most_pixels = 3_000_000
 pub var lacks_gpu = false
 pub var latest: Reading? = none
 pub var lookback: Lookback? = none
+pub var has_trace = false
 
 // This is all that lasts on the GPU, so the moon itself survives the loss of one.
 var gpu_painter: Painter? = none
@@ -62,7 +63,7 @@ task run_world {
       steps_due -= 1
     }
 
-    show(timeline.shown(), canvas, painter)
+    show(timeline, canvas, painter)
   }
 }
 
@@ -100,17 +101,20 @@ fn carry_out(request: Request, edit timeline: Timeline) {
       timeline.go_on()
       controls.resume()
     }
+    :clear_trace => timeline.clear_trace()
   }
 
   if request is :toggle | :look_at(_) { controls.take_settings_of(timeline.shown()) }
   @lookback = reading.lookback(timeline)
+  @has_trace = not timeline.trace.is_empty()
   @latest = Reading(timeline.shown())
 }
 
-fn show(moon: Moon, canvas: HTMLCanvasElement, painter: Painter) {
+fn show(timeline: Timeline, canvas: HTMLCanvasElement, painter: Painter) {
+  moon = timeline.shown()
   graphics.resize_to_display(canvas, most_pixels: most_pixels)
   surface.fit(F32(canvas.width) / F32(max(canvas.height, 1)), moon.tide().pull())
-  painter.draw(canvas, moon, surface.viewpoint, controls.shows_bonds)
+  painter.draw(canvas, moon, timeline.trace, surface.viewpoint, controls.shows_bonds)
   surface.gain_picture()
   @latest = Reading(moon)
 }

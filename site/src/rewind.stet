@@ -3,7 +3,7 @@
 import ./play
 import ./reading { Lookback }
 
-pub type Request = toggle | look_at(moment: Int) | go_on
+pub type Request = toggle | look_at(moment: Int) | go_on | clear_trace
 
 var requests = List<Request>()
 pub live has_requests = not @requests.is_empty()
@@ -18,12 +18,18 @@ pub fn ask(request: Request) {
 pub fn take_requests() -> List<Request> { replace(edit @requests, []) }
 
 pub view TimeControls() {
-  if play.lookback is some(lookback) {
-    <div class="past">
+  if not @is_on and not play.has_trace { return }
+
+  <div class="past">
+    if play.lookback is some(lookback) {
       <TimeSlider lookback={lookback}/>
       <button class="primary small" on.click={ask(:go_on)}>"Go on from here"</button>
-    </div>
-  }
+    }
+    if play.has_trace {
+      <button class="small" on.click={ask(:clear_trace)}>"Clear trace"</button>
+    }
+    if not @is_on { <p>"Dots show the dropped days."</p> }
+  </div>
 }
 
 view TimeSlider(lookback: Lookback) {

@@ -128,7 +128,7 @@ fn meddle_with_the_past(visit: Visit) {
   visit.tab.type("Time", "4")
   before = words_of(visit)
   for _ in 0..2 {
-    expect visit.tab.is_visible("While you look back, taps, drags and Enter do nothing to the ice.")
+    expect visit.tab.is_visible("During Rewind, taps, drags and Enter do nothing to the ice.")
     visit.touch([vec2(70, 50)])
     visit.touch([vec2(100, 40), vec2(130, 55)])
     visit.tab.press_in(canvas, "enter")

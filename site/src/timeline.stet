@@ -1,5 +1,6 @@
 // The moon as it is now, and as it was at each twentieth of a day in the last ten days.
 import shading { Vec2 }
+import ./dots
 import ./moon { Moon, Touch }
 import ./tide { Percent }
 
@@ -11,6 +12,7 @@ const most_stops = 10 * 20
 pub type Timeline {
   pub readonly present: Moon,
   pub readonly looking_at: Int? = none,
+  pub readonly trace: List<Vec2> = [],
   stops: List<Moon>,
 }
 
@@ -65,6 +67,7 @@ pub fn Timeline.return_to_now(edit self) { @looking_at = none }
 // then.
 pub fn Timeline.go_on(edit self) {
   if @looking_at is some(moment) and moment < @last_moment() {
+    @trace = dots.added_since(@stops[moment].ledger.now, @present)
     @present = @stops[moment].duplicate()
     @present.touch(:let_go)
     @stops.truncate(moment + 1)
@@ -72,3 +75,5 @@ pub fn Timeline.go_on(edit self) {
 
   @looking_at = none
 }
+
+pub fn Timeline.clear_trace(edit self) { @trace = [] }

@@ -1,8 +1,10 @@
 // The ticket's cases, without the page. Each is checked against a plain moon that's never rewound.
 import shading { vec2 }
 import ./history
+import ./lattice
 import ./moon { MoonState, is_in_state, state_of }
 import ./ridges
+import ./seam { Seam }
 
 const middle = vec2(90, 50)
 
@@ -201,6 +203,78 @@ test "a scratch that was in hand ends where the pointer was then, and a new drag
   expect places.all(at => (at.y - 50).abs() < 1 or (at.y - 70).abs() < 1)
   expect places.all(at => at.y > 60 or at.x < 90) and places.any(at => at.y < 60 and at.x > 86)
   expect places.any(at => at.y > 60 and at.x > 108)
+
+  // The rest of the line is trace.
+  expect timeline.trace.all(dot => (dot.y - 50).abs() < 1)
+  for x in 89..120 { expect is_near_trace(timeline, vec2(F32(x), 50), 1) }
+}
+
+fn is_near_trace(timeline: Timeline, place: Vec2, within: F32) -> Bool {
+  timeline.trace.any(dot => lattice.way(dot, place).length() <= within)
+}
+
+// The ridges and the open cracks that one moon has and an earlier one hadn't.
+fn seams_added(later: Moon, earlier: Moon) -> List<Seam> {
+  were_open = earlier.open_ends().flat_map(end => end.openings)
+  ridges_added = later.ledger.ridges.filter(speck => not earlier.ledger.ridges.has(speck))
+  opened = later.open_ends().flat_map(end => end.openings.filter(gap => not were_open.has(gap)))
+  ridges_added.map(speck => speck.seam) + opened.map(opening => opening.seam)
+}
+
+fn expect_trace_of(timeline: Timeline, seams: [Seam]) {
+  expect seams.all(seam => is_near_trace(timeline, seam.middle(), 1))
+  expect timeline.trace.all(dot => seams.any(seam => seam.way_to(dot).length() < 0.01))
+}
+
+test "one nick runs another way under another tide, and the same way again under the same" {
+  set_time_limit(5m)
+  var timeline = Timeline(history.old_moon())
+  run_to(edit timeline, 1.99)
+  timeline.touch(:nick(vec2(60, 30)))
+  run_to(edit timeline, 2)
+  start = timeline.present.duplicate()
+  run_to(edit timeline, 5)
+  (first_ending, first_run) = (state_of(timeline.present), seams_added(timeline.present, start))
+  expect timeline.trace.is_empty()
+
+  go_on_from(edit timeline, 2)
+  expect is_in_state(timeline.present, state_of(start))
+  expect_trace_of(timeline, first_run)
+  timeline.set(100, none)
+  run_to(edit timeline, 5)
+  second_run = seams_added(timeline.present, start)
+  expect timeline.present.ledger.ridges.any(
+    speck => speck.frozen_at > step_of(2) and not is_near_trace(timeline, speck.seam.to, 5.5)
+  )
+
+  // Neither looking back nor going on from now changes the trace.
+  look_at_day(edit timeline, 2)
+  expect timeline.shown().strength == 60
+  timeline.return_to_now()
+  go_on_from(edit timeline, 5)
+  expect_trace_of(timeline, first_run)
+
+  go_on_from(edit timeline, 2)
+  run_to(edit timeline, 5)
+  expect is_in_state(timeline.present, first_ending)
+  expect_trace_of(timeline, second_run)
+}
+
+test "the trace isn't ice: a thaw leaves it and gains no water, and clearing it changes no more" {
+  var timeline = dragged()
+  for _ in 0..200 { timeline.step() }
+  timeline.rewind()
+  timeline.look_at(0)
+  timeline.go_on()
+  trace = copy timeline.trace
+  expect trace.size > 60 and timeline.present.ledger.reserve == 9000
+
+  timeline.touch(:thaw(vec2(60, 50), vec2(120, 50)))
+  expect timeline.trace == trace and timeline.present.ledger.reserve == 9000
+
+  before = state_of(timeline.present)
+  timeline.clear_trace()
+  expect timeline.trace.is_empty() and is_in_state(timeline.present, before)
 }
 
 type Act = wait(u8) | nick(u8) | scratch(u8) | thaw(u8) | set(Percent, Bool) | look(u8) | go_on(u8)

@@ -168,3 +168,5 @@ pub fn is_water(color: TestColor) -> Bool { color.r < 60 and color.r + 20 < colo
 pub fn is_rust(color: TestColor) -> Bool { color.r > color.g + 25 and color.r > color.b + 50 }
 
 pub fn is_slush(color: TestColor) -> Bool { color.b > 190 and color.b > color.r + 40 }
+
+pub fn is_trace(color: TestColor) -> Bool { color.r > color.g + 100 and color.b > color.g + 100 }

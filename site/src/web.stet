@@ -18,6 +18,9 @@ pub fn Web.new() -> Web {
   Web { strands: gpu.Buffer.of(strands) }
 }
 
+// The share of its light that the ice keeps under the web.
+pub const dimming: F32 = 0.035
+
 const speck_radius: F32 = 0.13
 const margin: F32 = 0.25
 
@@ -28,7 +31,7 @@ const corners = [vec2(0, -1), vec2(1, -1), vec2(0, 1), vec2(0, 1), vec2(1, -1), 
 data StrandPoint { at: Vec2, length: F32, load: F32 }
 
 pub fn Web.draw(self, edit pass: RenderPass, loads: gpu.Buffer<F32>, scene: Scene) {
-  pass.fill_with_alpha(:multiply, _ => rgb(0.035, 0.035, 0.055).opaque())
+  pass.fill_with_alpha(:multiply, _ => rgb(dimming, dimming, 0.055).opaque())
   pass.draw(
     :triangles,
     lattice.bond_count * corners.size,
