@@ -16,6 +16,10 @@ pub view About(on.close, children: view()) {
     <h3>"Things to try"</h3>
     <ul>
       <li>"Nick the ice in two places, and see how one crack takes the strain off the other."</li>
+      <li>
+        "Try one nick under two tides. Let it run, rewind to just after you made it, change the tide "
+        "and go on. Dots trace its first course."
+      </li>
       <li>"Turn on Bonds, and zoom in on a tip with the wheel or a pinch."</li>
       <li>"Find the gentlest tide that still moves a crack."</li>
       <li>"Roll the globe with two fingers, the right button, or Shift and a drag."</li>

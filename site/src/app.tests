@@ -191,6 +191,7 @@ test "the keys work the switches, and the page fits a phone" {
   tab.click("About")
   expect tab.is_visible("Why the cracks curve")
   expect tab.has_text(css(".about"), "Enter taps its middle, the arrow keys roll the globe")
+  expect tab.has_text(css(".about"), "Try one nick under two tides.")
   tab.click("Back to the ice")
   expect not tab.is_visible("Why the cracks curve")
 

@@ -220,3 +220,96 @@ test "after going on from the middle of a drag, the scratch heals, though the po
   visit.point_at(vec2(120, 30))
   expect becomes_true(14s, () => visit.crack_words() == "No open cracks")
 }
+
+fn expect_to_fit_phone(visit: Visit) {
+  console = visit.tab.bounding_box(css(".console"))
+  expect console.x >= 0 and console.x + console.width <= 390
+  expect console.y >= 780 * 2 / 3 and console.y + console.height <= 780
+
+  boxes = visit.tab.bounding_boxes(css(".console :is(button, label, .dial, .balance, .past p)"))
+  for k, box in boxes {
+    expect box.x >= console.x and box.x + box.width <= console.x + console.width
+    expect box.y >= console.y and box.y + box.height <= console.y + console.height
+    for other in boxes[..k] {
+      expect min(box.x + box.width, other.x + other.width) <= max(box.x, other.x)
+        or min(box.y + box.height, other.y + other.height) <= max(box.y, other.y)
+    }
+  }
+}
+
+fn press_until_on(visit: Visit, key: Str, target: Str) {
+  for _ in 0..3 {
+    if not visit.tab.is_focused(target) { visit.tab.press(key) }
+  }
+
+  expect visit.tab.is_focused(target)
+}
+
+test "it all works by keyboard on a phone, where the controls keep to a third of the window" {
+  set_time_limit(20m)
+  var visit = Visit()
+  visit.tab.set_gpu_drawing(false)
+  visit.tab.resize(390, 780)
+  visit.run(1.3, is_drawn: false)
+  expect_to_fit_phone(visit)
+
+  // The second time, there's a trace to make room for too.
+  for day in ["2.35", "2.20"] {
+    visit.tab.press("r")
+    for _ in 0..4 { visit.tab.press("left") }
+    expect visit.heading() == "Looking back at Day {day}"
+    expect_to_fit_phone(visit)
+
+    press_until_on(visit, "tab", "Tide strength")
+    visit.tab.press("end")
+    press_until_on(visit, "shift+tab", "Go on from here")
+    visit.tab.press("enter")
+    wait(100ms)
+    expect visit.heading() == "Cracks of Europa" and visit.tab.value("Tide strength") == "100"
+    expect_to_fit_phone(visit)
+  }
+
+  press_until_on(visit, "tab", "Clear trace")
+  visit.tab.press("enter")
+  expect not visit.tab.is_visible("Clear trace")
+  expect_to_fit_phone(visit)
+}
+
+test "a double click on Go on from here doesn't clear the trace" {
+  set_time_limit(20m)
+  visit = Visit()
+  visit.tab.set_gpu_drawing(false)
+  (width, height) = each((1280, 800), (390, 780))
+  visit.tab.resize(width, height)
+  for _ in 0..2 {
+    wait(1s)
+    visit.tab.press("r")
+    visit.tab.press("left")
+    visit.tab.press("left")
+    go_on = visit.tab.bounding_box("Go on from here")
+    visit.tab.click("Go on from here")
+    clear = visit.tab.bounding_box("Clear trace")
+    expect clear.x + clear.width < go_on.x
+  }
+}
+
+test "memory stops growing after ten days, and going on gives back what it drops" {
+  set_time_limit(20m)
+  visit = Visit()
+  visit.tab.set_gpu_drawing(false)
+  at_first = visit.tab.memory()
+  wait(50s)
+  full = visit.tab.memory()
+  expect full - at_first < 100_000_000
+
+  wait(15s)
+  for _ in 0..3 {
+    visit.tab.press("r")
+    visit.tab.type("Time", "180")
+    visit.tab.click("Go on from here")
+    wait(5s)
+  }
+
+  // That was 120 more stops, which would take 40 MB.
+  expect visit.tab.memory() < full + 2_000_000
+}
