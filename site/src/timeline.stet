@@ -1,7 +1,9 @@
 // The moon as it is now, and as it was at each twentieth of a day in the last ten days.
 import shading { Vec2 }
 import ./dots
+import ./lattice { BondId }
 import ./moon { Moon, Touch }
+import ./sheet
 import ./tide { Percent }
 
 const steps_per_stop = tide.steps_per_day / 20
@@ -15,9 +17,48 @@ pub type Timeline {
   pub readonly trace: List<Vec2> = [],
   stops: List<Moon>,
 }
+  // There's a stop at every twentieth of a day up to now, for at most ten days.
+  claim 1 <= @stops.size <= 200 and @stops[0].ledger.now >= 0 and @stops[0].ledger.now % 42 == 0
+  claim every k in 0..@stops.size { @stops[k].ledger.now == @stops[0].ledger.now + k * 42 }
+  claim 0 <= @present.ledger.now - (@stops[0].ledger.now + (@stops.size - 1) * 42) < 42
+  claim if @looking_at is some(moment) { 0 <= moment <= @last_moment() }
+  // The past is never rewritten. A new stop is the moon as it's passing that moment.
+  claim every method {
+    every stop in @stops {
+      if stop.ledger.now > old @present.ledger.now {
+        identical(stop, @present)
+      } else {
+        any was in old @stops { identical(stop, was) }
+      }
+    }
+  }
+  // Whatever is done while the viewer looks back, the moon and its past stay as they are.
+  claim every method {
+    if old @looking_at is not none and @looking_at is not none {
+      identical(@present, old @present) and identical(@stops, old @stops)
+    }
+  }
+  // Each bond has one limit, at every stop and however often the viewer goes on from one.
+  claim every stop in @stops { stop.sheet.has_limits_of(@present.sheet) }
+  claim every method { @present.sheet.has_limits_of(old @present.sheet) }
+  // Unless time goes back, the trace can only be cleared, and each bond that's lost was snapped
+  // while it was past its limit.
+  claim every method {
+    @present.ledger.now < old @present.ledger.now
+      or identical(@trace, old @trace)
+      or @trace.is_empty()
+  }
+  claim every method {
+    every bond: BondId {
+      if @present.ledger.now >= old @present.ledger.now
+          and @present.sheet.has_lost(bond, old @present.sheet) {
+        sheet.was_overstretched(bond, old @present.sheet)
+      }
+    }
+  }
 
 pub fn Timeline.new(take moon: Moon) -> Timeline {
-  require moon.ledger.now % steps_per_stop == 0
+  require moon.ledger.now >= 0 and moon.ledger.now % steps_per_stop == 0
 
   Timeline { stops: [moon.duplicate()], present: moon }
 }
@@ -28,6 +69,15 @@ pub fn Timeline.last_moment(self) -> Int {
 }
 
 pub fn Timeline.shown(self) -> read Moon {
+  spec now = @present.ledger.now
+
+  // It's the stop that the viewer chose, unless that's now.
+  claim if @looking_at is some(k) and k < @stops.size and @stops[k].ledger.now < now {
+    identical(result, @stops[k])
+  } else {
+    identical(result, @present)
+  }
+
   if @looking_at is some(moment) and moment < @last_moment() { @stops[moment] } else { @present }
 }
 
@@ -43,6 +93,11 @@ pub fn Timeline.touch(edit self, touch: Touch) {
 }
 
 pub fn Timeline.step(edit self) {
+  // A stop is only forgotten once it's ten days old.
+  claim every was in old @stops {
+    @present.ledger.now - was.ledger.now >= 8400 or was.ledger.now >= @stops[0].ledger.now
+  }
+
   if @looking_at is not none { return }
   @present.step()
   if @present.ledger.now % steps_per_stop != 0 { return }
@@ -61,11 +116,26 @@ pub fn Timeline.look_at(edit self, moment: Int) {
   if @looking_at is not none and 0 <= moment <= @last_moment() { @looking_at = moment }
 }
 
-pub fn Timeline.return_to_now(edit self) { @looking_at = none }
+pub fn Timeline.return_to_now(edit self) {
+  claim identical(self, Timeline { ..old self, looking_at: none })
+
+  @looking_at = none
+}
 
 // Makes the shown moment now, and drops the later ones. Nobody holds a scratch that was in hand
 // then.
 pub fn Timeline.go_on(edit self) {
+  spec then = (old self).shown()
+
+  // The ice, the bonds and the water are those that were shown, and no earlier stop is lost.
+  claim identical(@present.sheet, then.sheet) and identical(@present.ledger, then.ledger)
+  claim @looking_at is none and @stops[0].ledger.now == old @stops[0].ledger.now
+
+  // Going on from now drops nothing.
+  claim if then.ledger.now == old @present.ledger.now {
+    identical(self, Timeline { ..old self, looking_at: none })
+  }
+
   if @looking_at is some(moment) and moment < @last_moment() {
     @trace = dots.added_since(@stops[moment].ledger.now, @present)
     @present = @stops[moment].duplicate()
