@@ -96,6 +96,8 @@ canvas:focus-visible { outline: 1px solid #5cc8f088; outline-offset: -1px; }
 
 @media (max-width: 940px) {
   .console { grid-template-columns: auto 1fr; gap: 0.1rem 0.9rem; bottom: 0.5rem; }
+  .past { flex-wrap: wrap; padding-block: 0 0.2rem; }
+  .time { flex-basis: 100%; }
   .dial { grid-row: span 2; }
   .tide { width: auto; }
   .balance { min-width: 0; }
@@ -104,8 +106,6 @@ canvas:focus-visible { outline: 1px solid #5cc8f088; outline-offset: -1px; }
 
 @media (max-width: 600px) {
   .masthead { top: 1rem; max-width: calc(100vw - 2rem); font-size: 0.8rem; }
-  .past { flex-wrap: wrap; padding-block: 0 0.2rem; }
-  .time { flex-basis: 100%; }
   .switches { gap: 0; }
   .switches button { min-width: 2.75rem; padding-inline: 0.15rem; }
 }
