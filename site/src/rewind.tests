@@ -202,6 +202,25 @@ test "Go on from here ends a pause, takes the new tide, and leaves the stop as i
   expect words_of(visit) == then
 }
 
+test "each time that the page goes on from a stop, the same meteors and cracks follow" {
+  set_time_limit(20m)
+  var visit = with_meteors(), endings = List<List<Text>>()
+  visit.tab.set_gpu_drawing(false)
+  for _ in 0..3 {
+    wait(8s)
+    visit.tab.press("r")
+    visit.tab.type("Time", "33")
+    endings.push(words_of(visit))
+    visit.tab.type("Time", "1")
+    visit.tab.click("Go on from here")
+  }
+
+  for _ in 0..33 * 42 { visit.twin.step() }
+  expect visit.twin.shower.meteors.count(meteor => meteor.age < 32 * 42) >= 2
+  expect endings[0][2].contains("{visit.twin.ledger.reserve.with_commas()} water")
+  expect endings[1] == endings[0] and endings[2] == endings[0]
+}
+
 test "after going on from the middle of a drag, the scratch heals, though the pointer is still down" {
   set_time_limit(20m)
   var visit = Visit()
