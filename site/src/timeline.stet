@@ -93,6 +93,8 @@ pub fn Timeline.touch(edit self, touch: Touch) {
 }
 
 pub fn Timeline.step(edit self) {
+  claim @present.ledger.now == old @present.ledger.now + if @looking_at is none { 1 } else { 0 }
+
   // A stop is only forgotten once it's ten days old.
   claim every was in old @stops {
     @present.ledger.now - was.ledger.now >= 8400 or was.ledger.now >= @stops[0].ledger.now
@@ -108,11 +110,15 @@ pub fn Timeline.step(edit self) {
 
 // Lets go of any scratch, and stops the moon.
 pub fn Timeline.rewind(edit self) {
+  claim @looking_at is not none and identical(@shown(), @present)
+
   @touch(:let_go)
   @looking_at = @last_moment()
 }
 
 pub fn Timeline.look_at(edit self, moment: Int) {
+  claim if old @looking_at is not none and 0 <= moment < @stops.size { @looking_at == moment }
+
   if @looking_at is not none and 0 <= moment <= @last_moment() { @looking_at = moment }
 }
 
