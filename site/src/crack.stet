@@ -5,7 +5,7 @@ import shading { Vec2, direction, mix, noise, smoothstep }
 import ./lattice { BondId }
 import ./ledger { Ledger }
 import ./route { Route }
-import ./seam { Seam }
+import ./seam { RidgeId, Seam }
 import ./sheet { Obstacle, Sheet, was_overstretched }
 import ./tide { Tide }
 
@@ -42,11 +42,12 @@ pub type Drive = wedge(goal: Vec2) | hand(route: Route) | tide(side: Side) | spe
 
 // What makes one crack unlike another. `pace` is how far the usual tide moves it in a step, and
 // `reach` is how much farther it can move it in all.
-pub data Nature { pace: F32, reach: F32, breadth: F32, rust: F32 }
+pub data Nature { ridge: RidgeId, pace: F32, reach: F32, breadth: F32, rust: F32 }
 
-pub fn Nature.random(edit rng: Rng) -> Nature {
+pub fn Nature.random(ridge: RidgeId, edit rng: Rng) -> Nature {
   (vigor, luck) = rng.float32_pair()
   Nature {
+    ridge,
     pace: mix(0.032, 0.062, vigor),
     reach: mix(45, 110, (vigor + luck) / 2),
     breadth: mix(0.36, 0.9, vigor * vigor),
@@ -63,6 +64,7 @@ pub fn Nature.seam_after(self, last: Seam, to: Vec2) -> Seam {
     along: last.along + last.length(),
     breadth: @breadth * mix(0.25, 1, smoothstep(-2, 18, @reach)),
     rust: @rust,
+    ridge: @ridge,
   }
 }
 

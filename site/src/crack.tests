@@ -9,7 +9,7 @@ data Bench { end: End, sheet: Sheet, ledger: Ledger }
 
 // It has been cut ten specks long, and has just been left to the tide.
 fn Bench.new(reach: F32) -> Bench {
-  nature = Nature { pace: 0.06, reach, breadth: 0.5, rust: 1 }
+  nature = Nature { ridge: 0, pace: 0.06, reach, breadth: 0.5, rust: 1 }
   var bench = Bench {
     end: End(vec2(90, 40), :wedge(vec2(90, 50)), nature, 0),
     sheet: Sheet(),
@@ -29,7 +29,7 @@ fn Bench.step(edit self, strength: Percent) {
 
 test "cracks are given from 45 to 110 specks of reach" {
   var rng = random.new(1)
-  reaches = List.filled_by(5000, _ => Nature.random(edit rng).reach).sorted()
+  reaches = List.filled_by(5000, _ => Nature.random(0, edit rng).reach).sorted()
   expect 45 <= reaches[0] < 47 and 108 < reaches[4999] <= 110
 }
 

@@ -7,7 +7,7 @@ import ./crack { Nature, Side }
 import ./lattice
 import ./ledger { Ledger }
 import ./moon { Moon, usual_strength }
-import ./seam { Seam }
+import ./seam { RidgeId, Seam }
 import ./tide { Tide }
 
 // After this many days, the cracks run across the window.
@@ -31,7 +31,7 @@ pub fn old_moon() -> Moon {
 fn scarred_ledger() -> Ledger {
   var ledger = Ledger(), scars = List<Scar>(), rng = random.stream(seed, 1)
   for step in 0..days * tide.steps_per_day + tide.steps_per_day / 5 {
-    if step % steps_per_scar == 0 { scars.push(Scar.random(edit rng)) }
+    if step % steps_per_scar == 0 { scars.push(Scar.random(RidgeId(scars.size), edit rng)) }
     if step % steps_per_seam == 0 and step < (days - 1) * tide.steps_per_day {
       for edit scar in scars { scar.grow(edit ledger) }
     }
@@ -42,11 +42,11 @@ fn scarred_ledger() -> Ledger {
   ledger
 }
 
-fn Scar.random(edit rng: Rng) -> Scar {
+fn Scar.random(ridge: RidgeId, edit rng: Rng) -> Scar {
   (x, y) = rng.float32_pair()
   at = vec2(x, y) * lattice.size
   side = if rng.chance(0.5) { Side.left } else { Side.right }
-  Scar { last: Seam { from: at, to: at }, side, nature: Nature.random(edit rng) }
+  Scar { last: Seam { from: at, to: at }, side, nature: Nature.random(ridge, edit rng) }
 }
 
 fn Scar.grow(edit self, edit ledger: Ledger) {

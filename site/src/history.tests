@@ -7,6 +7,17 @@ test "the viewer arrives to old scars, fresh nicks and water to spare" {
   expect moon.cracks.size == 3 and 0.1 < moon.tide().hour < 0.3
 }
 
+test "each old scar is one unbroken ridge" {
+  var ends = Map<RidgeId, Seam>()
+  for speck in old_moon().ledger.ridges {
+    expect speck.seam.from == (ends.get(speck.seam.ridge)?.to else speck.seam.from)
+    expect ends.has(speck.seam.ridge) == (speck.seam.along > 0)
+    ends[speck.seam.ridge] = speck.seam
+  }
+
+  expect ends.size > 20
+}
+
 test "a moon that's left alone runs low on water, and its cracks go on freezing" {
   set_time_limit(5m)
   var moon = old_moon()

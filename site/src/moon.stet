@@ -1,12 +1,12 @@
 // The whole simulation, with nothing in it about drawing: the sheet, its cracks and its water.
 import random { Rng }
 import shading { Vec2, direction }
-import ./crack { Crack, End, Nature, tail_reach }
+import ./crack { Crack, Drive, End, Nature, tail_reach }
 import ./lattice { BondId }
 import ./ledger { Ledger }
 import ./meteors { Shower }
 import ./route { Route }
-import ./seam { Seam }
+import ./seam { RidgeId, Seam }
 import ./sheet { Sheet }
 import ./thaw { Thaw }
 import ./tide { Percent, Tide }
@@ -26,6 +26,7 @@ pub type Moon {
   pub strength: Percent = usual_strength,
   pub meteor_aim: Vec2? = none,
   rng: Rng,
+  next_ridge: RidgeId,
 }
   // No bond is broken and then forgotten.
   claim every bond: BondId {
@@ -41,7 +42,8 @@ pub type Moon {
   }
 
 pub fn Moon.new(seed: Int, take ledger: Ledger = Ledger()) -> Moon {
-  Moon { sheet: Sheet(), ledger, rng: random.new(seed) }
+  last_ridge = ledger.ridges.map(speck => speck.seam.ridge).max() else 0
+  Moon { sheet: Sheet(), ledger, rng: random.new(seed), next_ridge: last_ridge + 1 }
 }
 
 // The same moon, down to its luck.
@@ -57,6 +59,7 @@ pub fn Moon.duplicate(self) -> Moon {
     strength: @strength,
     meteor_aim: @meteor_aim,
     rng: @rng,
+    next_ridge: @next_ridge,
   }
 }
 
@@ -141,15 +144,20 @@ pub fn Moon.touch(edit self, touch: Touch) {
 // Wedges open a short slit, across the day's strongest pull.
 pub fn Moon.nick(edit self, at: Vec2) {
   half = direction(@tide().bearing).perpendicular() * nick_reach
-  nature = Nature.random(edit @rng)
-  @cracks.push(Crack(at, :wedge(at + half), :wedge(at - half), nature, @ledger.now))
+  @start_crack(at, :wedge(at + half), :wedge(at - half))
 }
 
 // One end of a scratch follows the hand, and the other is left to the tide.
 fn Moon.start_scratch(edit self, from: Vec2, toward: Vec2) {
   behind = from - (toward - from).normalize_or_zero() * tail_reach
-  nature = Nature.random(edit @rng)
-  @cracks.push(Crack(from, :hand(Route(toward)), :wedge(behind), nature, @ledger.now))
+  @start_crack(from, :hand(Route(toward)), :wedge(behind))
+}
+
+// Each crack freezes into a ridge of its own.
+fn Moon.start_crack(edit self, at: Vec2, head: Drive, tail: Drive) {
+  nature = Nature.random(@next_ridge, edit @rng)
+  @cracks.push(Crack(at, head, tail, nature, @ledger.now))
+  @next_ridge += 1
 }
 
 fn Moon.warm(edit self, thaw: Thaw) {

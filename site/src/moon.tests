@@ -10,7 +10,7 @@ const middle = vec2(90, 50)
 // All that a moon holds, as a value that can be kept and compared.
 pub data MoonState {
   sheet: SheetState,
-  rest: (Ledger, List<Crack>, Shower, List<Thaw>),
+  rest: (Ledger, List<Crack>, Shower, List<Thaw>, RidgeId),
   settings: (Percent, Vec2?),
   luck: u64,
 }
@@ -19,7 +19,7 @@ pub fn state_of(moon: Moon) -> MoonState {
   var rng = copy moon.rng
   MoonState {
     sheet: sheet_state(moon.sheet),
-    rest: (moon.ledger, moon.cracks, moon.shower, moon.thaws),
+    rest: (moon.ledger, moon.cracks, moon.shower, moon.thaws, moon.next_ridge),
     settings: (moon.strength, moon.meteor_aim),
     luck: rng.next(),
   }
@@ -367,6 +367,29 @@ test "a ridge has no waist where the tide carried on from a nick, or from the st
   near =
     moon.ledger.ridges.map(speck => speck.seam).filter(seam => seam.way_to(middle).length() < 6)
   expect near.size > 20 and near.all(seam => seam.breadth == near[0].breadth)
+}
+
+// The ridges that have a speck within 7 specks of a place.
+fn ridges_near(moon: Moon, place: Vec2) -> List<RidgeId> {
+  near = moon.ledger.ridges.filter(speck => speck.seam.way_to(place).length() < 7)
+  Set.of(near.map(speck => speck.seam.ridge)).keys()
+}
+
+test "each nick, scratch or meteor leaves one ridge of its own, even if they're made in one step" {
+  var moon = Moon(1, ledger_with(8990))
+  moon.strength = 0
+  moon.meteor_aim = middle
+  while moon.cracks.is_empty() { moon.step() }
+  moon.meteor_aim = none
+  moon.touch(:nick(vec2(40, 90)))
+  moon.touch(:nick(vec2(60, 90)))
+  drag(edit moon, [vec2(90, 90), vec2(130, 90)], 20)
+  run_until(edit moon, 3)
+
+  places = [vec2(5, 0), moon.shower.meteors[0].at, vec2(40, 90), vec2(60, 90), vec2(90, 90)]
+  ridges = places.map(place => ridges_near(moon, place))
+  expect ridges.all(near => near.size == 1) and Set.of(ridges).size == 5
+  expect ridges_near(moon, vec2(130, 90)) == ridges[4]
 }
 
 // What the viewer does next, while the scratch may still be being cut.

@@ -3,6 +3,9 @@
 import shading { Vec2, noise, vec2 }
 import ./lattice
 
+// A ridge is all that one nick, scratch or meteor has left, or one old scar.
+pub type RidgeId = i32
+
 // `approach` is the direction of the piece before this one, and `along` is the length of the path
 // up to `from`. The ridge reaches `breadth` to each side, and `rust` runs from 0.0 to 1.0.
 pub data Seam {
@@ -12,6 +15,7 @@ pub data Seam {
   along: F32 = 0,
   breadth: F32 = 0.7,
   rust: F32 = 1,
+  ridge: RidgeId = 0,
 }
 
 pub fn Seam.middle(self) -> Vec2 { @from.mix(@to, 0.5) }
