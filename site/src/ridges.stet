@@ -36,11 +36,15 @@ pub fn pieces(ledger: Ledger) -> List<Piece> {
     (F64(piece.height) * 1800 - F64(ledger.height(k))).abs() <= F64(ledger.height(k)) * 1e-6
   }
 
-  List.filled_by(ledger.ridges.size, k => Piece {
+  List.filled_by(ledger.ridges.size, k => piece_of(ledger, k))
+}
+
+pub fn piece_of(ledger: Ledger, k: Int) -> Piece {
+  Piece {
     seam: ledger.ridges[k].seam,
     age: days_in(ledger.now - ledger.ridges[k].frozen_at),
     height: F32(ledger.height(k)) / full_height,
-  })
+  }
 }
 
 fn days_in(steps: Int) -> F32 {
@@ -64,8 +68,8 @@ fn Piece.color_at(self, at: Vec2, scene: Scene) -> Rgba? {
   outward = @seam.way_to(at)
   if @seam.is_behind(at) or outward.length() > @reach() { return none }
 
-  lumps = @seam.lumps(at, 1.7) * 0.6 + @seam.lumps(at, 5.5) * 0.4
-  breadth = @breadth() * mix(0.85, 1.15, lumps) * mix(0.8, 1.2, @seam.lumps(at, 0.25))
+  lumps = @lumps(at)
+  breadth = @lumpy_breadth(at, lumps)
   cover = scene.cover(outward.length() - breadth) * smoothstep(0, 0.3, @height)
   if cover == 0 { return none }
 
@@ -77,6 +81,17 @@ fn Piece.color_at(self, at: Vec2, scene: Scene) -> Rgba? {
   rise = sin(across * tau * 0.9) * mix(0.2, 0.85, lumps) * mix(1, 0.7, @wear()) * detail
   color = @color(mix(0.8, across, detail), lumps)
   scene.light.on(color, outward.normalize_or_zero() * rise + rubble).with_alpha(cover)
+}
+
+// Whether a place is inside the outline that's drawn.
+pub fn Piece.covers(self, at: Vec2) -> Bool {
+  not @seam.is_behind(at) and @seam.way_to(at).length() <= @lumpy_breadth(at, @lumps(at))
+}
+
+fn Piece.lumps(self, at: Vec2) -> F32 { @seam.lumps(at, 1.7) * 0.6 + @seam.lumps(at, 5.5) * 0.4 }
+
+fn Piece.lumpy_breadth(self, at: Vec2, lumps: F32) -> F32 {
+  @breadth() * mix(0.85, 1.15, lumps) * mix(0.8, 1.2, @seam.lumps(at, 0.25))
 }
 
 // This allows for the largest lumps, and for a smooth edge.
