@@ -3,6 +3,7 @@ import icons { Icon }
 import widgets/shortcuts { Command }
 import ./about { About }
 import ./moon { Moon }
+import ./play
 import ./rewind
 import ./tide { Percent }
 
@@ -54,7 +55,9 @@ pub fn press(key: KeyEvent) {
 
 pub view Hint() {
   <p class="hint">
-    if rewind.is_on {
+    if play.lit is some(ridge) {
+      {ridge.age_words()}
+    } else if rewind.is_on {
       "During Rewind, taps, drags and Enter do nothing to the ice."
     } else if @is_thawing {
       "Drag over ridges to melt them back into water."

@@ -12,6 +12,7 @@ import ./moon { Moon }
 import ./openings
 import ./ridges
 import ./scene { Scene }
+import ./seam { RidgeId }
 import ./sky
 import ./web { Web }
 
@@ -25,12 +26,13 @@ pub fn Painter.draw(
   canvas: HTMLCanvasElement,
   moon: Moon,
   trace: [Vec2],
+  lit: RidgeId?,
   camera: Camera,
   shows_bonds: Bool,
 ) {
   var frame = Frame.new(canvas)
   scene = Scene(camera, moon.tide(), frame.height)
-  ground = @draw_ground(edit frame, moon, trace, scene, shows_bonds)
+  ground = @draw_ground(edit frame, moon, trace, lit, scene, shows_bonds)
   frame.render_to_screen(black, (edit pass) => {
     pass.camera = camera.window()
     pass.fill(pixel => develop(under_sky(pixel, ground, scene)))
@@ -44,6 +46,7 @@ fn Painter.draw_ground(
   edit frame: Frame,
   moon: Moon,
   trace: [Vec2],
+  lit: RidgeId?,
   scene: Scene,
   shows_bonds: Bool,
 ) -> Texture {
@@ -68,7 +71,7 @@ fn Painter.draw_ground(
     pass.fill(pixel => @ice.color_at(pixel, pixel.sample(stains, pixel.uv), scene))
     impacts.draw_frost(edit pass, moon.shower.meteors, scene)
     dots.draw(edit pass, trace, if shows_bonds { 1 / web.dimming } else { 1 }, scene)
-    ridges.draw(edit pass, pieces, scene)
+    ridges.draw(edit pass, pieces, lit, scene)
     pass.fill_with_alpha(:alpha, pixel => openings.water(pixel.sample(gaps, pixel.uv), scene))
     if shows_bonds {
       @web.draw(edit pass, loads, scene)

@@ -7,6 +7,7 @@ import ./controls
 import ./history
 import ./moon { Moon }
 import ./picture { Painter }
+import ./pointing { LitRidge }
 import ./reading { Lookback, Reading }
 import ./rewind { Request }
 import ./surface
@@ -21,6 +22,7 @@ pub var lacks_gpu = false
 pub var latest: Reading? = none
 pub var lookback: Lookback? = none
 pub var has_trace = false
+pub var lit: LitRidge? = none
 
 // This is all that lasts on the GPU, so the moon itself survives the loss of one.
 var gpu_painter: Painter? = none
@@ -110,11 +112,17 @@ fn carry_out(request: Request, edit timeline: Timeline) {
   @latest = Reading(timeline.shown())
 }
 
+fn ridge_to_light(moon: Moon) -> LitRidge? {
+  if controls.shows_bonds or controls.is_thawing { return none }
+  pointing.ridge_at(moon.ledger, try surface.pointed_place())
+}
+
 fn show(timeline: Timeline, canvas: HTMLCanvasElement, painter: Painter) {
   moon = timeline.shown()
   graphics.resize_to_display(canvas, most_pixels: most_pixels)
   surface.fit(F32(canvas.width) / F32(max(canvas.height, 1)), moon.tide().pull())
-  painter.draw(canvas, moon, timeline.trace, surface.viewpoint, controls.shows_bonds)
+  @lit = ridge_to_light(moon)
+  painter.draw(canvas, moon, timeline.trace, @lit?.id, surface.viewpoint, controls.shows_bonds)
   surface.gain_picture()
   @latest = Reading(moon)
 }

@@ -5,7 +5,7 @@ import math { tau }
 import shading { Rgb, Rgba, Vec2, exp, mix, rgb, rgba, saturate, sin, smoothstep, vec2 }
 import ./ledger { Ledger, full_height, low_reserve }
 import ./scene { Scene }
-import ./seam { Seam }
+import ./seam { RidgeId, Seam }
 import ./tide
 
 // A speck of ridge as it's drawn. `age` is in days, and `height` falls from 1.0 to 0.0 as its turn
@@ -55,13 +55,32 @@ fn days_in(steps: Int) -> F32 {
   F32(steps) / tide.steps_per_day
 }
 
-pub fn draw(edit pass: RenderPass, all: gpu.Buffer<Piece>, scene: Scene) {
+// The ridge that's lit keeps its place in the order, so a younger one still crosses over it.
+pub fn draw(edit pass: RenderPass, all: gpu.Buffer<Piece>, lit: RidgeId?, scene: Scene) {
   pass.draw_quads(
     all,
     :alpha,
     piece => scene.quad_along(piece.seam, piece.reach()),
-    (pixel, piece) => piece.color_at(scene.place_of(pixel), scene),
+    (pixel, piece) => {
+      at = scene.place_of(pixel)
+      if piece.is_lit(lit) { piece.lit_color_at(at, scene) } else { piece.color_at(at, scene) }
+    },
   )
+}
+
+fn Piece.is_lit(self, lit: RidgeId?) -> Bool { lit == @seam.ridge and @height > 0 }
+
+// Nothing else on the moon has this color. It takes no light, so the eclipse doesn't dim it.
+const lemon = rgb(2.4, 2.2, 0)
+
+// Even where a lit ridge tapers or is worn, it's broad enough to follow.
+const least_lit_breadth: F32 = 0.22
+
+fn Piece.lit_color_at(self, at: Vec2, scene: Scene) -> Rgba? {
+  if @seam.is_behind(at) { return none }
+
+  breadth = max(@lumpy_breadth(at, @lumps(at)), least_lit_breadth)
+  lemon.with_alpha(scene.cover(@seam.way_to(at).length() - breadth))
 }
 
 fn Piece.color_at(self, at: Vec2, scene: Scene) -> Rgba? {

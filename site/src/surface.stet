@@ -1,5 +1,6 @@
 // The canvas, and what the pointer does on it. A tap nicks the ice and a drag scratches it. The
-// wheel or a pinch zooms, and two fingers or a drag with any other button roll the globe.
+// wheel or a pinch zooms, and two fingers or a drag with any other button roll the globe. The
+// mouse points at whatever it's over.
 import browser
 import shading { Vec2, vec2 }
 import extra/gestures { Motion, Pointers }
@@ -18,6 +19,19 @@ var touches = List<Touch>()
 var pointers = Pointers()
 var drag = Drag.undecided
 var has_picture = false
+
+// Whether the pointers that are down have moved too far for a tap.
+var has_dragged = false
+
+// The mouse keeps to its spot while the ice moves under it.
+var hovered_spot: Vec2? = none
+
+pub fn pointed_place() -> Vec2? {
+  if @has_dragged and @pointers.count() > 0 { return none }
+
+  spot = try @hovered_spot
+  if @viewpoint.depth(spot) < 0 { none } else { @viewpoint.place_at(spot) }
+}
 
 // The touches since this was last called, in order.
 pub fn take_touches() -> List<Touch> { replace(edit @touches, []) }
@@ -71,6 +85,7 @@ fn press(event: PointerEvent) {
   if not @has_picture { return }
 
   end_drag()
+  if @pointers.count() == 0 { @has_dragged = false }
   @pointers.press(event)
   is_in_sky = @viewpoint.depth(spot_of(event)) < 0
   is_rolling = is_in_sky or event.button != 0 or event.shift or @pointers.count() > 1
@@ -93,7 +108,19 @@ fn moves_in(event: PointerEvent) -> List<PointerEvent> {
   if moves.is_empty() { [event] } else { moves }
 }
 
+fn is_button_down(event: PointerEvent) -> Bool {
+  raw = browser.event_of(event.handle)?.as<browser.PointerEvent>() else return false
+  raw.buttons != 0
+}
+
+// A finger doesn't hover, and nor does a drag that began on the controls or lost its picture.
+fn hover(event: PointerEvent) {
+  is_stray_drag = @pointers.count() == 0 and is_button_down(event)
+  @hovered_spot = if event.touch or is_stray_drag { none } else { spot_of(event) }
+}
+
 fn move(event: PointerEvent) {
+  hover(event)
   may_scratch = @drag is :undecided | :scratching
   if may_scratch {
     for part in moves_in(event) { follow(part) }
@@ -104,6 +131,7 @@ fn move(event: PointerEvent) {
 
 fn follow(event: PointerEvent) {
   motion = @pointers.move(event) else return
+  @has_dragged = true
   ends = ends_of(motion, event.width, event.height)
   (from, to) = (@viewpoint.place_at(ends.0), @viewpoint.place_at(ends.1))
   if @drag == :undecided and controls.is_thawing { @drag = :thawing }
@@ -124,6 +152,7 @@ fn tap(at: Vec2) {
 }
 
 fn lift(event: PointerEvent) {
+  hover(event)
   if @pointers.lift(event) and @drag == :undecided { tap(@viewpoint.place_at(spot_of(event))) }
   end_drag()
 }
@@ -151,6 +180,8 @@ pub view Surface() {
     aria-label="The cracked ice of Europa, under Jupiter. Tap to nick it, or drag to scratch it. Enter taps the middle, the arrow keys roll the globe, and plus and minus zoom."
     tabindex="0"
     on.mount={@canvas = element}
+    on.pointerenter={hover(event)}
+    on.pointerleave={@hovered_spot = none}
     on.pointerdown={press(event)}
     on.pointermove={move(event)}
     on.pointerup={lift(event)}

@@ -8,17 +8,16 @@ import ./moon { Moon }
 import ./tide { Percent }
 
 pub const canvas = css("canvas")
-const width = 960
-const height = 600
 
 // Each frame costs a test much more than a step does, so the page is hurried and has few frames.
 const frame = 100ms
 const steps_per_frame = 18
 
-pub data Visit { tab: BrowserTab, twin: Moon, camera: Camera = Camera {} }
+// The window has to have the shape that the camera expects.
+pub data Visit { tab: BrowserTab, width: Int, height: Int, twin: Moon, camera: Camera = Camera {} }
 
 // Meteors are turned off, so that the only new cracks are a test's own.
-pub fn Visit.new() -> Visit {
+pub fn Visit.new(width: Int = 960, height: Int = 600) -> Visit {
   tab = open_blank_tab()
   tab.add_gpu()
 
@@ -30,7 +29,7 @@ pub fn Visit.new() -> Visit {
   while not tab.is_visible(css(".console")) { wait(frame) }
   tab.click("Meteors")
   tab.click("Hurry")
-  Visit { tab, twin: history.old_moon() }
+  Visit { tab, width, height, twin: history.old_moon() }
 }
 
 // Lets about this many of the moon's days pass, and draws only the last frame.
@@ -76,7 +75,7 @@ pub fn Visit.wait_for_hour(self, hour: F64) {
 
 pub fn Visit.pixel_of(self, place: Vec2) -> (F64, F64) {
   spot = Camera { ..@camera, pull: @twin.tide().pull() }.spot_of(place)
-  (F64(spot.x) * height + width / 2, F64(spot.y) * height)
+  (F64(spot.x) * F64(@height) + F64(@width) / 2, F64(spot.y) * F64(@height))
 }
 
 pub fn Visit.color_at(self, place: Vec2) -> TestColor {
@@ -102,6 +101,7 @@ pub fn Visit.touch(self, path: [Vec2]) {
 // Drags between whole pixels, and returns the places that the page finds under them.
 fn Visit.drag(self, from: Vec2, to: Vec2) -> (Vec2, Vec2) {
   camera = Camera { ..@camera, pull: @twin.tide().pull() }
+  height = F32(@height)
   ends =
     [from, to].map(place => camera.place_at((camera.spot_of(place) * height).map(round) / height))
   @touch(ends)
@@ -134,15 +134,15 @@ pub fn Visit.zoom_in_on(edit self, place: Vec2) {
 
   // The drag is between whole pixels, since the zoom would magnify any rounding by the browser.
   (x, y) = @pixel_of(place)
-  (spot, middle) = (vec2(F32(x.round()) - width / 2, F32(y.round())) / height, vec2(0, 0.5))
+  spot = vec2(F32(x.round()) - F32(@width) / 2, F32(y.round())) / F32(@height)
   @tab.key_down("shift")
   @tab.point_at(canvas, x.round(), y.round())
   @tab.pointer_down()
-  @tab.point_at(canvas, width / 2, height / 2)
+  @tab.point_at(canvas, F64(@width) / 2, F64(@height) / 2)
   @tab.pointer_up()
   @tab.key_up("shift")
   for _ in 0..12 { @tab.scroll_by(canvas, 0, -300) }
-  @camera.follow(spot, middle, 100)
+  @camera.follow(spot, vec2(0, 0.5), 100)
 }
 
 pub fn Visit.is_on(self, switch: Str) -> Bool {
@@ -168,5 +168,7 @@ pub fn is_water(color: TestColor) -> Bool { color.r < 60 and color.r + 20 < colo
 pub fn is_rust(color: TestColor) -> Bool { color.r > color.g + 25 and color.r > color.b + 50 }
 
 pub fn is_slush(color: TestColor) -> Bool { color.b > 190 and color.b > color.r + 40 }
+
+pub fn is_lit(color: TestColor) -> Bool { color.r > 200 and color.g > 200 and color.b < 100 }
 
 pub fn is_trace(color: TestColor) -> Bool { color.r > color.g + 100 and color.b > color.g + 100 }

@@ -1,0 +1,174 @@
+// What pointing lights up on the page, and what the hint says of it.
+import shading { Vec2, vec2 }
+import test_tabs { TestColor, css, wait }
+import ./visit { Visit, canvas, is_lit, is_rust }
+
+with test_tabs
+
+const usual_hint = "Tap the ice to nick it, or drag to scratch it."
+
+// As it is after the next frame.
+fn hint_of(visit: Visit) -> Text {
+  wait(100ms)
+  visit.tab.texts(css(".hint")).join("")
+}
+
+// The age in the hint, in tenths of a day.
+fn age_of(visit: Visit) -> Int? {
+  days = try (try hint_of(visit).strip_prefix("This ridge froze here ")).strip_suffix(" days ago.")
+  days.replace(".", "").to_int()
+}
+
+fn is_about(age: Int?, expected: Int) -> Bool {
+  age is some(tenths) and (tenths - expected).abs() <= 1
+}
+
+// Draws a frame, and looks within half a speck of each place.
+fn lit_among(visit: Visit, places: [Vec2]) -> List<Vec2> {
+  visit.draw_frame()
+  places.filter(place => [-0.5, 0, 0.5].any(off => is_lit(visit.color_at(place + F32(off)))))
+}
+
+fn point_at_sky(visit: Visit) { visit.tab.point_at(canvas, 640, 60) }
+
+test "an old scar lights from end to end, and its age is that of the place that's pointed at" {
+  set_time_limit(20m)
+  visit = Visit(width: 1280, height: 800)
+  visit.tab.set_gpu_drawing(false)
+  visit.tab.click("Rewind")
+  visit.tab.type("Time", "0")
+  scars = [vec2(94, 33), vec2(86, 68), vec2(67, 29)]
+  for (place, days) in [(scars[0], "18.5"), (scars[1], "20.6")] {
+    visit.point_at(place)
+    expect hint_of(visit) == "This ridge froze here {days} days ago."
+    expect lit_among(visit, scars) == scars[..2]
+  }
+}
+
+fn drag_through(visit: Visit, pixels: [(F64, F64)]) {
+  for k, (x, y) in pixels {
+    visit.tab.point_at(canvas, x, y)
+    if k == 0 { visit.tab.pointer_down() }
+  }
+
+  visit.tab.pointer_up()
+}
+
+fn roll(visit: Visit, from: (F64, F64), to: (F64, F64)) {
+  visit.tab.key_down("shift")
+  drag_through(visit, [from, to])
+  visit.tab.key_up("shift")
+}
+
+fn on_bare_ice() -> Visit {
+  var visit = Visit(width: 1280, height: 800)
+  visit.set_tide(0)
+  visit.run_until(twin => twin.cracks.is_empty(), is_drawn: false)
+
+  // The window doesn't show the whole shell, so the globe is rolled twice, and then back.
+  visit.tab.press("t")
+  here = (340.0, 350.0)
+  there = (940.0, 650.0)
+  zigzag = List.filled_by(40, k => (1 + F64(k) * 32.7, if k % 2 == 0 { 799.0 } else { 190.0 }))
+  for turn in 0..3 {
+    if turn > 0 { roll(visit, here, there) }
+    drag_through(visit, zigzag)
+  }
+
+  for _ in 0..2 { roll(visit, there, here) }
+  visit.tab.press("t")
+  for y in 0..100 by 5 { visit.twin.touch(:thaw(vec2(0, F32(y)), vec2(180, F32(y)))) }
+  visit.run(0.02, is_drawn: false)
+  expect visit.figure(".ice") == 18_000 and visit.crack_words() == "No open cracks"
+  visit
+}
+
+// At the usual speed, that's ten frames of six steps.
+fn drag_for_a_second(edit visit: Visit, y: F32) {
+  visit.tab.press("h")
+  visit.point_at(vec2(60, y))
+  visit.tab.pointer_down()
+  for frame in 1..=10 {
+    visit.point_at(vec2(60 + F32(frame) * 6, y))
+    wait(100ms)
+    for _ in 0..6 { visit.twin.step() }
+  }
+
+  visit.tab.pointer_up()
+  visit.tab.press("h")
+}
+
+// The first runs along y = 40, and the second was begun a day later along y = 60. It's paused three
+// days after that.
+fn with_two_ridges() -> Visit {
+  var visit = on_bare_ice()
+  drag_for_a_second(edit visit, 40)
+  visit.run(0.92, is_drawn: false)
+  drag_for_a_second(edit visit, 60)
+  visit.run(2.92, is_drawn: false)
+  visit.tab.press("p")
+  visit
+}
+
+const first: List<Vec2> = [vec2(65, 40), vec2(90, 40), vec2(115, 40)]
+const second: List<Vec2> = [vec2(65, 60), vec2(90, 60), vec2(115, 60)]
+const both = first + second
+
+fn colors_of(visit: Visit) -> List<TestColor> {
+  visit.draw_frame()
+  both.map(place => visit.color_at(place))
+}
+
+fn expect_each_ridge_to_light_alone(visit: Visit) {
+  visit.point_at(vec2(90, 40))
+  expect is_about(age_of(visit), 38) and lit_among(visit, both) == first
+  visit.point_at(vec2(115, 40))
+  expect is_about(age_of(visit), 23)
+  visit.point_at(vec2(90, 60))
+  expect is_about(age_of(visit), 28) and lit_among(visit, both) == second
+  visit.point_at(vec2(90, 41.5))
+  expect is_about(age_of(visit), 38) and lit_among(visit, both) == first
+}
+
+fn expect_light_to_go_out(visit: Visit, unlit: List<TestColor>) {
+  for elsewhere in 0..3 {
+    visit.point_at(vec2(90, 40))
+    expect is_about(age_of(visit), 38)
+    match elsewhere {
+      0 => visit.point_at(vec2(90, 44))
+      1 => point_at_sky(visit)
+      else => visit.tab.hover(css(".balance"))
+    }
+
+    expect hint_of(visit) == usual_hint and colors_of(visit) == unlit
+  }
+
+  visit.point_at(vec2(90, 40))
+  for key in ["b", "t"] {
+    visit.tab.press(key)
+    expect age_of(visit) is none and lit_among(visit, both).is_empty()
+    visit.tab.press(key)
+    expect is_about(age_of(visit), 38)
+  }
+}
+
+fn expect_parted_ridge_to_light_whole(visit: Visit) {
+  visit.tab.press("t")
+  visit.touch([vec2(90, 40)])
+  visit.tab.press("t")
+  expect hint_of(visit) == usual_hint
+  visit.point_at(vec2(70, 40))
+  expect lit_among(visit, both + [vec2(70, 40), vec2(110, 40)])
+    == [vec2(65, 40), vec2(115, 40), vec2(70, 40), vec2(110, 40)]
+}
+
+test "of two scratches, the mouse lights just the one that it's at, even when a thaw has parted it" {
+  set_time_limit(20m)
+  visit = with_two_ridges()
+  point_at_sky(visit)
+  (unlit, figures) = (colors_of(visit), visit.tab.texts(css(".report, .balance")))
+  expect_each_ridge_to_light_alone(visit)
+  expect_light_to_go_out(visit, unlit)
+  expect visit.is_on("Pause") and visit.tab.texts(css(".report, .balance")) == figures
+  expect_parted_ridge_to_light_whole(visit)
+}
