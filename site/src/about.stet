@@ -13,6 +13,10 @@ pub view About(on.close, children: view()) {
       "Water from below freezes into each opening, and its salts turn the ridge rusty. When the "
       "reserve runs low, the oldest ridges sink and melt. Where two cross, the younger is on top."
     </p>
+    <p>
+      "Point the mouse at a ridge to light it up and read its age. With a finger or the keyboard, "
+      "turn on Rewind, and then tap it or press Enter."
+    </p>
     <h3>"Things to try"</h3>
     <ul>
       <li>"Nick the ice in two places, and see how one crack takes the strain off the other."</li>

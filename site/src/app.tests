@@ -192,6 +192,8 @@ test "the keys work the switches, and the page fits a phone" {
   expect tab.is_visible("Why the cracks curve")
   expect tab.has_text(css(".about"), "Enter taps its middle, the arrow keys roll the globe")
   expect tab.has_text(css(".about"), "Try one nick under two tides.")
+  expect tab.has_text(css(".about"), "Point the mouse at a ridge to light it up")
+  expect tab.has_text(css(".about"), "turn on Rewind, and then tap it or press Enter.")
   tab.click("Back to the ice")
   expect not tab.is_visible("Why the cracks curve")
 

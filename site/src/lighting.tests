@@ -1,11 +1,13 @@
 // What pointing lights up on the page, and what the hint says of it.
 import shading { Vec2, vec2 }
 import test_tabs { TestColor, css, wait }
-import ./visit { Visit, canvas, is_lit, is_rust }
+import ./history
+import ./visit { Visit, canvas, is_lit, is_rust, is_trace }
 
 with test_tabs
 
 const usual_hint = "Tap the ice to nick it, or drag to scratch it."
+const rewind_hint = "During Rewind, taps, drags and Enter do nothing to the ice."
 
 // As it is after the next frame.
 fn hint_of(visit: Visit) -> Text {
@@ -171,4 +173,121 @@ test "of two scratches, the mouse lights just the one that it's at, even when a 
   expect_light_to_go_out(visit, unlit)
   expect visit.is_on("Pause") and visit.tab.texts(css(".report, .balance")) == figures
   expect_parted_ridge_to_light_whole(visit)
+}
+
+fn put_finger_on(visit: Visit, place: Vec2) {
+  (x, y) = visit.pixel_of(place)
+  visit.tab.finger_down(canvas, x, y)
+}
+
+fn tap(visit: Visit, place: Vec2) {
+  put_finger_on(visit, place)
+  visit.tab.finger_up()
+}
+
+fn rewind_by(visit: Visit, stops: Int) {
+  visit.tab.press("r")
+  now = visit.tab.value("Time").to_int() else panic("there's no time")
+  visit.tab.type("Time", "{now - stops}")
+}
+
+test "in the past a finger lights a ridge until Rewind ends, and a ridge that's dropped doesn't light" {
+  set_time_limit(20m)
+  visit = with_two_ridges()
+  visit.point_at(vec2(90, 60))
+  figures = visit.tab.texts(css(".report, .balance"))
+  rewind_by(visit, 20)
+  tap(visit, vec2(90, 60))
+  expect is_about(age_of(visit), 18) and lit_among(visit, both) == second
+  tap(visit, vec2(90, 50))
+  expect hint_of(visit) == rewind_hint
+  tap(visit, vec2(90, 60))
+  expect is_about(age_of(visit), 18)
+  visit.tab.press("r")
+  expect hint_of(visit) == usual_hint and lit_among(visit, both).is_empty()
+  expect visit.is_on("Pause") and visit.tab.texts(css(".report, .balance")) == figures
+
+  // This is a fifth of a day before the second drag.
+  rewind_by(visit, 64)
+  tap(visit, vec2(90, 40))
+  expect is_about(age_of(visit), 6)
+  visit.tab.press_in("Go on from here", "enter")
+  expect hint_of(visit) == usual_hint and visit.crack_words() == "1 crack at rest"
+  visit.point_at(vec2(90, 60))
+  expect hint_of(visit) == usual_hint and lit_among(visit, both).is_empty()
+  expect List.filled_by(9, k => visit.color_at(vec2(90 + F32(k) / 9, 60))).any(is_trace)
+  visit.point_at(vec2(90, 40))
+  expect lit_among(visit, [first[1], second[1]]) == [first[1]]
+}
+
+// An old scar passes here, and no other ridge is near.
+const on_scar = vec2(94, 33)
+
+fn at_first_stop() -> Visit {
+  var visit = Visit()
+  visit.run(0.3, is_drawn: false)
+  visit.tab.press("p")
+  visit.tab.press("r")
+  visit.tab.type("Time", "0")
+  visit.twin = history.old_moon()
+  visit
+}
+
+test "a tapped place keeps its light as Time and the view move, until the viewer points elsewhere" {
+  set_time_limit(20m)
+  visit = at_first_stop()
+  tap(visit, on_scar)
+  expect age_of(visit) == 185
+  visit.tab.type("Time", "4")
+  for key in ["left", "up", "+"] { visit.tab.press_in(canvas, key) }
+  expect age_of(visit) == 187
+
+  // A drag only hides it.
+  visit.tab.finger_down(canvas, 300, 300)
+  visit.tab.finger_move(canvas, 400, 350)
+  expect hint_of(visit) == rewind_hint
+  visit.tab.finger_up()
+  expect age_of(visit) == 187
+
+  visit.tab.finger_down(canvas, 480, 40)
+  visit.tab.finger_up()
+  expect hint_of(visit) == rewind_hint
+}
+
+test "in Rewind, Enter points at the middle of the ice, until the mouse moves or Rewind ends" {
+  set_time_limit(20m)
+  visit = at_first_stop()
+  roll(visit, visit.pixel_of(on_scar), visit.pixel_of(visit.camera.center))
+  point_at_sky(visit)
+  expect hint_of(visit) == rewind_hint
+  visit.tab.press_in(canvas, "enter")
+  visit.tab.press_in(canvas, "left")
+  expect age_of(visit) == 185
+  visit.tab.point_at(canvas, 300, 40)
+  expect hint_of(visit) == rewind_hint
+
+  visit.tab.press_in(canvas, "right")
+  visit.tab.press_in(canvas, "enter")
+  expect age_of(visit) is not none
+  visit.tab.press("r")
+  expect hint_of(visit) == usual_hint and visit.is_on("Pause")
+  visit.tab.press("r")
+  expect hint_of(visit) == rewind_hint
+}
+
+test "a tap doesn't point if Rewind interrupts it, nor does a finger outside Rewind" {
+  set_time_limit(20m)
+  visit = at_first_stop()
+  for switches in [1, 1, 2] {
+    put_finger_on(visit, on_scar)
+    for _ in 0..switches { visit.tab.press("r") }
+    visit.tab.finger_up()
+    expect age_of(visit) is none and visit.is_on("Pause")
+  }
+
+  tap(visit, on_scar)
+  expect age_of(visit) is not none
+  visit.tab.press("r")
+  tap(visit, on_scar)
+  expect hint_of(visit) == usual_hint and visit.crack_words().starts_with("4 cracks")
 }

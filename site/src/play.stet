@@ -108,6 +108,7 @@ fn carry_out(request: Request, edit timeline: Timeline) {
 
   if request is :toggle | :look_at(_) { controls.take_settings_of(timeline.shown()) }
   @lookback = reading.lookback(timeline)
+  if @lookback is none { surface.forget_tap() }
   @has_trace = not timeline.trace.is_empty()
   @latest = Reading(timeline.shown())
 }

@@ -1,6 +1,6 @@
 // The canvas, and what the pointer does on it. A tap nicks the ice and a drag scratches it. The
 // wheel or a pinch zooms, and two fingers or a drag with any other button roll the globe. The
-// mouse points at whatever it's over.
+// mouse points at whatever it's over, and during Rewind so does a tap.
 import browser
 import shading { Vec2, vec2 }
 import extra/gestures { Motion, Pointers }
@@ -11,7 +11,7 @@ import ./rewind
 import ./tide { Pull }
 
 // What a drag that's under way is doing.
-type Drag = undecided | scratching | thawing | rolling | idle
+type Drag = undecided | scratching | thawing | rolling | pointing | idle
 
 pub var canvas: HTMLCanvasElement? = none
 pub var viewpoint = Camera {}
@@ -23,15 +23,24 @@ var has_picture = false
 // Whether the pointers that are down have moved too far for a tap.
 var has_dragged = false
 
-// The mouse keeps to its spot while the ice moves under it.
+// The mouse keeps to its spot while the ice moves under it, but a tapped place goes with the ice.
 var hovered_spot: Vec2? = none
+var tapped_place: Vec2? = none
 
 pub fn pointed_place() -> Vec2? {
   if @has_dragged and @pointers.count() > 0 { return none }
+  if @tapped_place is some(place) { place } else { ice_at(try @hovered_spot) }
+}
 
-  spot = try @hovered_spot
+fn ice_at(spot: Vec2) -> Vec2? {
   if @viewpoint.depth(spot) < 0 { none } else { @viewpoint.place_at(spot) }
 }
+
+fn point_by_tap(place: Vec2?) {
+  if @has_picture and rewind.is_on { @tapped_place = place }
+}
+
+pub fn forget_tap() { @tapped_place = none }
 
 // The touches since this was last called, in order.
 pub fn take_touches() -> List<Touch> { replace(edit @touches, []) }
@@ -91,7 +100,7 @@ fn press(event: PointerEvent) {
   is_rolling = is_in_sky or event.button != 0 or event.shift or @pointers.count() > 1
 
   // A press does nothing to the ice yet, since it may be the first finger of a pinch.
-  @drag = if is_rolling { :rolling } else if rewind.is_on { :idle } else { :undecided }
+  @drag = if is_rolling { :rolling } else if rewind.is_on { :pointing } else { :undecided }
 }
 
 // A browser merges a frame's moves into one event, which would cut a quick scratch's corners.
@@ -121,6 +130,8 @@ fn hover(event: PointerEvent) {
 
 fn move(event: PointerEvent) {
   hover(event)
+  if not event.touch { forget_tap() }
+
   may_scratch = @drag is :undecided | :scratching
   if may_scratch {
     for part in moves_in(event) { follow(part) }
@@ -137,7 +148,7 @@ fn follow(event: PointerEvent) {
   if @drag == :undecided and controls.is_thawing { @drag = :thawing }
   match @drag {
     :rolling => roll(motion, event.width, event.height)
-    :idle => {}
+    :pointing | :idle => {}
     :thawing => send(:thaw(from, to))
     :scratching => send(:scratch_on(from, to))
     :undecided => {
@@ -153,7 +164,14 @@ fn tap(at: Vec2) {
 
 fn lift(event: PointerEvent) {
   hover(event)
-  if @pointers.lift(event) and @drag == :undecided { tap(@viewpoint.place_at(spot_of(event))) }
+  is_tap = @pointers.lift(event)
+  if is_tap and @drag == :undecided { tap(@viewpoint.place_at(spot_of(event))) }
+
+  // A click leaves the pointing to the mouse, which is still there.
+  if is_tap and @drag != :idle {
+    point_by_tap(if event.touch or event.pen { ice_at(spot_of(event)) } else { none })
+  }
+
   end_drag()
 }
 
@@ -171,13 +189,14 @@ fn end_drag() {
 fn steer(event: KeyEvent) {
   (width, height) = (F64(@viewpoint.aspect) * 1000, 1000.0)
   if gestures.key(event, width, height) is some(motion) { roll(motion, width, height) }
-  if event.key == "Enter" and not event.repeat { tap(@viewpoint.center) }
+  if event.key != "Enter" or event.repeat { return }
+  if rewind.is_on { point_by_tap(@viewpoint.center) } else { tap(@viewpoint.center) }
 }
 
 pub view Surface() {
   <canvas
     role="img"
-    aria-label="The cracked ice of Europa, under Jupiter. Tap to nick it, or drag to scratch it. Enter taps the middle, the arrow keys roll the globe, and plus and minus zoom."
+    aria-label="The cracked ice of Europa, under Jupiter. Tap to nick it, or drag to scratch it. Enter taps the middle, the arrow keys roll the globe, and plus and minus zoom. During Rewind, a tap or Enter gives the age of the ridge there."
     tabindex="0"
     on.mount={@canvas = element}
     on.pointerenter={hover(event)}
