@@ -31,8 +31,6 @@ fn lit_among(visit: Visit, places: [Vec2]) -> List<Vec2> {
   places.filter(place => [-0.5, 0, 0.5].any(off => is_lit(visit.color_at(place + F32(off)))))
 }
 
-fn point_at_sky(visit: Visit) { visit.tab.point_at(canvas, 640, 60) }
-
 test "an old scar lights from end to end, and its age is that of the place that's pointed at" {
   set_time_limit(20m)
   visit = Visit(width: 1280, height: 800)
@@ -56,7 +54,12 @@ fn drag_through(visit: Visit, pixels: [(F64, F64)]) {
   visit.tab.pointer_up()
 }
 
-fn roll(visit: Visit, from: (F64, F64), to: (F64, F64)) {
+fn spot_of(visit: Visit, pixel: (F64, F64)) -> Vec2 {
+  vec2(F32(pixel.0) - F32(visit.width) / 2, F32(pixel.1)) / F32(visit.height)
+}
+
+fn roll(edit visit: Visit, from: (F64, F64), to: (F64, F64)) {
+  visit.camera.follow(spot_of(visit, from), spot_of(visit, to), 1)
   visit.tab.key_down("shift")
   drag_through(visit, [from, to])
   visit.tab.key_up("shift")
@@ -73,11 +76,11 @@ fn on_bare_ice() -> Visit {
   there = (940.0, 650.0)
   zigzag = List.filled_by(40, k => (1 + F64(k) * 32.7, if k % 2 == 0 { 799.0 } else { 190.0 }))
   for turn in 0..3 {
-    if turn > 0 { roll(visit, here, there) }
+    if turn > 0 { roll(edit visit, here, there) }
     drag_through(visit, zigzag)
   }
 
-  for _ in 0..2 { roll(visit, there, here) }
+  for _ in 0..2 { roll(edit visit, there, here) }
   visit.tab.press("t")
   for y in 0..100 by 5 { visit.twin.touch(:thaw(vec2(0, F32(y)), vec2(180, F32(y)))) }
   visit.run(0.02, is_drawn: false)
@@ -138,7 +141,7 @@ fn expect_light_to_go_out(visit: Visit, unlit: List<TestColor>) {
     expect is_about(age_of(visit), 38)
     match elsewhere {
       0 => visit.point_at(vec2(90, 44))
-      1 => point_at_sky(visit)
+      1 => visit.point_at_sky()
       else => visit.tab.hover(css(".balance"))
     }
 
@@ -158,6 +161,7 @@ fn expect_parted_ridge_to_light_whole(visit: Visit) {
   visit.tab.press("t")
   visit.touch([vec2(90, 40)])
   visit.tab.press("t")
+  visit.point_at(vec2(90, 40))
   expect hint_of(visit) == usual_hint
   visit.point_at(vec2(70, 40))
   expect lit_among(visit, both + [vec2(70, 40), vec2(110, 40)])
@@ -167,7 +171,7 @@ fn expect_parted_ridge_to_light_whole(visit: Visit) {
 test "of two scratches, the mouse lights just the one that it's at, even when a thaw has parted it" {
   set_time_limit(20m)
   visit = with_two_ridges()
-  point_at_sky(visit)
+  visit.point_at_sky()
   (unlit, figures) = (colors_of(visit), visit.tab.texts(css(".report, .balance")))
   expect_each_ridge_to_light_alone(visit)
   expect_light_to_go_out(visit, unlit)
@@ -256,9 +260,10 @@ test "a tapped place keeps its light as Time and the view move, until the viewer
 
 test "in Rewind, Enter points at the middle of the ice, until the mouse moves or Rewind ends" {
   set_time_limit(20m)
-  visit = at_first_stop()
-  roll(visit, visit.pixel_of(on_scar), visit.pixel_of(visit.camera.center))
-  point_at_sky(visit)
+  var visit = at_first_stop()
+  (from, to) = (visit.pixel_of(on_scar), visit.pixel_of(visit.camera.center))
+  roll(edit visit, from, to)
+  visit.point_at_sky()
   expect hint_of(visit) == rewind_hint
   visit.tab.press_in(canvas, "enter")
   visit.tab.press_in(canvas, "left")
@@ -290,4 +295,128 @@ test "a tap doesn't point if Rewind interrupts it, nor does a finger outside Rew
   visit.tab.press("r")
   tap(visit, on_scar)
   expect hint_of(visit) == usual_hint and visit.crack_words().starts_with("4 cracks")
+}
+
+// The figures at a stop, and the picture of the ridges and bonds along some places.
+fn looks_at_stop(visit: Visit, stop: Int, places: [Vec2]) -> (List<Text>, List<TestColor>) {
+  visit.tab.press("r")
+  visit.tab.type("Time", "{stop}")
+  visit.tab.press("b")
+  visit.draw_frame()
+  visit.tab.press("b")
+  (visit.tab.texts(css("h1, .report, .balance")), places.map(place => visit.color_at(place)))
+}
+
+fn last_stop_of(visit: Visit) -> Int {
+  (visit.twin.ledger.now - history.old_moon().ledger.now) / 42
+}
+
+// The middle of every fourth seam. The twin has no ridge but the nick's.
+fn frozen_since(visit: Visit, step: Int) -> List<Vec2> {
+  specks = visit.twin.ledger.ridges.filter(speck => speck.frozen_at > step)
+  specks.chunks(4).map(chunk => chunk[0].seam.middle())
+}
+
+test "under a mouse that's left on a nick, the light grows with the ridge, and changes nothing" {
+  set_time_limit(20m)
+  var visit = on_bare_ice()
+  visit.set_tide(60)
+
+  // This whole pixel is the nearest to (90, 50), and the twin is nicked at just the same place.
+  pixel = (640.0, 446.0)
+  nick = visit.camera.place_at(spot_of(visit, pixel))
+  visit.tab.point_at(canvas, pixel.0, pixel.1)
+  visit.tab.pointer_down()
+  visit.tab.pointer_up()
+  visit.twin.touch(:nick(nick))
+  after_nick = last_stop_of(visit) + 1
+
+  var ages = List<Int>(), since = 0
+  for days in [1.5, 1.0] {
+    visit.run(days)
+    expect visit.figure(".water") == visit.twin.ledger.reserve
+    fresh = frozen_since(visit, since)
+    expect fresh.any(place => place.x < nick.x) and fresh.any(place => place.x > nick.x)
+    expect fresh.all(place => is_lit(visit.color_at(place)))
+    for end in visit.twin.open_ends() {
+      expect not is_lit(visit.color_at(end.openings[end.openings.size / 2].seam.middle()))
+    }
+
+    since = visit.twin.ledger.now
+    ages.push(age_of(visit) else panic("nothing is lit"))
+    for _ in 0..18 { visit.twin.step() }
+  }
+
+  expect is_about(ages[1] - ages[0], 10)
+
+  // The same days are run again, with the mouse in the sky.
+  places = frozen_since(visit, 0) + visit.twin.open_ends().map(end => end.tip)
+  pointed = looks_at_stop(visit, last_stop_of(visit), places)
+  visit.tab.type("Time", "{after_nick}")
+  visit.tab.click("Go on from here")
+  visit.tab.click("Clear trace")
+  visit.point_at_sky()
+  wait(13s)
+  expect looks_at_stop(visit, last_stop_of(visit), places) == pointed
+}
+
+test "the mouse keeps to its spot as the view moves, and lights nothing during any drag" {
+  set_time_limit(20m)
+  var visit = at_first_stop()
+
+  // The mouse waits where the key will bring the scar, which is a tenth of the window away.
+  visit.camera.follow(vec2(-0.16, 0.5), vec2(0, 0.5), 1)
+  visit.point_at(on_scar)
+  expect age_of(visit) != 185
+  visit.tab.press_in(canvas, "left")
+  expect age_of(visit) == 185
+
+  // This one began on the controls.
+  visit.tab.hover(css(".dial"))
+  visit.tab.pointer_down()
+  visit.point_at(on_scar)
+  expect age_of(visit) is none
+  visit.tab.pointer_up()
+  expect age_of(visit) == 185
+
+  // In Rewind a plain drag does nothing, and outside it that's a scratch.
+  for (is_rolling, is_in_past) in [(false, true), (true, true), (false, false)] {
+    if not is_in_past { visit.tab.press("r") }
+    if is_rolling { visit.tab.key_down("shift") }
+    visit.tab.pointer_down()
+    for place in [on_scar + vec2(0, 6), on_scar] {
+      visit.point_at(place)
+      expect age_of(visit) is none
+    }
+
+    visit.tab.pointer_up()
+    if is_rolling { visit.tab.key_up("shift") }
+    expect age_of(visit) is not none
+  }
+}
+
+test "the light goes when the controls or About come between the mouse and the ice" {
+  set_time_limit(20m)
+  visit = at_first_stop()
+  visit.point_at(on_scar)
+  visit.tab.press("?")
+  expect age_of(visit) is none
+  visit.tab.press("escape")
+  expect age_of(visit) == 185
+
+  // This scar runs on under the controls.
+  hidden = visit.twin.ledger.ridges.last_where(speck => {
+    (x, y) = visit.pixel_of(speck.seam.to)
+    400 < x < 560 and 490 < y < 500
+  })
+
+  place = hidden?.seam.to else panic("no scar is hidden")
+  visit.tab.pointer_down()
+  visit.point_at(place)
+  visit.tab.pointer_up()
+  expect age_of(visit) is none
+  visit.tab.press("r")
+  expect age_of(visit) is not none
+  visit.tab.press("r")
+  expect age_of(visit) is none
 }

@@ -3,7 +3,7 @@
 import shading { vec2 }
 import test_tabs { css }
 import ./history
-import ./visit { Visit, is_rust, is_slush, is_trace, is_water }
+import ./visit { Visit, is_lit, is_rust, is_slush, is_trace, is_water }
 
 with test_tabs
 
@@ -53,6 +53,16 @@ test "of two ridges that the viewer makes, the younger is on top, and a thaw nea
   visit.run(0.02)
   expect visit.figure(".water") > water
   expect_younger_on_top(visit)
+
+  // Lighting the older one doesn't lift it, and the crossing itself belongs to the younger.
+  visit.tab.press("p")
+  aside = crossing - vec2(2, 0)
+  visit.point_at(aside)
+  visit.draw_frame()
+  expect is_lit(visit.color_at(aside)) and is_slush(visit.color_at(crossing))
+  visit.point_at(crossing)
+  visit.draw_frame()
+  expect is_rust(visit.color_at(aside)) and is_lit(visit.color_at(crossing))
 }
 
 test "while the oldest ridges are sinking, the youngest is still on top" {

@@ -13,6 +13,12 @@ test "at the low mark, it's the oldest ridges that wear down" {
   expect [0, 450, 900, 1800, 7999].map(k => all[k].height) == [0, 0.25, 0.5, 1, 1]
 }
 
+test "all of a lit ridge lights, except for what has worn away" {
+  all = pieces(ledger_with(1000))
+  expect not all[0].is_lit(0) and all[1..].all(piece => piece.is_lit(0))
+  expect not all.any(piece => piece.is_lit(1) or piece.is_lit(none))
+}
+
 test "a piece's age is the days since its own speck froze" {
   all = pieces(ledger_with(9000 - 1681))
   expect [0, 840, 1260, 1680].map(k => all[k].age) == [2, 1, 0.5, 0]

@@ -232,6 +232,7 @@ test "a scratch that's under way when the picture goes ends there, though the po
 }
 
 fn colors_at_first_stop(visit: Visit) -> List<TestColor> {
+  visit.point_at_sky()
   visit.tab.press("r")
   visit.tab.type("Time", "0")
   visit.draw_frame()

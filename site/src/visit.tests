@@ -88,7 +88,10 @@ pub fn Visit.point_at(self, place: Vec2) {
   @tab.point_at(canvas, x, y)
 }
 
-// Presses at the first place, drags through the others, and lets go. The twin isn't touched.
+// A mouse that was left on the ice would light a ridge.
+pub fn Visit.point_at_sky(self) { @tab.point_at(canvas, 20, 10) }
+
+// Presses at the first place, drags through the others, lets go and leaves. The twin isn't touched.
 // Pointer steps are slow while the GPU draws, so nothing is drawn until the next run.
 pub fn Visit.touch(self, path: [Vec2]) {
   @tab.set_gpu_drawing(false)
@@ -96,6 +99,7 @@ pub fn Visit.touch(self, path: [Vec2]) {
   @tab.pointer_down()
   for place in path[1..] { @point_at(place) }
   @tab.pointer_up()
+  @point_at_sky()
 }
 
 // Drags between whole pixels, and returns the places that the page finds under them.
@@ -142,6 +146,7 @@ pub fn Visit.zoom_in_on(edit self, place: Vec2) {
   @tab.pointer_up()
   @tab.key_up("shift")
   for _ in 0..12 { @tab.scroll_by(canvas, 0, -300) }
+  @point_at_sky()
   @camera.follow(spot, vec2(0, 0.5), 100)
 }
 
@@ -169,6 +174,7 @@ pub fn is_rust(color: TestColor) -> Bool { color.r > color.g + 25 and color.r > 
 
 pub fn is_slush(color: TestColor) -> Bool { color.b > 190 and color.b > color.r + 40 }
 
-pub fn is_lit(color: TestColor) -> Bool { color.r > 200 and color.g > 200 and color.b < 100 }
+// Next to open water, its haze adds some blue.
+pub fn is_lit(color: TestColor) -> Bool { color.r > 200 and color.g > 200 and color.b < 140 }
 
 pub fn is_trace(color: TestColor) -> Bool { color.r > color.g + 100 and color.b > color.g + 100 }
