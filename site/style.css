@@ -109,3 +109,14 @@ canvas:focus-visible { outline: 1px solid #5cc8f088; outline-offset: -1px; }
   .switches { gap: 0; }
   .switches button { min-width: 2.75rem; padding-inline: 0.15rem; }
 }
+
+/* A phone that's held sideways has no height to spare. */
+@media (640px <= width <= 940px) and (height <= 500px) {
+  .console { grid-template-columns: auto 1fr auto; width: min(44rem, 100vw - 1rem); padding-block: 0.35rem; }
+  .past { flex-wrap: nowrap; }
+  .time { flex-basis: 0; }
+  .balance { order: 1; }
+  .bar { margin-block: 0.2rem; }
+  .switches { grid-area: span 2 / span 1; gap: 0; }
+  .switches button { min-width: 2.75rem; padding-inline: 0.15rem; }
+}

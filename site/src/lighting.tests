@@ -420,3 +420,20 @@ test "the light goes when the controls or About come between the mouse and the i
   visit.tab.press("r")
   expect age_of(visit) is none
 }
+
+test "on a phone, the words of a lit ridge's age are in full view" {
+  set_time_limit(20m)
+  (width, height) = each((390, 780), (780, 390))
+  var visit = at_first_stop()
+  visit.tab.resize(width, height)
+  (visit.width, visit.height) = (width, height)
+  visit.camera.aspect = F32(width) / F32(height)
+  wait(100ms)
+  tap(visit, on_scar)
+  expect age_of(visit) == 185
+
+  words = visit.tab.bounding_box(css(".hint"))
+  expect words.x >= 0 and words.x + words.width <= F64(width)
+  expect words.y >= 0 and words.y + words.height < visit.tab.bounding_box(css(".console")).y
+  expect not visit.tab.overflows_horizontally(css(".hint"))
+}

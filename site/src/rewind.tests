@@ -240,10 +240,17 @@ test "after going on from the middle of a drag, the scratch heals, though the po
   expect becomes_true(14s, () => visit.crack_words() == "No open cracks")
 }
 
-fn expect_to_fit_phone(visit: Visit) {
+// The controls may cover the bottom `room` of the window.
+data Phone { width: Int, height: Int, room: Int }
+
+const upright = Phone { width: 390, height: 780, room: 780 / 3 }
+const sideways = Phone { width: 780, height: 390, room: 150 }
+
+fn expect_to_fit(visit: Visit, phone: Phone) {
   console = visit.tab.bounding_box(css(".console"))
-  expect console.x >= 0 and console.x + console.width <= 390
-  expect console.y >= 780 * 2 / 3 and console.y + console.height <= 780
+  expect console.x >= 0 and console.x + console.width <= F64(phone.width)
+  expect console.y >= F64(phone.height - phone.room)
+    and console.y + console.height <= F64(phone.height)
 
   boxes = visit.tab.bounding_boxes(css(".console :is(button, label, .dial, .balance, .past p)"))
   for k, box in boxes {
@@ -264,20 +271,21 @@ fn press_until_on(visit: Visit, key: Str, target: Str) {
   expect visit.tab.is_focused(target)
 }
 
-test "it all works by keyboard on a phone, where the controls keep to a third of the window" {
+test "it all works by keyboard on a phone, where the controls keep low, upright or sideways" {
   set_time_limit(20m)
+  phone = each(upright, sideways)
   var visit = Visit()
   visit.tab.set_gpu_drawing(false)
-  visit.tab.resize(390, 780)
+  visit.tab.resize(phone.width, phone.height)
   visit.run(1.3, is_drawn: false)
-  expect_to_fit_phone(visit)
+  expect_to_fit(visit, phone)
 
   // The second time, there's a trace to make room for too.
   for day in ["2.35", "2.20"] {
     visit.tab.press("r")
     for _ in 0..4 { visit.tab.press("left") }
     expect visit.heading() == "Looking back at Day {day}"
-    expect_to_fit_phone(visit)
+    expect_to_fit(visit, phone)
 
     press_until_on(visit, "tab", "Tide strength")
     visit.tab.press("end")
@@ -285,20 +293,20 @@ test "it all works by keyboard on a phone, where the controls keep to a third of
     visit.tab.press("enter")
     wait(100ms)
     expect visit.heading() == "Cracks of Europa" and visit.tab.value("Tide strength") == "100"
-    expect_to_fit_phone(visit)
+    expect_to_fit(visit, phone)
   }
 
   press_until_on(visit, "tab", "Clear trace")
   visit.tab.press("enter")
   expect not visit.tab.is_visible("Clear trace")
-  expect_to_fit_phone(visit)
+  expect_to_fit(visit, phone)
 }
 
 test "a double click on Go on from here doesn't clear the trace" {
   set_time_limit(20m)
   visit = Visit()
   visit.tab.set_gpu_drawing(false)
-  (width, height) = each((1280, 800), (390, 780))
+  (width, height) = each((1280, 800), (390, 780), (780, 390))
   visit.tab.resize(width, height)
   for _ in 0..2 {
     wait(1s)
