@@ -78,6 +78,8 @@ pub data Opening { bond: BondId, seam: Seam, opened_at: Int }
 
 // The head of a scratch is the end that follows the hand. A nick's two ends are alike.
 pub type Crack { pub readonly head: End, pub readonly tail: End }
+  // Its two ends freeze into one ridge.
+  claim @head.nature.ridge == @tail.nature.ridge
   // Nothing sets a spent end going again.
   claim every pub method {
     (old @head.drive is not :spent or @head.drive is :spent)
@@ -98,6 +100,8 @@ pub fn Crack.open_end_count(self) -> Int {
   (if @head.is_healed() { 0 } else { 1 }) + (if @tail.is_healed() { 0 } else { 1 })
 }
 
+pub spec fn Crack.ridge(self) -> RidgeId { @head.nature.ridge }
+
 pub spec fn Crack.is_forced(self) -> Bool { @head.is_forced() or @tail.is_forced() }
 
 pub spec fn Crack.will_mend(self, bond: BondId) -> Bool {
@@ -105,6 +109,13 @@ pub spec fn Crack.will_mend(self, bond: BondId) -> Bool {
 }
 
 pub fn Crack.step(edit self, edit sheet: Sheet, edit ledger: Ledger, tide: Tide) {
+  // All that it ever freezes is part of its own ridge.
+  claim @ridge() == old @ridge()
+  claim every k in 0..old ledger.ridges.size { identical(ledger.ridges[k], old ledger.ridges[k]) }
+  claim every k in old ledger.ridges.size..ledger.ridges.size {
+    ledger.ridges[k].seam.ridge == @ridge()
+  }
+
   // Each end that's still open freezes at most one speck.
   claim 0 <= old ledger.reserve - ledger.reserve <= (old self).open_end_count()
 
@@ -154,6 +165,7 @@ pub type End {
   nature: Nature,
   moved_at: Int,
 }
+  claim every opening in @openings { opening.seam.ridge == @nature.ridge }
   // Nothing sets a spent end going again.
   claim every pub method {
     if old @drive is :spent { @drive is :spent }
@@ -182,8 +194,10 @@ pub fn End.step(edit self, edit sheet: Sheet, edit ledger: Ledger, tide: Tide, o
   claim ledger.now == before.now and 0 <= before.reserve - ledger.reserve <= 1
   claim every k in 0..before.ridges.size { identical(ledger.ridges[k], before.ridges[k]) }
   claim every k in before.ridges.size..ledger.ridges.size {
-    ledger.ridges[k].frozen_at == ledger.now
+    ledger.ridges[k].frozen_at == ledger.now and ledger.ridges[k].seam.ridge == @nature.ridge
   }
+
+  claim @nature.ridge == old @nature.ridge
 
   claim if (old self).is_healed() { ledger.reserve == before.reserve }
 

@@ -32,6 +32,12 @@ pub type Moon {
   claim every bond: BondId {
     @sheet.holds(bond) or any crack in @cracks { crack.will_mend(bond) }
   }
+  // No two cracks freeze into the same ridge, and a new one never takes the number of an old ridge.
+  claim every later in 0..@cracks.size {
+    every earlier in 0..later { @cracks[earlier].ridge() < @cracks[later].ridge() }
+  }
+  claim every crack in @cracks { crack.ridge() < @next_ridge }
+  claim every speck in @ledger.ridges { speck.seam.ridge < @next_ridge }
   // Over a whole step or touch, no limit changes, and each bond that's lost was snapped while it
   // was stretched past its own.
   claim every method { @sheet.has_limits_of(old @sheet) }
@@ -155,6 +161,9 @@ fn Moon.start_scratch(edit self, from: Vec2, toward: Vec2) {
 
 // Each crack freezes into a ridge of its own.
 fn Moon.start_crack(edit self, at: Vec2, head: Drive, tail: Drive) {
+  claim @cracks.last() is some(crack)
+    and every speck in @ledger.ridges { speck.seam.ridge != crack.ridge() }
+
   nature = Nature.random(@next_ridge, edit @rng)
   @cracks.push(Crack(at, head, tail, nature, @ledger.now))
   @next_ridge += 1
