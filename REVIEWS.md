@@ -40,3 +40,45 @@ Three bugs, each seen on the page in Chromium, with a software GPU. The window i
 - The controls at twelve window sizes, from 320 by 568 to 1024 by 768. Both of the sizes that README.md names are as it says.
 
 Not tried: a real GPU, phone or pen.
+
+## 2027-01-08, a second review, at f221a0d
+
+Three more bugs, numbered on from the three above, which weren't tried again. This review looked at where a drag begins and ends, doing things twice, and a very long visit. Each bug was seen on the page that `stet run` serves, in Chromium with a software GPU and simulated input. The window is 1280 by 800, and places are in its pixels.
+
+### Bugs, worst first
+
+**4. A drag that runs off one side of the window thaws or scratches the opposite side.**
+
+- Input: open the page on a screen that's 1920 wide, and turn on Thaw. Press at (1150, 480), drag straight to the right, out of the window, and let go at (1900, 480).
+- Right answer: the ridges on the left of the map stay, since the pointer never went near them. README.md says that a thaw "goes the pointer's way", and that a scratch follows the pointer's path to within 2 specks.
+- What it did: it melted 26 specks on the way to the edge, and 97 more beyond it. A band of meltwater comes in at the left edge, climbs to about (175, 380), turns a corner and runs down to (340, 480), melting the old scars in its way. It starts to show once the pointer is about 220 pixels outside.
+- With Thaw off, the same straight drag cuts a crack with that same corner, on the left of the map. A thaw from (640, 600) down to (640, 1080) comes back over the horizon, and melts ridges down to about (640, 300).
+
+**5. A double click on Clear trace nicks or thaws the ice behind it, and ends a pause.**
+
+- Input: turn Meteors off, and wait until about Day 1.70. Rewind to Day 1.40, go on from there, and pause. Double-click Clear trace, at (237, 698).
+- Right answer: the trace goes, and nothing else changes. The viewer only aimed at a button, and the Rewind ticket's case 7 says that Clear trace "changes nothing else".
+- What it did: the pause ends, and "3 cracks running" becomes "4 cracks running", with the new nick where the button was. With Thaw on, it melts ridges there instead, and 21,220 ice becomes 21,189. Either spoils a run that was meant to match the last one.
+- A double tap on it at 390 by 780 nicks too. So does a double click on Go on from here, with Time at Now and no trace.
+
+**6. During Rewind, a plain drag rolls the globe if it begins in the sky, and so changes the replay.** This one is small, since the viewer sees it roll.
+
+- Input: with Meteors on, rewind to Day 1.20. Drag with the left button and no key from (640, 180), just above the horizon, to (640, 400). Go on from there, and look at Day 4.00.
+- Right answer: the view stays put, and Day 4.00 has 21,665 ice, as it does with no drag or with one from (640, 220). README.md says that while you look back, "a plain drag doesn't roll the globe, since that would move the meteors' aim". Neither it nor About gives a drag from the sky as a way to roll.
+- What it did: the globe rolls by about half the shell's height, and Day 4.00 has 21,886 ice.
+
+### For the owner to decide
+
+- **Should a drag work on the ice while it's in the sky?** With Thaw on, drag from (300, 270) up to (300, 100), and then across to (1000, 100). The part that's all in the sky melts 53 specks along the horizon, where they can hardly be seen. With Thaw off, such a drag cuts a crack there.
+- **Should a double click on the ice be one nick?** It's two cracks on one line. At (400, 420), four days later, they look like one ridge, but it lights with short unlit pieces along it, which are the other nick's.
+- **Should lifting the pointer end a pause?** Press P in the middle of a scratch, keep still, and let go: the moon runs again. README.md doesn't list the touches that end a pause.
+- **Should a scratch end when the mouse moves with no button down?** If the page never hears the release, the bare mouse goes on scratching, nothing lights, and the crack stays open until the next click. This was only seen by leaving that event out, so it isn't known whether a real browser would lose it.
+
+### Tried, and found sound
+
+- A visit of 100 days at full tide, hurried. Every tenth day the total was 27,000 and cracks were running, and memory was level from Day 21. Time then had its 200 stops, and Home, End, a drag of the slider and going on all worked.
+- A double click or tap on Clear trace during Rewind, at three window sizes. Go on from here slides under the pointer, but the second press is ignored, so no days are dropped.
+- A tap with two fingers, a canceled touch, a pinch that closes to a point, the middle button, and adding the left button to a roll. None touched the ice or ended a pause.
+- Going on while the GPU is lost, R and T while About is open, a shortcut with Caps Lock or Ctrl, About at seven window sizes, and Bonds at 2560 by 700.
+
+Not tried: a real GPU, mouse, phone or pen, or any browser but Chromium.
