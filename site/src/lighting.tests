@@ -45,23 +45,10 @@ test "an old scar lights from end to end, and its age is that of the place that'
   }
 }
 
-fn drag_through(visit: Visit, pixels: [(F64, F64)]) {
-  for k, (x, y) in pixels {
-    visit.tab.point_at(canvas, x, y)
-    if k == 0 { visit.tab.pointer_down() }
-  }
-
-  visit.tab.pointer_up()
-}
-
-fn spot_of(visit: Visit, pixel: (F64, F64)) -> Vec2 {
-  vec2(F32(pixel.0) - F32(visit.width) / 2, F32(pixel.1)) / F32(visit.height)
-}
-
 fn roll(edit visit: Visit, from: (F64, F64), to: (F64, F64)) {
-  visit.camera.follow(spot_of(visit, from), spot_of(visit, to), 1)
+  visit.camera.follow(visit.spot_of(from), visit.spot_of(to), 1)
   visit.tab.key_down("shift")
-  drag_through(visit, [from, to])
+  visit.drag_through([from, to])
   visit.tab.key_up("shift")
 }
 
@@ -77,7 +64,7 @@ fn on_bare_ice() -> Visit {
   zigzag = List.filled_by(40, k => (1 + F64(k) * 32.7, if k % 2 == 0 { 799.0 } else { 190.0 }))
   for turn in 0..3 {
     if turn > 0 { roll(edit visit, here, there) }
-    drag_through(visit, zigzag)
+    visit.drag_through(zigzag)
   }
 
   for _ in 0..2 { roll(edit visit, there, here) }
@@ -324,7 +311,7 @@ test "under a mouse that's left on a nick, the light grows with the ridge, and c
 
   // This whole pixel is the nearest to (90, 50), and the twin is nicked at just the same place.
   pixel = (640.0, 446.0)
-  nick = visit.camera.place_at(spot_of(visit, pixel))
+  nick = visit.camera.place_at(visit.spot_of(pixel))
   visit.tab.point_at(canvas, pixel.0, pixel.1)
   visit.tab.pointer_down()
   visit.tab.pointer_up()

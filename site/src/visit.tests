@@ -13,6 +13,8 @@ pub const canvas = css("canvas")
 const frame = 100ms
 const steps_per_frame = 18
 
+pub type Pixel = (F64, F64)
+
 // The window has to have the shape that the camera expects.
 pub data Visit { tab: BrowserTab, width: Int, height: Int, twin: Moon, camera: Camera = Camera {} }
 
@@ -78,6 +80,10 @@ pub fn Visit.pixel_of(self, place: Vec2) -> (F64, F64) {
   (F64(spot.x) * F64(@height) + F64(@width) / 2, F64(spot.y) * F64(@height))
 }
 
+pub fn Visit.spot_of(self, pixel: Pixel) -> Vec2 {
+  vec2(F32(pixel.0) - F32(@width) / 2, F32(pixel.1)) / F32(@height)
+}
+
 pub fn Visit.color_at(self, place: Vec2) -> TestColor {
   (x, y) = @pixel_of(place)
   @tab.color_at(canvas, x, y)
@@ -100,6 +106,15 @@ pub fn Visit.touch(self, path: [Vec2]) {
   for place in path[1..] { @point_at(place) }
   @tab.pointer_up()
   @point_at_sky()
+}
+
+pub fn Visit.drag_through(self, pixels: [Pixel]) {
+  for k, (x, y) in pixels {
+    @tab.point_at(canvas, x, y)
+    if k == 0 { @tab.pointer_down() }
+  }
+
+  @tab.pointer_up()
 }
 
 // Drags between whole pixels, and returns the places that the page finds under them.
@@ -149,6 +164,15 @@ pub fn Visit.zoom_in_on(edit self, place: Vec2) {
   @point_at_sky()
   @camera.follow(spot, vec2(0, 0.5), 100)
 }
+
+// Turns Rewind on, and shows this stop for a frame.
+pub fn Visit.rewind_to(self, stop: Int) {
+  @tab.press("r")
+  @tab.type("Time", "{stop}")
+  wait(frame)
+}
+
+pub fn Visit.go_on(self) { @tab.press_in("Go on from here", "enter") }
 
 pub fn Visit.is_on(self, switch: Str) -> Bool {
   @tab.texts(css("[aria-pressed=true]")).any(label => label == switch)

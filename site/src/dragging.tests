@@ -1,0 +1,97 @@
+// Which ice a drag on the page works on. Drags that leave the window are in test/outside_window.py.
+import test_tabs { becomes_true, css, wait }
+import ./visit { Pixel, Visit, canvas, is_lit }
+
+with test_tabs
+
+const by_the_sky: List<Pixel> = [(300, 270), (300, 100), (1000, 100), (1000, 400)]
+
+// The same path, in this many moves from each corner to the next.
+fn slowly(path: [Pixel], moves: Int) -> List<Pixel> {
+  var pixels: List<Pixel> = [path[0]]
+  for k in 1..path.size {
+    ((x, y), (next_x, next_y)) = (path[k - 1], path[k])
+    for move in 1..=moves {
+      share = F64(move) / F64(moves)
+      pixels.push((x + (next_x - x) * share, y + (next_y - y) * share))
+    }
+  }
+
+  pixels
+}
+
+fn undrawn_visit() -> Visit {
+  visit = Visit(width: 1280, height: 800)
+  visit.tab.set_gpu_drawing(false)
+  wait(100ms)
+  visit
+}
+
+// How many specks a drag melts on the moon that the page opens with. Thaw has to be on.
+fn melted_by(visit: Visit, path: [Pixel]) -> Int {
+  visit.rewind_to(0)
+  visit.go_on()
+  visit.drag_through(path)
+  wait(100ms)
+  21_220 - visit.figure(".ice")
+}
+
+fn is_about(specks: Int, expected: Int) -> Bool { (specks - expected).abs() <= 5 }
+
+test "a thaw melts up to the horizon, nothing from the sky, and goes on where it comes back" {
+  set_time_limit(20m)
+  visit = undrawn_visit()
+  visit.tab.press("t")
+  for moves in [1, 20] {
+    [up, across, down] = [2, 3, 4].map(k => melted_by(visit, slowly(by_the_sky[..k], moves)))
+      else panic("there are three")
+    expect is_about(down, 102) and is_about(up, 46) and across == up
+  }
+}
+
+// Draws a frame, and looks within a speck of the ice at each pixel.
+fn lit_among(visit: Visit, pixels: [Pixel]) -> List<Pixel> {
+  visit.draw_frame()
+  pixels.filter(
+    ((x, y)) => [-6.0, -3, 0, 3, 6].any(off => is_lit(visit.tab.color_at(canvas, x + off, y)))
+  )
+}
+
+// Whether the ridge at a pixel froze during the visit. Every old scar is older than this.
+fn has_new_ridge_at(visit: Visit, pixel: Pixel) -> Bool {
+  visit.tab.point_at(canvas, pixel.0, pixel.1)
+  wait(100ms)
+  visit.tab.has_text(css(".hint"), "froze here 0.") or visit.tab.has_text(css(".hint"), "here 1.")
+}
+
+test "a scratch ends at the horizon, and one that comes back is a new crack" {
+  set_time_limit(20m)
+  var visit = undrawn_visit()
+  visit.set_tide(0)
+  expect becomes_true(20s, () => visit.crack_words() == "No open cracks")
+  visit.drag_through(by_the_sky)
+  wait(100ms)
+  expect visit.crack_words() == "2 cracks running"
+
+  // This one heals though the pointer is still down, and the rest of its drag doesn't end a pause.
+  visit.tab.point_at(canvas, 100, 400)
+  visit.tab.pointer_down()
+  visit.tab.point_at(canvas, 100, 100)
+  expect becomes_true(20s, () => visit.crack_words() == "No open cracks")
+  visit.tab.press("p")
+  visit.tab.point_at(canvas, 200, 50)
+  visit.tab.pointer_up()
+  expect visit.is_on("Pause")
+
+  up: List<Pixel> = [(300, 265), (300, 245)]
+  down: List<Pixel> = [(1000, 250), (1000, 300), (1000, 390)]
+  for crack in [up, down] {
+    expect has_new_ridge_at(visit, crack[0]) and lit_among(visit, up + down) == crack
+  }
+
+  for pixel in [(300.0, 233.0), (1000, 237)] { expect has_new_ridge_at(visit, pixel) }
+
+  for pixel in [(450.0, 211.0), (640, 201), (850, 213)] {
+    expect not has_new_ridge_at(visit, pixel)
+  }
+}
