@@ -1,5 +1,6 @@
 #!/usr/bin/env python3
-"""Drags on the built page that a page test can't make, since its pointer can't leave the window."""
+"""Drags on the built page that a page test can't make: those that leave the window, and those that
+are so quick that the browser merges their moves into one event."""
 import functools, http.server, json, os, shutil, signal, subprocess, sys, tempfile, threading, time
 
 # Nothing is drawn, and frames come only when they're asked for, so every run is the same.
@@ -83,6 +84,19 @@ class Page:
         if lets_go:
             self.mouse("mouseReleased", path[-1], False)
 
+    def drag_merging_moves(self, path):
+        """All the moves after the first come in one event."""
+        self.drag(path[:2], lets_go=False)
+        moves = [dict(clientX=x, clientY=y, pointerId=1, pointerType="mouse", buttons=1, bubbles=True)
+                 for x, y in path[2:]]
+        self.run(f"""{{
+          const moves = {json.dumps(moves)};
+          const coalescedEvents = moves.map(move => new PointerEvent('pointermove', move));
+          const merged = new PointerEvent('pointermove', {{ ...moves.at(-1), coalescedEvents }});
+          document.querySelector('canvas').dispatchEvent(merged);
+        }}""")
+        self.mouse("mouseReleased", path[-1], False)
+
     def start_over(self):
         """Goes on from Day 1.20, which has to be in the past for that to drop anything."""
         self.run("runFrames(1, 100)")
@@ -94,6 +108,9 @@ class Page:
         self.start_over()
         for path in drags:
             self.drag(path)
+        return self.melted()
+
+    def melted(self):
         return 21_220 - int(self.text(".ice").split()[0].replace(",", ""))
 
     def has_new_ridge_at(self, pixel):
@@ -128,6 +145,16 @@ def thaw_out_of_window(page):
             expect(page.melted_by(path, far_side) == melted + spared, "and none on the far side")
 
 
+def thaw_in_merged_moves(page):
+    for path in [[(300, 270), (300, 100), (1000, 100), (1000, 400)],
+                 [(1000, 400), (1500, 300), (1500, 900), (200, 900), (400, 500), (700, 600)]]:
+        apart = page.melted_by(path)
+        page.start_over()
+        page.drag_merging_moves(path)
+        merged = page.melted()
+        expect(merged == apart, f"a thaw melts {apart}, and {merged} if its moves are merged")
+
+
 def scratch_out_of_window(page):
     page.run("document.querySelector('.tide input').focus()")
     page.press("m")
@@ -160,6 +187,7 @@ def main():
         try:
             page.press("t")
             thaw_out_of_window(page)
+            thaw_in_merged_moves(page)
             page.press("t")
             page.start_over()
             scratch_out_of_window(page)

@@ -1,5 +1,10 @@
 // Which ice a drag on the page works on. Drags that leave the window are in test/outside_window.py.
+import random { Rng }
+import shading { Vec2 }
 import test_tabs { becomes_true, css, wait }
+import ./camera { Camera }
+import ./history
+import ./lattice
 import ./visit { Pixel, Visit, canvas, is_lit }
 
 with test_tabs
@@ -27,7 +32,7 @@ fn undrawn_visit() -> Visit {
   visit
 }
 
-// How many specks a drag melts on the moon that the page opens with. Thaw has to be on.
+// How many specks a drag melts on the moon that the page opens with.
 fn melted_by(visit: Visit, path: [Pixel]) -> Int {
   visit.rewind_to(0)
   visit.go_on()
@@ -93,5 +98,64 @@ test "a scratch ends at the horizon, and one that comes back is a new crack" {
 
   for pixel in [(450.0, 211.0), (640, 201), (850, 213)] {
     expect not has_new_ridge_at(visit, pixel)
+  }
+}
+
+// A plain model, which creeps along a path of spots. Each time that it's over ice in the window, it
+// lists the places that it passes, about a tenth of a speck apart.
+pub fn ice_crossed(camera: Camera, path: [Vec2]) -> List<List<Vec2>> {
+  var crossed = List<List<Vec2>>(), was_on_ice = false
+  for k in 1..path.size {
+    parts = ((path[k] - path[k - 1]).length() * 100_000).to_int_clamped(1, 10_000_000)
+    for part in 0..=parts {
+      spot = path[k - 1].mix(path[k], F32(part) / F32(parts))
+      is_on_ice = camera.depth(spot) >= 0 and spot.y < 1 and spot.x.abs() < camera.aspect / 2
+      if is_on_ice and not was_on_ice { crossed.push([camera.place_at(spot)]) }
+      was_on_ice = is_on_ice
+      if not is_on_ice { continue }
+
+      edit places = crossed[crossed.size - 1]
+      place = camera.place_at(spot)
+      if (place - places[places.size - 1]).length() > 0.1 { places.push(place) }
+    }
+  }
+
+  crossed
+}
+
+// It begins on the ice, and about half of its corners are in the sky.
+fn random_path(edit rng: Rng) -> List<Pixel> {
+  var path: List<Pixel> = [(F64(rng.below(1280)), F64(300 + rng.below(300)))]
+  for _ in 0..1 + rng.below(4) {
+    y = if rng.chance(0.5) { rng.below(240) } else { 200 + rng.below(600) }
+    path.push((F64(rng.below(1280)), F64(y)))
+  }
+
+  path
+}
+
+test "any drag melts just what it passes over, or cuts one crack each time that it's on the ice" {
+  set_time_limit(20m)
+  visit = undrawn_visit()
+  moon = history.old_moon()
+  camera = Camera { pull: moon.tide().pull() }
+  var rng = random.new(1)
+  for _ in 0..16 {
+    path = random_path(edit rng)
+    crossed = ice_crossed(camera, path.map(pixel => visit.spot_of(pixel)))
+    places = crossed.flat_map(each_time => each_time)
+    distances = moon.ledger.ridges.filter_map(
+      speck => places.map(place => lattice.way(place, speck.seam.middle()).length()).min()
+    )
+
+    // A thaw reaches 5 specks.
+    visit.tab.press("t")
+    melted = melted_by(visit, path)
+    expect distances.count(it => it < 4.5) <= melted <= distances.count(it => it < 5.5)
+
+    // The page opens on three cracks.
+    visit.tab.press("t")
+    expect melted_by(visit, path) == 0
+    expect visit.crack_words() == "{3 + crossed.size} cracks running"
   }
 }
