@@ -160,6 +160,7 @@ def scratch_out_of_window(page):
     page.press("m")
     page.press("h")
     page.press("Home")
+    page.run("runFrames(1, 100)")  # With no tide, the ice relaxes.
     page.drag([(1150, 480), (1900, 480)], lets_go=False)
     page.run("runFrames(85, 100)")
     expect("No open cracks" in page.text(".report"), "a scratch heals while it's held outside")

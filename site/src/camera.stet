@@ -40,6 +40,15 @@ pub fn Camera.scale(self) -> F32 {
 // How far a spot is below the horizon. It's negative in the sky.
 pub fn Camera.depth(self, spot: Vec2) -> F32 { @radius() - (spot - @core()).length() }
 
+// How many times `way` a line from a spot goes before it dips under the horizon, and before it
+// rises again. If it stays in the sky, the two are the same.
+pub fn Camera.shares_under_horizon(self, from: Vec2, way: Vec2) -> (F32, F32) {
+  deepest = (@core() - from).dot(way) / way.length_squared()
+  depth = max(@depth(from + way * deepest), 0)
+  half = sqrt(depth * (2 * @radius() - depth)) / way.length()
+  (deepest - half, deepest + half)
+}
+
 // For a spot in the sky, this is the nearest place on the horizon.
 pub fn Camera.place_at(self, spot: Vec2) -> Vec2 {
   depth = max(@depth(spot), 0)

@@ -8,6 +8,7 @@ import ./camera { Camera }
 import ./controls
 import ./moon { Touch }
 import ./rewind
+import ./stroke
 import ./tide { Pull }
 
 // What a drag that's under way is doing.
@@ -103,7 +104,7 @@ fn press(event: PointerEvent) {
   @drag = if is_rolling { :rolling } else if rewind.is_on { :pointing } else { :undecided }
 }
 
-// A browser merges a frame's moves into one event, which would cut a quick scratch's corners.
+// A browser merges a frame's moves into one event, which would cut a quick drag's corners.
 fn moves_in(event: PointerEvent) -> List<PointerEvent> {
   merged = browser.event_of(event.handle)?.as<browser.PointerEvent>() else return [event]
   moves = merged.get_coalesced_events().map(part => PointerEvent {
@@ -132,26 +133,43 @@ fn move(event: PointerEvent) {
   hover(event)
   if not event.touch { forget_tap() }
 
-  may_scratch = @drag is :undecided | :scratching
-  if may_scratch {
-    for part in moves_in(event) { follow(part) }
-  } else {
-    follow(event)
+  if @drag is :undecided | :scratching | :thawing {
+    drag_over_ice(event)
+  } else if @pointers.move(event) is some(motion) {
+    @has_dragged = true
+    if @drag == :rolling { roll(motion, event.width, event.height) }
   }
 }
 
-fn follow(event: PointerEvent) {
-  motion = @pointers.move(event) else return
-  @has_dragged = true
-  ends = ends_of(motion, event.width, event.height)
-  (from, to) = (@viewpoint.place_at(ends.0), @viewpoint.place_at(ends.1))
+fn drag_over_ice(event: PointerEvent) {
+  var path = List<Vec2>()
+  for part in moves_in(event) {
+    motion = @pointers.move(part) else continue
+    @has_dragged = true
+    (from, to) = ends_of(motion, event.width, event.height)
+    if path.is_empty() { path.push(from) }
+    path.push(to)
+  }
+
+  aspect = F32(event.width) / F32(max(event.height, 1))
+  for count, places in stroke.along(path, @viewpoint, aspect) {
+    if count > 0 { start_afresh() }
+    for k in 1..places.size { work_on(places[k - 1], places[k]) }
+  }
+}
+
+// A drag that leaves the ice ends as if the pointer had lifted, and is a new one if it comes back.
+fn start_afresh() {
+  end_drag()
+  @drag = :undecided
+}
+
+fn work_on(from: Vec2, to: Vec2) {
   if @drag == :undecided and controls.is_thawing { @drag = :thawing }
   match @drag {
-    :rolling => roll(motion, event.width, event.height)
-    :pointing | :idle => {}
     :thawing => send(:thaw(from, to))
     :scratching => send(:scratch_on(from, to))
-    :undecided => {
+    else => {
       send(:start_scratch(from, to))
       @drag = :scratching
     }

@@ -5,6 +5,7 @@ import test_tabs { BrowserTab, TestColor, css, open_blank_tab, wait }
 import ./camera { Camera }
 import ./history
 import ./moon { Moon }
+import ./stroke
 import ./tide { Percent }
 
 pub const canvas = css("canvas")
@@ -117,14 +118,13 @@ pub fn Visit.drag_through(self, pixels: [Pixel]) {
   @tab.pointer_up()
 }
 
-// Drags between whole pixels, and returns the places that the page finds under them.
-fn Visit.drag(self, from: Vec2, to: Vec2) -> (Vec2, Vec2) {
+// Drags between whole pixels, and returns the places that the page finds along the way.
+fn Visit.drag(self, from: Vec2, to: Vec2) -> List<Vec2> {
   camera = Camera { ..@camera, pull: @twin.tide().pull() }
   height = F32(@height)
-  ends =
-    [from, to].map(place => camera.place_at((camera.spot_of(place) * height).map(round) / height))
-  @touch(ends)
-  (ends[0], ends[1])
+  ends = [from, to].map(place => (camera.spot_of(place) * height).map(round) / height)
+  @touch(ends.map(spot => camera.place_at(spot)))
+  stroke.along(ends, camera, camera.aspect)[0]
 }
 
 // These three do the same to the page and to its twin.
@@ -134,16 +134,17 @@ pub fn Visit.set_tide(edit self, strength: Percent) {
 }
 
 pub fn Visit.scratch(edit self, from: Vec2, to: Vec2) {
-  (start, end) = @drag(from, to)
-  @twin.touch(:start_scratch(start, end))
+  places = @drag(from, to)
+  @twin.touch(:start_scratch(places[0], places[1]))
+  for k in 2..places.size { @twin.touch(:scratch_on(places[k - 1], places[k])) }
   @twin.touch(:let_go)
 }
 
 pub fn Visit.thaw(edit self, from: Vec2, to: Vec2) {
   @tab.click("Thaw")
-  (start, end) = @drag(from, to)
+  places = @drag(from, to)
   @tab.click("Thaw")
-  @twin.touch(:thaw(start, end))
+  for k in 1..places.size { @twin.touch(:thaw(places[k - 1], places[k])) }
 }
 
 // Rolls a place to the middle of the window, and zooms all the way in.
