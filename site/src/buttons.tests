@@ -1,0 +1,88 @@
+// A button may go away under the pointer, and leave the ice to take the next press.
+import test_tabs { css, wait }
+import ./visit { Pixel, Visit, canvas }
+
+with test_tabs
+
+fn undrawn_visit(width: Int, height: Int) -> Visit {
+  visit = Visit(width: width, height: height)
+  visit.tab.set_gpu_drawing(false)
+  visit
+}
+
+// Goes on from Day 1.40 once it's Day 1.70, which leaves a trace, and pauses.
+fn pause_with_trace(visit: Visit) {
+  visit.rewind_to(4)
+  visit.go_on()
+  wait(100ms)
+  visit.tab.press("p")
+}
+
+fn middle_of(visit: Visit, target: Str) -> Pixel {
+  box = visit.tab.bounding_box(target)
+  ((box.x + box.width / 2).round(), (box.y + box.height / 2).round())
+}
+
+// The ice has to be what's at the pixel.
+fn press_ice(visit: Visit, pixel: Pixel, is_finger: Bool = false) {
+  if is_finger {
+    visit.tab.finger_down(canvas, pixel.0, pixel.1)
+    visit.tab.finger_up()
+  } else {
+    visit.drag_through([pixel])
+  }
+}
+
+fn press_twice(visit: Visit, button: Str, is_finger: Bool = false) {
+  pixel = middle_of(visit, button)
+  if is_finger { visit.tab.tap(button) } else { visit.tab.click(button) }
+  wait(200ms)
+  press_ice(visit, pixel, is_finger: is_finger)
+}
+
+// As they are after the next frame.
+fn state_of(visit: Visit) -> (Bool, Text, Int) {
+  wait(100ms)
+  (visit.is_on("Pause"), visit.crack_words(), visit.figure(".ice"))
+}
+
+test "a double click or tap on Clear trace only clears it, and a later or farther one nicks" {
+  set_time_limit(20m)
+  (width, height, is_finger) = each((1280, 800, false), (390, 780, true))
+  visit = undrawn_visit(width, height)
+  wait(2400ms)
+  var pixel = (0.0, 0.0)
+  for _ in 0..2 {
+    visit.tab.press("t")
+    pause_with_trace(visit)
+    pixel = middle_of(visit, "Clear trace")
+    press_twice(visit, "Clear trace", is_finger: is_finger)
+    expect state_of(visit) == (true, "3 cracks running", 21_220)
+    expect not visit.tab.is_visible("Clear trace")
+  }
+
+  wait(1s)
+  press_ice(visit, pixel, is_finger: is_finger)
+  expect state_of(visit) == (false, "4 cracks running", 21_220)
+
+  pause_with_trace(visit)
+  visit.tab.click("Clear trace")
+  press_ice(visit, (F64(width) / 2, 400), is_finger: is_finger)
+  expect state_of(visit) == (false, "4 cracks running", 21_220)
+}
+
+test "a double click on Go on from here or Back to the ice opens no crack" {
+  set_time_limit(20m)
+  visit = undrawn_visit(1280, 800)
+  visit.tab.press("r")
+  press_twice(visit, "Go on from here")
+  expect state_of(visit) == (false, "3 cracks running", 21_220)
+
+  visit.tab.resize(1920, 1080)
+  visit.tab.click("Pause")
+  visit.tab.click("About")
+  wait(600ms)
+  press_twice(visit, "Back to the ice")
+  expect state_of(visit) == (true, "3 cracks running", 21_220)
+  expect not visit.tab.is_visible(css(".about"))
+}
