@@ -86,3 +86,37 @@ test "a double click on Go on from here or Back to the ice opens no crack" {
   expect state_of(visit) == (true, "3 cracks running", 21_220)
   expect not visit.tab.is_visible(css(".about"))
 }
+
+// How long after a click a press comes, and how far to the right of it and below it.
+const presses: List<(Int, F64, F64)> = [
+  (0, 0, 20), (490, 20, 21), (510, 0, 20), (0, 22, 22), (300, -15, 25), (300, -25, 18),
+]
+
+// Clicks the foot of a button, with the moon paused by the end of that. The ice is just below.
+fn click_foot(visit: Visit, button: Str) -> Pixel {
+  if visit.is_on("Pause") == (button == "Pause") { visit.tab.press("p") }
+  box = visit.tab.bounding_box(button)
+  visit.tab.point_at(button, box.width / 2, box.height - 2)
+  visit.tab.pointer_down()
+  visit.tab.pointer_up()
+  (box.x + box.width / 2, box.y + box.height - 2)
+}
+
+// Any touch of the ice ends a pause. Rewind and About keep the ice from being touched anyway.
+test "after any button, a tap or a drag works unless it's within half a second and 30 pixels" {
+  set_time_limit(20m)
+  visit = undrawn_visit(1280, 800)
+  buttons = visit.tab.texts(css("button")).filter(label => label is not "Rewind" | "About")
+  expect buttons.size >= 5
+  for b, button in buttons {
+    for p, (ms, right, down) in presses {
+      wait(600ms)
+      (x, y) = click_foot(visit, button)
+      wait(Duration.from_ms(ms))
+      pixel = (x + right, y + down)
+      visit.drag_through(if (b + p) % 2 == 0 { [pixel] } else { [pixel, (x, 600)] })
+      is_ignored = ms <= 500 and right.hypot(down) <= 30
+      expect (button, p, visit.is_on("Pause")) == (button, p, is_ignored)
+    }
+  }
+}
