@@ -1,5 +1,6 @@
 // The page.
 import site
+import ./buttons
 import ./controls { Hint, Switches, TideSlider }
 import ./gauges { Balance, Dial, Status }
 import ./play
@@ -10,7 +11,7 @@ import ./surface { Surface }
 const config = site.Config { wasm: ["site/src/sheet"] }
 
 view Page() {
-  <main class="dark" on.keydown={controls.press(event)}>
+  <main class="dark" on.keydown={controls.press(event)} on.pointerup={buttons.note_release(event)}>
     <Surface/>
     <header class="masthead">
       <h1>

@@ -1,4 +1,3 @@
-// A button may go away under the pointer, and leave the ice to take the next press.
 import test_tabs { css, wait }
 import ./visit { Pixel, Visit, canvas }
 

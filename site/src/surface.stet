@@ -4,6 +4,7 @@
 import browser
 import shading { Vec2, vec2 }
 import extra/gestures { Motion, Pointers }
+import ./buttons
 import ./camera { Camera }
 import ./controls
 import ./moon { Touch }
@@ -101,7 +102,15 @@ fn press(event: PointerEvent) {
   is_rolling = is_in_sky or event.button != 0 or event.shift or @pointers.count() > 1
 
   // A press does nothing to the ice yet, since it may be the first finger of a pinch.
-  @drag = if is_rolling { :rolling } else if rewind.is_on { :pointing } else { :undecided }
+  @drag = if is_rolling {
+    :rolling
+  } else if buttons.follows_click(event) {
+    :idle
+  } else if rewind.is_on {
+    :pointing
+  } else {
+    :undecided
+  }
 }
 
 // A browser merges a frame's moves into one event, which would cut a quick drag's corners.
