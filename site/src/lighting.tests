@@ -424,3 +424,19 @@ test "on a phone, the words of a lit ridge's age are in full view" {
   expect words.y >= 0 and words.y + words.height < visit.tab.bounding_box(css(".console")).y
   expect not visit.tab.overflows_horizontally(css(".hint"))
 }
+
+test "R, Home and Enter light the ridge in the middle, and the arrows still move Time" {
+  set_time_limit(20m)
+  visit = Visit(width: 1280, height: 800)
+  visit.tab.set_gpu_drawing(false)
+  wait(500ms)
+  visit.tab.focus(canvas)
+  for key in ["r", "home"] { visit.tab.press(key) }
+  unlit = hint_of(visit)
+  visit.tab.press("enter")
+  expect hint_of(visit) == "This ridge froze here 19.5 days ago."
+  expect unlit == "During Rewind, a tap or Enter only gives a ridge's age."
+  expect visit.heading() == "Looking back at Day 1.20"
+  visit.tab.press("right")
+  expect visit.heading() == "Looking back at Day 1.25"
+}
