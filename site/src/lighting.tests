@@ -408,6 +408,13 @@ test "the light goes when the controls or About come between the mouse and the i
   expect age_of(visit) is none
 }
 
+fn expect_hint_in_full_view(visit: Visit, width: Int) {
+  words = visit.tab.bounding_box(css(".hint"))
+  expect words.x >= 0 and words.x + words.width <= F64(width)
+  expect words.y >= 0 and words.y + words.height < visit.tab.bounding_box(css(".console")).y
+  expect not visit.tab.overflows_horizontally(css(".hint"))
+}
+
 test "on a phone, the words of a lit ridge's age are in full view" {
   set_time_limit(20m)
   (width, height) = each((390, 780), (780, 390))
@@ -418,11 +425,7 @@ test "on a phone, the words of a lit ridge's age are in full view" {
   wait(100ms)
   tap(visit, on_scar)
   expect age_of(visit) == 185
-
-  words = visit.tab.bounding_box(css(".hint"))
-  expect words.x >= 0 and words.x + words.width <= F64(width)
-  expect words.y >= 0 and words.y + words.height < visit.tab.bounding_box(css(".console")).y
-  expect not visit.tab.overflows_horizontally(css(".hint"))
+  expect_hint_in_full_view(visit, width)
 }
 
 test "R, Home and Enter light the ridge in the middle, and the arrows still move Time" {
@@ -439,4 +442,57 @@ test "R, Home and Enter light the ridge in the middle, and the arrows still move
   expect visit.heading() == "Looking back at Day 1.20"
   visit.tab.press("right")
   expect visit.heading() == "Looking back at Day 1.25"
+}
+
+test "however Rewind is turned on, Enter then points, but on a button it only presses that" {
+  set_time_limit(20m)
+  visit = Visit()
+  visit.tab.set_gpu_drawing(false)
+  visit.tab.press("p")
+  ways = [
+    (canvas, "r"),
+    ("Tide strength", "r"),
+    ("Pause", "r"),
+    ("Rewind", "enter"),
+    ("Rewind", "space"),
+  ]
+  for (target, key) in ways {
+    visit.tab.press_in(target, key)
+    expect (target, age_of(visit)) == (target, none)
+    visit.tab.press("enter")
+    expect (target, is_about(age_of(visit), 195)) == (target, true)
+    visit.tab.press("r")
+  }
+
+  visit.tab.press("r")
+  visit.tab.press_in("Hurry", "enter")
+  expect age_of(visit) is none and not visit.is_on("Hurry")
+  expect visit.is_on("Pause") and visit.crack_words() == "3 cracks running"
+}
+
+test "Rewind's hint offers a ridge's age just when Enter gives one, and fits a phone" {
+  set_time_limit(20m)
+  visit = Visit()
+  visit.tab.set_gpu_drawing(false)
+  for key in ["b", "t", "b", "t"] {
+    visit.tab.press(key)
+    visit.rewind_to(0)
+    hint = hint_of(visit)
+    visit.tab.press_in(canvas, "enter")
+    expect hint
+      == if age_of(visit) is none {
+        "During Rewind, taps, drags and Enter do nothing to the ice."
+      } else {
+        "During Rewind, a tap or Enter only gives a ridge's age."
+      }
+
+    visit.tab.press("r")
+  }
+
+  visit.tab.press("r")
+  for (width, height) in [(390, 780), (780, 390)] {
+    visit.tab.resize(width, height)
+    expect hint_of(visit) == rewind_hint
+    expect_hint_in_full_view(visit, width)
+  }
 }
