@@ -21,6 +21,8 @@ var listener = shortcuts.Listener()
 // How many times faster than usual the world runs.
 pub live speed = if @is_paused { 0 } else if @is_hurried { hurried_speed } else { 1 }
 
+pub live lets_ridges_light = not @shows_bonds and not @is_thawing
+
 pub fn resume() { @is_paused = false }
 
 pub fn take_settings_of(shown: Moon) {
@@ -57,6 +59,8 @@ pub view Hint() {
   <p class="hint">
     if play.lit is some(ridge) {
       {ridge.age_words()}
+    } else if rewind.is_on and @lets_ridges_light {
+      "During Rewind, a tap or Enter only gives a ridge's age."
     } else if rewind.is_on {
       "During Rewind, taps, drags and Enter do nothing to the ice."
     } else if @is_thawing {

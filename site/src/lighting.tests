@@ -7,7 +7,7 @@ import ./visit { Visit, canvas, is_lit, is_rust, is_trace }
 with test_tabs
 
 const usual_hint = "Tap the ice to nick it, or drag to scratch it."
-const rewind_hint = "During Rewind, taps, drags and Enter do nothing to the ice."
+const rewind_hint = "During Rewind, a tap or Enter only gives a ridge's age."
 
 // As it is after the next frame.
 fn hint_of(visit: Visit) -> Text {
@@ -438,7 +438,7 @@ test "R, Home and Enter light the ridge in the middle, and the arrows still move
   unlit = hint_of(visit)
   visit.tab.press("enter")
   expect hint_of(visit) == "This ridge froze here 19.5 days ago."
-  expect unlit == "During Rewind, a tap or Enter only gives a ridge's age."
+  expect unlit == rewind_hint
   expect visit.heading() == "Looking back at Day 1.20"
   visit.tab.press("right")
   expect visit.heading() == "Looking back at Day 1.25"

@@ -114,7 +114,7 @@ fn carry_out(request: Request, edit timeline: Timeline) {
 }
 
 fn ridge_to_light(moon: Moon) -> LitRidge? {
-  if controls.shows_bonds or controls.is_thawing { return none }
+  if not controls.lets_ridges_light { return none }
   pointing.ridge_at(moon.ledger, try surface.pointed_place())
 }
 

@@ -2,6 +2,7 @@
 // that does.
 import ./play
 import ./reading { Lookback }
+import ./surface
 
 pub type Request = toggle | look_at(moment: Int) | go_on | clear_trace
 
@@ -43,6 +44,7 @@ view TimeSlider(lookback: Lookback) {
       max={lookback.last_moment}
       value={lookback.moment}
       on.input={ask(:look_at(value))}
+      on.keydown={surface.hear_enter(event)}
       autofocus
     />
   </label>

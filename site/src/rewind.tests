@@ -127,8 +127,13 @@ fn meddle_with_the_past(visit: Visit) {
   visit.tab.click("Rewind")
   visit.tab.type("Time", "4")
   before = words_of(visit)
-  for _ in 0..2 {
-    expect visit.tab.is_visible("During Rewind, taps, drags and Enter do nothing to the ice.")
+  hints = [
+    "During Rewind, a tap or Enter only gives a ridge's age.",
+    "During Rewind, taps, drags and Enter do nothing to the ice.",
+  ]
+
+  for hint in hints {
+    expect visit.tab.is_visible(hint)
     visit.touch([vec2(70, 50)])
     visit.touch([vec2(100, 40), vec2(130, 55)])
     visit.tab.press_in(canvas, "enter")

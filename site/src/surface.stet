@@ -216,6 +216,11 @@ fn end_drag() {
 fn steer(event: KeyEvent) {
   (width, height) = (F64(@viewpoint.aspect) * 1000, 1000.0)
   if gestures.key(event, width, height) is some(motion) { roll(motion, width, height) }
+  hear_enter(event)
+}
+
+// Rewind gives the focus to the Time slider, so that hears Enter too.
+pub fn hear_enter(event: KeyEvent) {
   if event.key != "Enter" or event.repeat { return }
   if rewind.is_on { point_by_tap(@viewpoint.center) } else { tap(@viewpoint.center) }
 }
