@@ -4,7 +4,7 @@ import ./visit { Visit, canvas }
 
 with test_tabs
 
-type Zoom = no_zoom | minus | notch_out | plus_minus | notch_in_out
+type Zoom = no_zoom | minus | notch_out | plus_minus | notch_in_out | in_elsewhen_out
 
 fn zoom(visit: Visit, way: Zoom) {
   visit.tab.point_at(canvas, 500, 400)
@@ -14,6 +14,16 @@ fn zoom(visit: Visit, way: Zoom) {
     :notch_out => visit.tab.scroll_by(canvas, 0, 100)
     :plus_minus => for key in ["+", "-"] { visit.tab.press_in(canvas, key) }
     :notch_in_out => for turn in [-100.0, 100] { visit.tab.scroll_by(canvas, 0, turn) }
+    :in_elsewhen_out => {
+      // The tide stretches the picture differently at each stop.
+      stop = visit.tab.value("Time")
+      for (time, turn) in [("5", -100.0), (stop[..], 100.0)] {
+        visit.tab.type("Time", time)
+        wait(100ms)
+        visit.tab.point_at(canvas, 500, 400)
+        visit.tab.scroll_by(canvas, 0, turn)
+      }
+    }
   }
 }
 
