@@ -9,8 +9,6 @@ const horizon_y: F32 = 0.25
 // This much more ice, in window heights, is squeezed in where the globe rolls away.
 const roll: F32 = 0.26
 
-const most_zoom = 6
-
 // `aspect` is the window's width over its height, and `center` is the place in the middle of the
 // ice that shows. The picture of the sheet is stretched by `pull`.
 pub data Camera {
@@ -87,11 +85,4 @@ pub fn Camera.may_show(self, place: Vec2) -> Bool {
 // A quad that covers all of the sheet that's within `reach` of a place.
 pub fn Camera.quad_around(self, place: Vec2, reach: F32) -> Quad {
   Quad.square(@spot_of(place), if @hides(place, reach) { 0 } else { reach * 1.1 / @scale() })
-}
-
-// Zooms by a factor, and rolls the globe so that the ice that was at one spot comes to another.
-pub fn Camera.follow(edit self, from: Vec2, to: Vec2, factor: F32) {
-  held = @place_at(from)
-  @zoom = (@zoom * factor).clamp(1, most_zoom)
-  @center = lattice.way(Vec2.zero(), @center + held - @place_at(to))
 }

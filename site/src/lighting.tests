@@ -46,7 +46,7 @@ test "an old scar lights from end to end, and its age is that of the place that'
 }
 
 fn roll(edit visit: Visit, from: (F64, F64), to: (F64, F64)) {
-  visit.camera.follow(visit.spot_of(from), visit.spot_of(to), 1)
+  visit.follow(visit.spot_of(from), visit.spot_of(to), 1)
   visit.tab.key_down("shift")
   visit.drag_through([from, to])
   visit.tab.key_up("shift")
@@ -352,7 +352,7 @@ test "the mouse keeps to its spot as the view moves, and lights nothing during a
   var visit = at_first_stop()
 
   // The mouse waits where the key will bring the scar, which is a tenth of the window away.
-  visit.camera.follow(vec2(-0.16, 0.5), vec2(0, 0.5), 1)
+  visit.follow(vec2(-0.16, 0.5), vec2(0, 0.5), 1)
   visit.point_at(on_scar)
   expect age_of(visit) != 185
   visit.tab.press_in(canvas, "left")

@@ -82,7 +82,7 @@ fn next_frame_or_request() -> F64? {
 }
 
 fn meteor_aim() -> Vec2? {
-  if controls.has_meteors { surface.viewpoint.center } else { none }
+  if controls.has_meteors { surface.camera.center } else { none }
 }
 
 fn obey_viewer(edit timeline: Timeline) {
@@ -123,7 +123,7 @@ fn show(timeline: Timeline, canvas: HTMLCanvasElement, painter: Painter) {
   graphics.resize_to_display(canvas, most_pixels: most_pixels)
   surface.fit(F32(canvas.width) / F32(max(canvas.height, 1)), moon.tide().pull())
   @lit = ridge_to_light(moon)
-  painter.draw(canvas, moon, timeline.trace, @lit?.id, surface.viewpoint, controls.shows_bonds)
+  painter.draw(canvas, moon, timeline.trace, @lit?.id, surface.camera, controls.shows_bonds)
   surface.gain_picture()
   @latest = Reading(moon)
 }

@@ -5,18 +5,19 @@ import browser
 import shading { Vec2, vec2 }
 import extra/gestures { Motion, Pointers }
 import ./buttons
-import ./camera { Camera }
 import ./controls
 import ./moon { Touch }
 import ./rewind
 import ./stroke
 import ./tide { Pull }
+import ./viewpoint { Viewpoint }
 
 // What a drag that's under way is doing.
 type Drag = undecided | scratching | thawing | rolling | pointing | idle
 
 pub var canvas: HTMLCanvasElement? = none
-pub var viewpoint = Camera {}
+var viewpoint = Viewpoint()
+pub live camera = @viewpoint.camera
 var touches = List<Touch>()
 var pointers = Pointers()
 var drag = Drag.undecided
@@ -35,7 +36,7 @@ pub fn pointed_place() -> Vec2? {
 }
 
 fn ice_at(spot: Vec2) -> Vec2? {
-  if @viewpoint.depth(spot) < 0 { none } else { @viewpoint.place_at(spot) }
+  if @camera.depth(spot) < 0 { none } else { @camera.place_at(spot) }
 }
 
 fn point_by_tap(place: Vec2?) {
@@ -72,7 +73,7 @@ pub fn drop_gesture() {
   if @drag != :rolling { @drag = :idle }
 }
 
-pub fn fit(aspect: F32, pull: Pull) { @viewpoint = Camera { ..@viewpoint, aspect, pull } }
+pub fn fit(aspect: F32, pull: Pull) { @viewpoint.fit(aspect, pull) }
 
 fn spot_at(x: F64, y: F64, width: F64, height: F64) -> Vec2 {
   vec2(F32(x - width / 2), F32(y)) / F32(max(height, 1))
@@ -88,7 +89,7 @@ fn ends_of(motion: Motion, width: F64, height: F64) -> (Vec2, Vec2) {
 
 fn roll(motion: Motion, width: F64, height: F64) {
   (from, to) = ends_of(motion, width, height)
-  @viewpoint.follow(from, to, F32(motion.scale))
+  @viewpoint.follow(from, to, motion.scale, is_rewound: rewind.is_on)
 }
 
 fn press(event: PointerEvent) {
@@ -98,7 +99,7 @@ fn press(event: PointerEvent) {
   end_drag()
   if @pointers.count() == 0 { @has_dragged = false }
   @pointers.press(event)
-  is_in_sky = @viewpoint.depth(spot_of(event)) < 0
+  is_in_sky = @camera.depth(spot_of(event)) < 0
   is_rolling = is_in_sky or event.button != 0 or event.shift or @pointers.count() > 1
 
   // A press does nothing to the ice yet, since it may be the first finger of a pinch.
@@ -161,7 +162,7 @@ fn drag_over_ice(event: PointerEvent) {
   }
 
   aspect = F32(event.width) / F32(max(event.height, 1))
-  for count, places in stroke.along(path, @viewpoint, aspect) {
+  for count, places in stroke.along(path, @camera, aspect) {
     if count > 0 { start_afresh() }
     for k in 1..places.size { work_on(places[k - 1], places[k]) }
   }
@@ -192,7 +193,7 @@ fn tap(at: Vec2) {
 fn lift(event: PointerEvent) {
   hover(event)
   is_tap = @pointers.lift(event)
-  if is_tap and @drag == :undecided { tap(@viewpoint.place_at(spot_of(event))) }
+  if is_tap and @drag == :undecided { tap(@camera.place_at(spot_of(event))) }
 
   // A click leaves the pointing to the mouse, which is still there.
   if is_tap and @drag != :idle {
@@ -214,7 +215,7 @@ fn end_drag() {
 }
 
 fn steer(event: KeyEvent) {
-  (width, height) = (F64(@viewpoint.aspect) * 1000, 1000.0)
+  (width, height) = (F64(@camera.aspect) * 1000, 1000.0)
   if gestures.key(event, width, height) is some(motion) { roll(motion, width, height) }
   hear_enter(event)
 }
@@ -222,7 +223,7 @@ fn steer(event: KeyEvent) {
 // Rewind gives the focus to the Time slider, so that hears Enter too.
 pub fn hear_enter(event: KeyEvent) {
   if event.key != "Enter" or event.repeat { return }
-  if rewind.is_on { point_by_tap(@viewpoint.center) } else { tap(@viewpoint.center) }
+  if rewind.is_on { point_by_tap(@camera.center) } else { tap(@camera.center) }
 }
 
 pub view Surface() {

@@ -7,6 +7,7 @@ import ./history
 import ./moon { Moon }
 import ./stroke
 import ./tide { Percent }
+import ./viewpoint { Viewpoint }
 
 pub const canvas = css("canvas")
 
@@ -17,7 +18,14 @@ const steps_per_frame = 18
 pub type Pixel = (F64, F64)
 
 // The window has to have the shape that the camera expects.
-pub data Visit { tab: BrowserTab, width: Int, height: Int, twin: Moon, camera: Camera = Camera {} }
+pub data Visit {
+  tab: BrowserTab,
+  width: Int,
+  height: Int,
+  twin: Moon,
+  camera: Camera = Camera {},
+  viewpoint: Viewpoint = Viewpoint(),
+}
 
 // Meteors are turned off, so that the only new cracks are a test's own.
 pub fn Visit.new(width: Int = 960, height: Int = 600) -> Visit {
@@ -147,6 +155,13 @@ pub fn Visit.thaw(edit self, from: Vec2, to: Vec2) {
   for k in 1..places.size { @twin.touch(:thaw(places[k - 1], places[k])) }
 }
 
+// Moves the twin's camera, and not the page's.
+pub fn Visit.follow(edit self, from: Vec2, to: Vec2, factor: F64) {
+  @viewpoint.fit(@camera.aspect, @camera.pull)
+  @viewpoint.follow(from, to, factor)
+  @camera = @viewpoint.camera
+}
+
 // Rolls a place to the middle of the window, and zooms all the way in.
 pub fn Visit.zoom_in_on(edit self, place: Vec2) {
   @tab.set_gpu_drawing(false)
@@ -163,7 +178,7 @@ pub fn Visit.zoom_in_on(edit self, place: Vec2) {
   @tab.key_up("shift")
   for _ in 0..12 { @tab.scroll_by(canvas, 0, -300) }
   @point_at_sky()
-  @camera.follow(spot, vec2(0, 0.5), 100)
+  @follow(spot, vec2(0, 0.5), 100)
 }
 
 // Turns Rewind on, and shows this stop for a frame.
