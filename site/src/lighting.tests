@@ -496,3 +496,17 @@ test "Rewind's hint offers a ridge's age just when Enter gives one, and fits a p
     expect_hint_in_full_view(visit, width)
   }
 }
+
+test "after the window is enlarged, the mouse lights nothing until it moves" {
+  set_time_limit(20m)
+  visit = Visit(width: 1280, height: 800)
+  visit.tab.set_gpu_drawing(false)
+  visit.rewind_to(0)
+  visit.tab.point_at(canvas, 674, 321)
+  expect age_of(visit) == 185
+  visit.tab.resize(1920, 1080)
+  expect hint_of(visit) == rewind_hint
+  visit.tab.point_at(canvas, 700, 400)
+  visit.tab.point_at(canvas, 674, 321)
+  expect age_of(visit) == 68
+}
