@@ -159,3 +159,18 @@ test "any drag melts just what it passes over, or cuts one crack each time that 
     expect visit.crack_words() == "{3 + crossed.size} cracks running"
   }
 }
+
+test "a scratch starts afresh when the window changes size, and doesn't cut across to the pointer" {
+  set_time_limit(20m)
+  visit = undrawn_visit()
+  visit.tab.point_at(canvas, 600, 400)
+  visit.tab.pointer_down()
+  visit.tab.point_at(canvas, 700, 400)
+  visit.tab.press("p")
+  visit.tab.resize(900, 700)
+  wait(100ms)
+  expect visit.is_on("Pause")
+  visit.tab.point_at(canvas, 750, 400)
+  wait(100ms)
+  expect visit.crack_words() == "5 cracks running"
+}

@@ -510,3 +510,50 @@ test "after the window is enlarged, the mouse lights nothing until it moves" {
   visit.tab.point_at(canvas, 674, 321)
   expect age_of(visit) == 68
 }
+
+// What may reach the page from a mouse that hasn't moved.
+type Stir = nothing | click | about | still_move
+
+test "whatever size the window takes, a mouse that's still lights nothing, and a tap's light stays" {
+  set_time_limit(20m)
+  visit = at_first_stop()
+  (x, y) = visit.pixel_of(on_scar)
+
+  // Each of these leaves the scar under the mouse, or takes it away and brings it back.
+  changes: List<List<(Int, Int)>> = [
+    [(961, 600)],
+    [(960, 601)],
+    [(1200, 750), (960, 600)],
+    [(500, 700), (960, 600)],
+  ]
+  for k, sizes in changes {
+    for way in ["mouse", "finger", "enter"] {
+      visit.point_at_sky()
+      visit.point_at(on_scar)
+      if way == "finger" { tap(visit, on_scar) }
+      if way == "enter" { visit.tab.press_in(canvas, "enter") }
+      age = age_of(visit) else panic("nothing is lit")
+      for (width, height) in sizes {
+        visit.tab.resize(width, height)
+        expect (k, way, age_of(visit)) == (k, way, if way == "mouse" { none } else { some(age) })
+      }
+
+      if way == "mouse" {
+        match Stir.all[k] {
+          :nothing => {}
+          :click => {
+            visit.tab.pointer_down()
+            visit.tab.pointer_up()
+          }
+          :about => for key in ["?", "escape"] { visit.tab.press(key) }
+          :still_move => visit.tab.point_at(canvas, x, y)
+        }
+
+        expect (k, age_of(visit)) == (k, none)
+      }
+
+      visit.tab.resize(960, 600)
+      wait(100ms)
+    }
+  }
+}
