@@ -30,9 +30,35 @@ var has_dragged = false
 var hovered_spot: Vec2? = none
 var tapped_place: Vec2? = none
 
+// Where in the window the mouse last moved to, and whether the window has changed size since.
+var mouse_pixel: (F64, F64)? = none
+var has_resized = false
+
+// A change of size moves the ice away from under the pointer. That's not a touch, so it doesn't end
+// a pause.
+task notice_resizing {
+  loop {
+    await Window.wait_for(["resize"])
+    @has_resized = true
+    if @drag == :scratching {
+      @touches.push(:let_go)
+      @drag = :undecided
+    }
+  }
+}
+
+// This hears moves anywhere on the page. A browser also sends some for a mouse that hasn't moved.
+pub fn note_move(event: PointerEvent) {
+  pixel = (event.client_x, event.client_y)
+  if event.touch or @mouse_pixel == pixel { return }
+  @mouse_pixel = pixel
+  @has_resized = false
+}
+
 pub fn pointed_place() -> Vec2? {
   if @has_dragged and @pointers.count() > 0 { return none }
-  if @tapped_place is some(place) { place } else { ice_at(try @hovered_spot) }
+  if @tapped_place is some(place) { return place }
+  if @has_resized { none } else { ice_at(try @hovered_spot) }
 }
 
 fn ice_at(spot: Vec2) -> Vec2? {
@@ -141,7 +167,8 @@ fn hover(event: PointerEvent) {
 
 fn move(event: PointerEvent) {
   hover(event)
-  if not event.touch { forget_tap() }
+  note_move(event)
+  if not event.touch and not @has_resized { forget_tap() }
 
   if @drag is :undecided | :scratching | :thawing {
     drag_over_ice(event)
