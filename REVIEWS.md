@@ -1,5 +1,7 @@
 # Reviews
 
+Bugs 1 to 6 have been fixed, and README.md gives the owner's answers to the questions.
+
 ## 2027-01-08, at 56e8bd0
 
 Three bugs, each seen on the page in Chromium, with a software GPU. The window is 1280 by 800 unless another size is given.

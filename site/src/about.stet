@@ -26,7 +26,10 @@ pub view About(on.close, children: view()) {
       </li>
       <li>"Turn on Bonds, and zoom in on a tip with the wheel or a pinch."</li>
       <li>"Find the gentlest tide that still moves a crack."</li>
-      <li>"Roll the globe with two fingers, the right button, or Shift and a drag."</li>
+      <li>
+        "Roll the globe with two fingers, the right button, or Shift and a drag. A drag that begins "
+        "in the sky rolls it as well, in Rewind too."
+      </li>
     </ul>
     <h3>"Keys"</h3>
     children()

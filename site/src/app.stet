@@ -11,7 +11,12 @@ import ./surface { Surface }
 const config = site.Config { wasm: ["site/src/sheet"] }
 
 view Page() {
-  <main class="dark" on.keydown={controls.press(event)} on.pointermove={surface.note_move(event)} on.pointerup={buttons.note_release(event)}>
+  <main
+    class="dark"
+    on.keydown={controls.press(event)}
+    on.pointermove={surface.note_move(event)}
+    on.pointerup={buttons.note_release(event)}
+  >
     <Surface/>
     <header class="masthead">
       <h1>

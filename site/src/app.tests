@@ -194,6 +194,10 @@ test "the keys work the switches, and the page fits a phone" {
   expect tab.has_text(css(".about"), "Try one nick under two tides.")
   expect tab.has_text(css(".about"), "Point the mouse at a ridge to light it up")
   expect tab.has_text(css(".about"), "turn on Rewind, and then tap it or press Enter.")
+  expect tab.has_text(
+    css(".about"),
+    "A drag that begins in the sky rolls it as well, in Rewind too.",
+  )
   tab.click("Back to the ice")
   expect not tab.is_visible("Why the cracks curve")
 

@@ -1,6 +1,6 @@
 // The canvas, and what the pointer does on it. A tap nicks the ice and a drag scratches it. The
-// wheel or a pinch zooms, and two fingers or a drag with any other button roll the globe. The
-// mouse points at whatever it's over, and during Rewind so does a tap.
+// wheel or a pinch zooms, and two fingers, a drag with any other button or one from the sky roll
+// the globe. The mouse points at whatever it's over, and during Rewind so does a tap.
 import browser
 import shading { Vec2, vec2 }
 import extra/gestures { Motion, Pointers }
