@@ -8,8 +8,8 @@ import ./tide { Pull }
 
 const most_zoom = 6
 
-// The spot where the last move ended, and how the picture was stretched for it.
-data Grip { spot: Vec2, pull: Pull }
+// The spot where a run of moves has got to, and the camera that it began with.
+data Grip { spot: Vec2, start: Camera }
 
 // `center` and `zoom` are much finer than the camera's, so their rounding errors never reach it.
 pub type Viewpoint {
@@ -32,22 +32,26 @@ pub fn Viewpoint.fit(edit self, aspect: F32, pull: Pull) {
 // During Rewind, a move that carries on from the last one is measured under the same pull. It can
 // then undo that one, though Time has been moved in between.
 pub fn Viewpoint.follow(edit self, from: Vec2, to: Vec2, factor: F64, is_rewound: Bool = false) {
-  pull = if is_rewound and @grip is some(grip) and grip.spot == from {
-    grip.pull
+  zoom = (@zoom * factor).clamp(1, most_zoom)
+  if from == to and zoom == @zoom { return }
+
+  start = if is_rewound and @grip is some(grip) and grip.spot == from {
+    grip.start
   } else {
-    @camera.pull
+    @camera
   }
 
-  @grip = if is_rewound { Grip { spot: to, pull } } else { none }
-
-  held = @way_to(from, pull)
-  @zoom = (@zoom * factor).clamp(1, most_zoom)
-  moved = @center + (held - @way_to(to, pull))
+  held = @way_to(from, start.pull)
+  @zoom = zoom
+  moved = @center + (held - @way_to(to, start.pull))
 
   // Each place on the shell has just one name.
   @center.x = moved.x.floor_mod(lattice.columns)
   @center.y = moved.y.floor_mod(lattice.rows)
   @camera = Camera { ..@camera, center: @center.to_f32(), zoom: F32(@zoom) }
+
+  is_undone = @camera.center == start.center and @camera.zoom == start.zoom
+  @grip = if is_rewound and not is_undone { Grip { spot: to, start } } else { none }
 }
 
 // The way from the center to the ice at a spot. It doesn't depend on where the center is.

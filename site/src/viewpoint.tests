@@ -54,3 +54,15 @@ test "during Rewind, a zoom is undone at its spot though the pull has changed" (
   viewer.follow(spot, spot, 0.5, is_rewound: true)
   expect viewer.camera == Camera { pull: strong_pull }
 }
+
+test "during Rewind, zooms that came to nothing have no say in where a later one leads" {
+  factors: List<F64> = each([0.8], [2, 0.5])
+  spot = vec2(0.4, 0.7)
+  var plain = Viewpoint(), meddled = Viewpoint()
+  for factor in factors { meddled.follow(spot, spot, factor, is_rewound: true) }
+  plain.fit(1.6, strong_pull)
+  meddled.fit(1.6, strong_pull)
+  plain.follow(spot, spot, 2, is_rewound: true)
+  meddled.follow(spot, spot, 2, is_rewound: true)
+  expect meddled.camera == plain.camera
+}
