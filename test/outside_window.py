@@ -1,6 +1,6 @@
 #!/usr/bin/env python3
-"""Drags on the built page that a page test can't make: those that leave the window, and those that
-are so quick that the browser merges their moves into one event."""
+"""Drags on the built page that a page test can't make: those that leave the window, those that are
+so quick that the browser merges their moves into one event, and those with the right button."""
 import functools, http.server, json, os, shutil, signal, subprocess, sys, tempfile, threading, time
 
 # Nothing is drawn, and frames come only when they're asked for, so every run is the same.
@@ -71,10 +71,11 @@ class Page:
         for kind in ("keyDown", "keyUp"):
             self.call("Input.dispatchKeyEvent", type=kind, key=key, windowsVirtualKeyCode=code)
 
-    def mouse(self, kind, pixel, is_down):
-        button = "left" if is_down or kind == "mouseReleased" else "none"
+    def mouse(self, kind, pixel, is_down, button="left"):
         self.call("Input.dispatchMouseEvent", type=kind, x=pixel[0], y=pixel[1],
-                  button=button, buttons=int(is_down), clickCount=int(kind != "mouseMoved"))
+                  button=button if is_down or kind == "mouseReleased" else "none",
+                  buttons={"left": 1, "right": 2}[button] if is_down else 0,
+                  clickCount=int(kind != "mouseMoved"))
 
     def drag(self, path, lets_go=True):
         self.mouse("mouseMoved", path[0], False)
@@ -132,6 +133,27 @@ def slowly(start, end, moves):
     return [tuple(a + (b - a) * k / moves for a, b in zip(start, end)) for k in range(moves + 1)]
 
 
+def roll_with_right_button(page):
+    """It has to come first, while the page is still at Day 1.20. It rolls the globe back again."""
+    scar, aside = (674, 321), (874, 521)
+    page.press("p")
+    for start, end in [(scar, aside), (aside, scar)]:
+        page.mouse("mouseMoved", start, False)
+        page.mouse("mousePressed", start, True, "right")
+        for pixel in slowly(start, end, 4)[1:]:
+            page.mouse("mouseMoved", pixel, True, "right")
+            expect("froze" not in page.text(".hint"), f"nothing is lit during a roll, at {pixel}")
+
+        page.mouse("mouseReleased", end, False, "right")
+        expect(page.text(".hint") == "This ridge froze here 18.5 days ago.", "then the scar is lit")
+        is_paused = page.run("""[...document.querySelectorAll('[aria-pressed=true]')]
+          .some(button => button.textContent.trim() == 'Pause')""")
+        expect(is_paused and page.text(".report").endswith(" 3 cracks running")
+               and page.melted() == 0, "and the pause and the ice are as they were")
+
+    page.press("p")
+
+
 def thaw_out_of_window(page):
     left_half = [(1 + k * 40, 300 if k % 2 else 640) for k in range(16)]
     top_half = [(260 + k * 40, 240 if k % 2 else 390) for k in range(20)]
@@ -186,6 +208,7 @@ def main():
     with tempfile.TemporaryDirectory(ignore_cleanup_errors=True) as profile:
         page = Page(f"http://127.0.0.1:{server.server_port}/", profile)
         try:
+            roll_with_right_button(page)
             page.press("t")
             thaw_out_of_window(page)
             thaw_in_merged_moves(page)

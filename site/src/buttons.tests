@@ -119,3 +119,12 @@ test "after any button, a tap or a drag works unless it's within half a second a
     }
   }
 }
+
+test "a double click on the ice is two nicks, and ends a pause" {
+  set_time_limit(20m)
+  visit = undrawn_visit(1280, 800)
+  visit.tab.press("p")
+  visit.tab.point_at(canvas, 400, 420)
+  visit.tab.double_click(canvas)
+  expect state_of(visit) == (false, "5 cracks running", 21_220)
+}

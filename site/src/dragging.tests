@@ -174,3 +174,51 @@ test "a scratch starts afresh when the window changes size, and doesn't cut acro
   wait(100ms)
   expect visit.crack_words() == "5 cracks running"
 }
+
+test "a drag that comes back from the sky thaws or scratches as Thaw is set then" {
+  set_time_limit(20m)
+  (is_thawing_first, ice) = each((false, 21_164), (true, 21_174))
+  visit = undrawn_visit()
+  if is_thawing_first { visit.tab.press("t") }
+  for k, (x, y) in by_the_sky {
+    visit.tab.point_at(canvas, x, y)
+    if k == 0 { visit.tab.pointer_down() }
+    if k == 1 { visit.tab.press("t") }
+  }
+
+  visit.tab.pointer_up()
+  wait(100ms)
+  expect visit.crack_words() == "4 cracks running" and is_about(visit.figure(".ice"), ice)
+}
+
+test "lifting a scratch ends a pause, and lifting a thaw doesn't" {
+  set_time_limit(20m)
+  visit = undrawn_visit()
+  for is_thawing in [false, true] {
+    if is_thawing { visit.tab.press("t") }
+    visit.tab.point_at(canvas, 500, 400)
+    visit.tab.pointer_down()
+    visit.tab.point_at(canvas, 600, 400)
+    visit.tab.press("p")
+    wait(100ms)
+    expect visit.is_on("Pause")
+    visit.tab.pointer_up()
+    expect visit.is_on("Pause") == is_thawing
+  }
+}
+
+test "an arrow key during a scratch cuts across the ice that slides under the pointer" {
+  set_time_limit(20m)
+  var visit = undrawn_visit()
+  visit.set_tide(0)
+  visit.tab.point_at(canvas, 500, 400)
+  visit.tab.pointer_down()
+  visit.tab.point_at(canvas, 500, 450)
+  visit.tab.press_in(canvas, "left")
+  visit.tab.point_at(canvas, 500, 500)
+  visit.tab.pointer_up()
+
+  // The key carried the first part of the scratch to the right, by a tenth of the window.
+  expect becomes_true(20s, () => visit.crack_words() == "No open cracks")
+  for pixel in [(628.0, 425.0), (564, 450), (500, 475)] { expect has_new_ridge_at(visit, pixel) }
+}

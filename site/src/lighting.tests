@@ -557,3 +557,14 @@ test "whatever size the window takes, a mouse that's still lights nothing, and a
     }
   }
 }
+
+test "Enter does nothing on the tide slider, and points from Time" {
+  set_time_limit(20m)
+  visit = Visit(width: 1280, height: 800)
+  visit.tab.set_gpu_drawing(false)
+  visit.rewind_to(0)
+  visit.tab.press_in("Tide strength", "enter")
+  expect hint_of(visit) == rewind_hint
+  visit.tab.press_in("Time", "enter")
+  expect age_of(visit) == 195
+}

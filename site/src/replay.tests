@@ -70,3 +70,56 @@ test "Enter's nick takes the same course after a zoom that leaves the view where
 
   expect endings[0].0 == "Looking back at Day 3.50" and endings[0].2 == 21_615
 }
+
+// Rewinds a page that has just opened to Day 1.20, when Meteors was on.
+fn at_first_stop() -> Visit {
+  visit = Visit(width: 1280, height: 800)
+  visit.tab.set_gpu_drawing(false)
+  wait(200ms)
+  visit.rewind_to(0)
+  expect visit.is_on("Meteors")
+  visit
+}
+
+test "a drag from the sky rolls the globe in Rewind and moves the meteors, and one on the ice doesn't" {
+  set_time_limit(20m)
+  (top, ice) = each((180.0, 21_866), (220, 21_665))
+  visit = at_first_stop()
+  visit.drag_through([(640, top), (640, 400)])
+  visit.go_on()
+  ending = run_between(visit, 0, 56)
+  expect (ending.0, ending.2) == ("Looking back at Day 4.00", ice)
+}
+
+test "left alone from Day 1.20, the moon has the same figures and ridges on every visit" {
+  set_time_limit(20m)
+  visit = at_first_stop()
+  visit.go_on()
+  ending = run_between(visit, 0, 176)
+  expect ending == ("Looking back at Day 10.00", "Day 10 · Slack tide · 5 cracks at rest", 23_656)
+
+  // By Day 20.00, the oldest stop is a few stops after Day 10.00.
+  visit.tab.press("r")
+  wait(100ms * 200 * 42 / 18)
+  visit.rewind_to(199)
+  while visit.heading() != "Looking back at Day 20.00" { visit.tab.press("left") }
+  expect (visit.figure(".ice"), visit.crack_words()) == (26_000, "5 cracks at rest")
+  for (x, y, days) in [(606.0, 591.0, "1.6"), (400, 420, "11.4"), (900, 500, "22.4")] {
+    visit.tab.point_at(canvas, x, y)
+    wait(100ms)
+    expect visit.tab.is_visible("This ridge froze here {days} days ago.")
+  }
+
+  visit.tab.point_at(canvas, 674, 321)
+  wait(100ms)
+  expect visit.tab.is_visible("During Rewind, a tap or Enter only gives a ridge's age.")
+}
+
+test "under the strongest tide, the same days leave more ice and more cracks" {
+  set_time_limit(20m)
+  var visit = at_first_stop()
+  visit.set_tide(100)
+  visit.go_on()
+  ending = run_between(visit, 0, 176)
+  expect ending == ("Looking back at Day 10.00", "Day 10 · Slack tide · 7 cracks at rest", 25_284)
+}

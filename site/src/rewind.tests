@@ -345,3 +345,14 @@ test "memory stops growing after ten days, and going on gives back what it drops
   // That was 120 more stops, which would take 40 MB.
   expect visit.tab.memory() < full + 2_000_000
 }
+
+test "the sideways layout starts at 640 wide" {
+  set_time_limit(20m)
+  visit = Visit()
+  visit.tab.set_gpu_drawing(false)
+  visit.tab.press("r")
+  visit.tab.resize(640, 390)
+  expect_to_fit(visit, Phone { ..sideways, width: 640 })
+  visit.tab.resize(639, 390)
+  expect visit.tab.bounding_box(css(".console")).height > 200
+}
