@@ -1,4 +1,4 @@
-import ./ridges
+import ./piece { pieces }
 import ./thaw { Thaw }
 
 test "the viewer arrives to old scars, fresh nicks and water to spare" {
@@ -32,7 +32,7 @@ test "a moon that's left alone runs low on water, and its cracks go on freezing"
   expect 985 <= moon.ledger.reserve <= 1000 and moon.open_ends().size <= 14
 }
 
-fn heights(moon: Moon) -> List<F32> { ridges.pieces(moon.ledger).map(piece => piece.height) }
+fn heights(moon: Moon) -> List<F32> { pieces(moon.ledger).map(piece => piece.height) }
 
 test "a thaw on a moon that's short of water raises no ridge, then or later" {
   set_time_limit(10m)
@@ -41,12 +41,12 @@ test "a thaw on a moon that's short of water raises no ridge, then or later" {
   for _ in 0..25 * tide.steps_per_day { moon.step() }
 
   (from, to) = (vec2(30, 50), vec2(150, 50))
-  (water, pieces) = (moon.ledger.reserve, ridges.pieces(moon.ledger))
-  spared = pieces.filter(piece => not Thaw { stroke: Seam { from, to } }.melts(piece.seam))
+  (water, all) = (moon.ledger.reserve, pieces(moon.ledger))
+  spared = all.filter(piece => not Thaw { stroke: Seam { from, to } }.melts(piece.seam))
   moon.touch(:thaw(from, to))
-  expect spared.size < pieces.size - 500 and spared.count(piece => piece.height < 1) > 1000
-  expect moon.ledger.reserve == water + pieces.size - spared.size
-  expect ridges.pieces(moon.ledger) == spared
+  expect spared.size < all.size - 500 and spared.count(piece => piece.height < 1) > 1000
+  expect moon.ledger.reserve == water + all.size - spared.size
+  expect pieces(moon.ledger) == spared
 
   var before = heights(moon), all_sunk = 0
   for _ in 0..10 * tide.steps_per_day {

@@ -10,6 +10,7 @@ import ./ice { Ice }
 import ./impacts
 import ./moon { Moon }
 import ./openings
+import ./piece { pieces }
 import ./ridges
 import ./scene { Scene }
 import ./seam { RidgeId }
@@ -52,12 +53,12 @@ fn Painter.draw_ground(
 ) -> Texture {
   loads = gpu.Buffer.of(moon.sheet.loads())
   @ice.update(loads)
-  pieces = gpu.Buffer.of(ridges.pieces(moon.ledger))
+  all_pieces = gpu.Buffer.of(pieces(moon.ledger))
 
   // Stains overlap many times over. They're blurry anyway, so a small picture of them is enough.
   stains = frame.render_to_texture(400, 256, transparent, (edit pass) => {
     pass.camera = scene.camera.window()
-    ridges.draw_stains(edit pass, pieces, scene)
+    ridges.draw_stains(edit pass, all_pieces, scene)
     ice.draw_warmth(edit pass, moon.thaws, scene)
   })
 
@@ -71,7 +72,7 @@ fn Painter.draw_ground(
     pass.fill(pixel => @ice.color_at(pixel, pixel.sample(stains, pixel.uv), scene))
     impacts.draw_frost(edit pass, moon.shower.meteors, scene)
     dots.draw(edit pass, trace, if shows_bonds { 1 / web.dimming } else { 1 }, scene)
-    ridges.draw(edit pass, pieces, lit, scene)
+    ridges.draw(edit pass, all_pieces, lit, scene)
     pass.fill_with_alpha(:alpha, pixel => openings.water(pixel.sample(gaps, pixel.uv), scene))
     if shows_bonds {
       @web.draw(edit pass, loads, scene)

@@ -1,7 +1,7 @@
 // Which ridge the viewer is pointing at, and how old it is there.
 import shading { Vec2 }
 import ./ledger { Ledger }
-import ./ridges
+import ./piece { piece_of }
 import ./seam { RidgeId }
 import ./tide
 
@@ -60,7 +60,7 @@ fn ridge_on_top(ledger: Ledger, place: Vec2) -> RidgeId? {
   }
 
   for k in reverse 0..ledger.ridges.size {
-    if distance_to(ledger, k, place) is not none and ridges.piece_of(ledger, k).covers(place) {
+    if distance_to(ledger, k, place) is not none and piece_of(ledger, k).covers(place) {
       return ledger.ridges[k].seam.ridge
     }
   }
@@ -101,7 +101,7 @@ spec fn is_in_reach(ledger: Ledger, k: Int, place: Vec2) -> Bool {
 }
 
 spec fn is_under(ledger: Ledger, k: Int, place: Vec2) -> Bool {
-  is_in_reach(ledger, k, place) and ridges.piece_of(ledger, k).covers(place)
+  is_in_reach(ledger, k, place) and piece_of(ledger, k).covers(place)
 }
 
 spec fn is_nearer(ledger: Ledger, k: Int, than: Int, place: Vec2) -> Bool {

@@ -3,7 +3,7 @@ import shading { vec2 }
 import ./history
 import ./lattice
 import ./moon { MoonState, is_in_state, state_of }
-import ./ridges
+import ./piece { pieces }
 import ./seam { Seam }
 
 const middle = vec2(90, 50)
@@ -156,11 +156,11 @@ test "a thaw is taken back, with the heights and the water, and the same meteors
   expect is_in_state(timeline.shown(), state_of(plain)) and plain.ledger.reserve <= 1000
 
   timeline.go_on()
-  var before = ridges.pieces(plain.ledger)
+  var before = pieces(plain.ledger)
   for _ in 0..2 * 840 {
     timeline.step()
     plain.step()
-    after = ridges.pieces(timeline.present.ledger)
+    after = pieces(timeline.present.ledger)
     kept = after.count(piece => piece.age > 0)
     for k in 0..kept {
       expect after[k].height <= before[before.size - kept + k].height
