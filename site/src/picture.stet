@@ -4,7 +4,6 @@ import gpu
 import graphics { Fragment, Frame, Texture }
 import shading { Rgb, Vec2, black, exp, rgb, smoothstep, transparent }
 import ./camera { Camera }
-import ./dots
 import ./geysers
 import ./ice { Ice }
 import ./impacts
@@ -15,6 +14,7 @@ import ./ridges
 import ./scene { Scene }
 import ./seam { RidgeId }
 import ./sky
+import ./trace_picture
 import ./web { Web }
 
 // What's made once, and kept on the GPU.
@@ -71,7 +71,7 @@ fn Painter.draw_ground(
     pass.camera = scene.camera.window()
     pass.fill(pixel => @ice.color_at(pixel, pixel.sample(stains, pixel.uv), scene))
     impacts.draw_frost(edit pass, moon.shower.meteors, scene)
-    dots.draw(edit pass, trace, if shows_bonds { 1 / web.dimming } else { 1 }, scene)
+    trace_picture.draw(edit pass, trace, if shows_bonds { 1 / web.dimming } else { 1 }, scene)
     ridges.draw(edit pass, all_pieces, lit, scene)
     pass.fill_with_alpha(:alpha, pixel => openings.water(pixel.sample(gaps, pixel.uv), scene))
     if shows_bonds {

@@ -3,6 +3,7 @@
 import shading { vec2 }
 import test_tabs { css }
 import ./history
+import ./trace { dots_added_since }
 import ./visit { Visit, is_lit, is_rust, is_slush, is_trace, is_water }
 
 with test_tabs
@@ -108,7 +109,7 @@ fn leave_trace(edit visit: Visit) -> Vec2 {
   visit.run(0.02, is_drawn: false)
   visit.scratch(traced - vec2(8, 0), traced + vec2(20, 0))
   visit.run(0.4, is_drawn: false)
-  all = dots.added_since(history.old_moon().ledger.now, visit.twin)
+  all = dots_added_since(history.old_moon().ledger.now, visit.twin)
 
   visit.tab.click("Rewind")
   visit.tab.type("Time", "0")

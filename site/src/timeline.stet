@@ -1,10 +1,10 @@
 // The moon as it is now, and as it was at each twentieth of a day in the last ten days.
 import shading { Vec2 }
-import ./dots
 import ./lattice { BondId }
 import ./moon { Moon, Touch }
 import ./sheet
 import ./tide { Percent }
+import ./trace { dots_added_since }
 
 const steps_per_stop = tide.steps_per_day / 20
 const most_stops = 10 * 20
@@ -143,7 +143,7 @@ pub fn Timeline.go_on(edit self) {
   }
 
   if @looking_at is some(moment) and moment < @last_moment() {
-    @trace = dots.added_since(@stops[moment].ledger.now, @present)
+    @trace = dots_added_since(@stops[moment].ledger.now, @present)
     @present = @stops[moment].duplicate()
     @present.touch(:let_go)
     @stops.truncate(moment + 1)
