@@ -4,6 +4,7 @@ import widgets/shortcuts { Command }
 import ./about { About }
 import ./moon { Moon }
 import ./play
+import ./reading
 import ./rewind
 import ./tide { Percent }
 
@@ -58,7 +59,7 @@ pub fn press(key: KeyEvent) {
 pub view Hint() {
   <p class="hint">
     if play.lit is some(ridge) {
-      {ridge.age_words()}
+      {reading.age_words(ridge)}
     } else if rewind.is_on and @lets_ridges_light {
       "During Rewind, a tap or Enter only gives a ridge's age."
     } else if rewind.is_on {

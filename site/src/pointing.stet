@@ -92,10 +92,6 @@ fn distance_to(ledger: Ledger, k: Int, place: Vec2) -> F32? {
   if distance <= reach and ledger.height(k) > 0 { distance } else { none }
 }
 
-pub fn LitRidge.age_words(self) -> Text {
-  "This ridge froze here {@tenths / 10}.{@tenths % 10} days ago."
-}
-
 spec fn is_in_reach(ledger: Ledger, k: Int, place: Vec2) -> Bool {
   ledger.height(k) > 0 and ledger.ridges[k].seam.way_to(place).length() <= 2
 }

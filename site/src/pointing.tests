@@ -1,5 +1,6 @@
 import shading { vec2 }
 import ./history
+import ./reading { age_words }
 import ./seam { Seam }
 import ./thaw { Thaw }
 
@@ -20,8 +21,8 @@ test "on the first day, one old scar is 18.5 days old at (94, 33) and 20.6 at (8
   [some(upper), some(lower), some(other)] = [vec2(94, 33), vec2(86, 68), vec2(67, 29)].map(
     place => ridge_at(ledger, place)
   ) else panic("a scar is missing")
-  expect upper.age_words() == "This ridge froze here 18.5 days ago."
-  expect lower.age_words() == "This ridge froze here 20.6 days ago."
+  expect age_words(upper) == "This ridge froze here 18.5 days ago."
+  expect age_words(lower) == "This ridge froze here 20.6 days ago."
   expect upper.id == lower.id and upper.id != other.id
 }
 
@@ -31,7 +32,7 @@ test "an age is rounded down to a tenth of a day" {
   var ledger = Ledger()
   expect ledger.freeze(Seam { from: vec2(1, 1), to: vec2(2, 1) })
   age(edit ledger, steps)
-  expect ridge_at(ledger, vec2(1, 1))?.age_words() == "This ridge froze here {days} days ago."
+  expect ridge_at(ledger, vec2(1, 1)).map(age_words) == "This ridge froze here {days} days ago."
 }
 
 test "it reaches 2 specks from a ridge's side or end, across the shell's joins too" {

@@ -1,6 +1,7 @@
 // What the page says about the moon at one moment.
 import ./history
 import ./moon { Moon }
+import ./pointing { LitRidge }
 import ./tide { Tide }
 import ./timeline { Timeline }
 
@@ -51,4 +52,8 @@ pub fn Lookback.day_words(self) -> Text {
 
 pub fn Lookback.moment_words(self) -> Text {
   if @moment == @last_moment { "Now" } else { @day_words() }
+}
+
+pub fn age_words(ridge: LitRidge) -> Text {
+  "This ridge froze here {ridge.tenths / 10}.{ridge.tenths % 10} days ago."
 }
