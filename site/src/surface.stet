@@ -115,7 +115,11 @@ fn ends_of(motion: Motion, width: F64, height: F64) -> (Vec2, Vec2) {
 
 fn roll(motion: Motion, width: F64, height: F64) {
   (from, to) = ends_of(motion, width, height)
-  @viewpoint.follow(from, to, motion.scale, is_rewound: rewind.is_on)
+  if rewind.is_on {
+    @viewpoint.follow_in_rewind(from, to, motion.scale)
+  } else {
+    @viewpoint.follow(from, to, motion.scale)
+  }
 }
 
 fn press(event: PointerEvent) {

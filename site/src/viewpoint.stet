@@ -8,7 +8,7 @@ import ./tide { Pull }
 
 const most_zoom = 6
 
-// The spot where a run of moves has got to, and the camera that it began with.
+// The spot where a run of moves during Rewind has got to, and the camera that it began with.
 data Grip { spot: Vec2, start: Camera }
 
 // `center` and `zoom` are much finer than the camera's, so their rounding errors never reach it.
@@ -29,29 +29,43 @@ pub fn Viewpoint.fit(edit self, aspect: F32, pull: Pull) {
 }
 
 // Zooms by a factor, and rolls the globe so that the ice that was at one spot comes to another.
-// During Rewind, a move that carries on from the last one is measured under the same pull. It can
-// then undo that one, though Time has been moved in between.
-pub fn Viewpoint.follow(edit self, from: Vec2, to: Vec2, factor: F64, is_rewound: Bool = false) {
-  zoom = (@zoom * factor).clamp(1, most_zoom)
-  if from == to and zoom == @zoom { return }
+pub fn Viewpoint.follow(edit self, from: Vec2, to: Vec2, factor: F64) {
+  if not @is_moved_by(from, to, factor) { return }
+  @move(from, to, factor, @camera.pull)
+  @grip = none
+}
 
-  start = if is_rewound and @grip is some(grip) and grip.spot == from {
-    grip.start
-  } else {
-    @camera
-  }
+// The same, during Rewind. The tide stretches the picture differently at each stop, so a zoom out
+// wouldn't undo a zoom in if Time had been moved in between. So each move that carries on from the
+// last one is measured under the pull that the first of them had.
+pub fn Viewpoint.follow_in_rewind(edit self, from: Vec2, to: Vec2, factor: F64) {
+  if not @is_moved_by(from, to, factor) { return }
+  start = if @grip is some(grip) and grip.spot == from { grip.start } else { @camera }
+  @move(from, to, factor, start.pull)
 
-  held = @way_to(from, start.pull)
-  @zoom = zoom
-  moved = @center + (held - @way_to(to, start.pull))
+  // Moves that have come to nothing are forgotten, so that they have no say in a later one.
+  is_back_at_start = @camera.center == start.center and @camera.zoom == start.zoom
+  @grip = if is_back_at_start { none } else { Grip { spot: to, start } }
+}
 
-  // Each place on the shell has just one name.
-  @center.x = moved.x.floor_mod(lattice.columns)
-  @center.y = moved.y.floor_mod(lattice.rows)
+fn Viewpoint.zoom_after(self, factor: F64) -> F64 { (@zoom * factor).clamp(1, most_zoom) }
+
+fn Viewpoint.is_moved_by(self, from: Vec2, to: Vec2, factor: F64) -> Bool {
+  from != to or @zoom_after(factor) != @zoom
+}
+
+fn Viewpoint.move(edit self, from: Vec2, to: Vec2, factor: F64, pull: Pull) {
+  held = @way_to(from, pull)
+  @zoom = @zoom_after(factor)
+  @center = wrapped(@center + (held - @way_to(to, pull)))
   @camera = Camera { ..@camera, center: @center.to_f32(), zoom: F32(@zoom) }
+}
 
-  is_undone = @camera.center == start.center and @camera.zoom == start.zoom
-  @grip = if is_rewound and not is_undone { Grip { spot: to, start } } else { none }
+// Each place on the shell has just one name.
+fn wrapped(take place: vectors.Vec2<F64>) -> vectors.Vec2<F64> {
+  place.x = place.x.floor_mod(lattice.columns)
+  place.y = place.y.floor_mod(lattice.rows)
+  place
 }
 
 // The way from the center to the ice at a spot. It doesn't depend on where the center is.

@@ -49,9 +49,9 @@ test "a zoom that can go no further changes nothing" (start: Move, at: (u8, u8),
 test "during Rewind, a zoom is undone at its spot though the pull has changed" (at: (u8, u8)) {
   var viewer = Viewpoint()
   spot = spot_in_window(at)
-  viewer.follow(spot, spot, 2, is_rewound: true)
+  viewer.follow_in_rewind(spot, spot, 2)
   viewer.fit(1.6, strong_pull)
-  viewer.follow(spot, spot, 0.5, is_rewound: true)
+  viewer.follow_in_rewind(spot, spot, 0.5)
   expect viewer.camera == Camera { pull: strong_pull }
 }
 
@@ -59,10 +59,10 @@ test "during Rewind, zooms that came to nothing have no say in where a later one
   factors: List<F64> = each([0.8], [2, 0.5])
   spot = vec2(0.4, 0.7)
   var plain = Viewpoint(), meddled = Viewpoint()
-  for factor in factors { meddled.follow(spot, spot, factor, is_rewound: true) }
+  for factor in factors { meddled.follow_in_rewind(spot, spot, factor) }
   plain.fit(1.6, strong_pull)
   meddled.fit(1.6, strong_pull)
-  plain.follow(spot, spot, 2, is_rewound: true)
-  meddled.follow(spot, spot, 2, is_rewound: true)
+  plain.follow_in_rewind(spot, spot, 2)
+  meddled.follow_in_rewind(spot, spot, 2)
   expect meddled.camera == plain.camera
 }
