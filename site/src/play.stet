@@ -12,6 +12,7 @@ import ./reading { Lookback, Reading }
 import ./rewind { Request }
 import ./surface
 import ./timeline { Timeline }
+import ./window_size { WindowSize }
 
 const steps_per_second = 60
 
@@ -121,7 +122,8 @@ fn ridge_to_light(moon: Moon) -> LitRidge? {
 fn show(timeline: Timeline, canvas: HTMLCanvasElement, painter: Painter) {
   moon = timeline.shown()
   graphics.resize_to_display(canvas, most_pixels: most_pixels)
-  surface.fit(F32(canvas.width) / F32(max(canvas.height, 1)), moon.tide().pull())
+  size = WindowSize { width: F64(canvas.width), height: F64(canvas.height) }
+  surface.fit(size, moon.tide().pull())
   @lit = ridge_to_light(moon)
   painter.draw(canvas, moon, timeline.trace, @lit?.id, surface.camera, controls.shows_bonds)
   surface.gain_picture()

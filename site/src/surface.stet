@@ -2,7 +2,7 @@
 // wheel or a pinch zooms, and two fingers, a drag with any other button or one from the sky roll
 // the globe. The mouse points at whatever it's over, and during Rewind so does a tap.
 import browser
-import shading { Vec2, vec2 }
+import shading { Vec2 }
 import extra/gestures { Motion, Pointers }
 import ./buttons
 import ./controls
@@ -11,6 +11,7 @@ import ./rewind
 import ./stroke
 import ./tide { Pull }
 import ./viewpoint { Viewpoint }
+import ./window_size { WindowSize, spot_of }
 
 // What a drag that's under way is doing.
 type Drag = undecided | scratching | thawing | rolling | pointing | idle
@@ -99,22 +100,10 @@ pub fn drop_gesture() {
   if @drag != :rolling { @drag = :idle }
 }
 
-pub fn fit(aspect: F32, pull: Pull) { @viewpoint.fit(aspect, pull) }
+pub fn fit(size: WindowSize, pull: Pull) { @viewpoint.fit(size.aspect(), pull) }
 
-fn spot_at(x: F64, y: F64, width: F64, height: F64) -> Vec2 {
-  vec2(F32(x - width / 2), F32(y)) / F32(max(height, 1))
-}
-
-fn spot_of(event: PointerEvent) -> Vec2 { spot_at(event.x, event.y, event.width, event.height) }
-
-// The spots that a motion went from and to.
-fn ends_of(motion: Motion, width: F64, height: F64) -> (Vec2, Vec2) {
-  from = spot_at(motion.x - motion.dx, motion.y - motion.dy, width, height)
-  (from, spot_at(motion.x, motion.y, width, height))
-}
-
-fn roll(motion: Motion, width: F64, height: F64) {
-  (from, to) = ends_of(motion, width, height)
+fn roll(motion: Motion, size: WindowSize) {
+  (from, to) = size.ends_of(motion)
   if rewind.is_on {
     @viewpoint.follow_in_rewind(from, to, motion.scale)
   } else {
@@ -178,22 +167,22 @@ fn move(event: PointerEvent) {
     drag_over_ice(event)
   } else if @pointers.move(event) is some(motion) {
     @has_dragged = true
-    if @drag == :rolling { roll(motion, event.width, event.height) }
+    if @drag == :rolling { roll(motion, WindowSize.of(event)) }
   }
 }
 
 fn drag_over_ice(event: PointerEvent) {
+  size = WindowSize.of(event)
   var path = List<Vec2>()
   for part in moves_in(event) {
     motion = @pointers.move(part) else continue
     @has_dragged = true
-    (from, to) = ends_of(motion, event.width, event.height)
+    (from, to) = size.ends_of(motion)
     if path.is_empty() { path.push(from) }
     path.push(to)
   }
 
-  aspect = F32(event.width) / F32(max(event.height, 1))
-  for count, places in stroke.along(path, @camera, aspect) {
+  for count, places in stroke.along(path, @camera, size.aspect()) {
     if count > 0 { start_afresh() }
     for k in 1..places.size { work_on(places[k - 1], places[k]) }
   }
@@ -246,8 +235,8 @@ fn end_drag() {
 }
 
 fn steer(event: KeyEvent) {
-  (width, height) = (F64(@camera.aspect) * 1000, 1000.0)
-  if gestures.key(event, width, height) is some(motion) { roll(motion, width, height) }
+  size = WindowSize.with_aspect(@camera.aspect)
+  if gestures.key(event, size.width, size.height) is some(motion) { roll(motion, size) }
   hear_enter(event)
 }
 
@@ -269,7 +258,7 @@ pub view Surface() {
     on.pointermove={move(event)}
     on.pointerup={lift(event)}
     on.pointercancel={cancel(event)}
-    on.wheel.prevent={roll(gestures.wheel(event, always_zooms: true), event.width, event.height)}
+    on.wheel.prevent={roll(gestures.wheel(event, always_zooms: true), WindowSize.of(event))}
     on.contextmenu={event.prevent_default()}
     on.keydown={steer(event)}
   ></canvas>
