@@ -10,6 +10,7 @@ import ./picture { Painter }
 import ./pointing { LitRidge }
 import ./reading { Lookback, Reading }
 import ./rewind { Request }
+import ./steering
 import ./surface
 import ./timeline { Timeline }
 import ./window_size { WindowSize }
@@ -83,7 +84,7 @@ fn next_frame_or_request() -> F64? {
 }
 
 fn meteor_aim() -> Vec2? {
-  if controls.has_meteors { surface.camera.center } else { none }
+  if controls.has_meteors { steering.camera.center } else { none }
 }
 
 fn obey_viewer(edit timeline: Timeline) {
@@ -123,9 +124,9 @@ fn show(timeline: Timeline, canvas: HTMLCanvasElement, painter: Painter) {
   moon = timeline.shown()
   graphics.resize_to_display(canvas, most_pixels: most_pixels)
   size = WindowSize { width: F64(canvas.width), height: F64(canvas.height) }
-  surface.fit(size, moon.tide().pull())
+  steering.fit(size, moon.tide().pull())
   @lit = ridge_to_light(moon)
-  painter.draw(canvas, moon, timeline.trace, @lit?.id, surface.camera, controls.shows_bonds)
+  painter.draw(canvas, moon, timeline.trace, @lit?.id, steering.camera, controls.shows_bonds)
   surface.gain_picture()
   @latest = Reading(moon)
 }

@@ -3,22 +3,19 @@
 // the globe. The mouse points at whatever it's over, and during Rewind so does a tap.
 import browser
 import shading { Vec2 }
-import extra/gestures { Motion, Pointers }
+import extra/gestures { Pointers }
 import ./buttons
 import ./controls
 import ./moon { Touch }
 import ./rewind
+import ./steering
 import ./stroke
-import ./tide { Pull }
-import ./viewpoint { Viewpoint }
 import ./window_size { WindowSize, spot_of }
 
 // What a drag that's under way is doing.
 type Drag = undecided | scratching | thawing | rolling | pointing | idle
 
 pub var canvas: HTMLCanvasElement? = none
-var viewpoint = Viewpoint()
-pub live camera = @viewpoint.camera
 var touches = List<Touch>()
 var pointers = Pointers()
 var drag = Drag.undecided
@@ -63,7 +60,7 @@ pub fn pointed_place() -> Vec2? {
 }
 
 fn ice_at(spot: Vec2) -> Vec2? {
-  if @camera.depth(spot) < 0 { none } else { @camera.place_at(spot) }
+  if steering.camera.depth(spot) < 0 { none } else { steering.camera.place_at(spot) }
 }
 
 fn point_by_tap(place: Vec2?) {
@@ -100,17 +97,6 @@ pub fn drop_gesture() {
   if @drag != :rolling { @drag = :idle }
 }
 
-pub fn fit(size: WindowSize, pull: Pull) { @viewpoint.fit(size.aspect(), pull) }
-
-fn roll(motion: Motion, size: WindowSize) {
-  (from, to) = size.ends_of(motion)
-  if rewind.is_on {
-    @viewpoint.follow_in_rewind(from, to, motion.scale)
-  } else {
-    @viewpoint.follow(from, to, motion.scale)
-  }
-}
-
 fn press(event: PointerEvent) {
   // The picture might be back by the time that this pointer moved or lifted.
   if not @has_picture { return }
@@ -118,7 +104,7 @@ fn press(event: PointerEvent) {
   end_drag()
   if @pointers.count() == 0 { @has_dragged = false }
   @pointers.press(event)
-  is_in_sky = @camera.depth(spot_of(event)) < 0
+  is_in_sky = steering.camera.depth(spot_of(event)) < 0
   is_rolling = is_in_sky or event.button != 0 or event.shift or @pointers.count() > 1
 
   // A press does nothing to the ice yet, since it may be the first finger of a pinch.
@@ -167,7 +153,7 @@ fn move(event: PointerEvent) {
     drag_over_ice(event)
   } else if @pointers.move(event) is some(motion) {
     @has_dragged = true
-    if @drag == :rolling { roll(motion, WindowSize.of(event)) }
+    if @drag == :rolling { steering.follow(motion, WindowSize.of(event)) }
   }
 }
 
@@ -182,7 +168,7 @@ fn drag_over_ice(event: PointerEvent) {
     path.push(to)
   }
 
-  for count, places in stroke.along(path, @camera, size.aspect()) {
+  for count, places in stroke.along(path, steering.camera, size.aspect()) {
     if count > 0 { start_afresh() }
     for k in 1..places.size { work_on(places[k - 1], places[k]) }
   }
@@ -213,7 +199,7 @@ fn tap(at: Vec2) {
 fn lift(event: PointerEvent) {
   hover(event)
   is_tap = @pointers.lift(event)
-  if is_tap and @drag == :undecided { tap(@camera.place_at(spot_of(event))) }
+  if is_tap and @drag == :undecided { tap(steering.camera.place_at(spot_of(event))) }
 
   // A click leaves the pointing to the mouse, which is still there.
   if is_tap and @drag != :idle {
@@ -234,16 +220,10 @@ fn end_drag() {
   @drag = :rolling
 }
 
-fn steer(event: KeyEvent) {
-  size = WindowSize.with_aspect(@camera.aspect)
-  if gestures.key(event, size.width, size.height) is some(motion) { roll(motion, size) }
-  hear_enter(event)
-}
-
 // Rewind gives the focus to the Time slider, so that hears Enter too.
 pub fn hear_enter(event: KeyEvent) {
   if event.key != "Enter" or event.repeat { return }
-  if rewind.is_on { point_by_tap(@camera.center) } else { tap(@camera.center) }
+  if rewind.is_on { point_by_tap(steering.camera.center) } else { tap(steering.camera.center) }
 }
 
 pub view Surface() {
@@ -258,8 +238,11 @@ pub view Surface() {
     on.pointermove={move(event)}
     on.pointerup={lift(event)}
     on.pointercancel={cancel(event)}
-    on.wheel.prevent={roll(gestures.wheel(event, always_zooms: true), WindowSize.of(event))}
+    on.wheel.prevent={steering.hear_wheel(event)}
     on.contextmenu={event.prevent_default()}
-    on.keydown={steer(event)}
+    on.keydown={
+      steering.hear_key(event)
+      hear_enter(event)
+    }
   ></canvas>
 }
