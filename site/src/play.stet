@@ -13,6 +13,7 @@ import ./rewind { Request }
 import ./steering
 import ./surface
 import ./timeline { Timeline }
+import ./touching
 import ./window_size { WindowSize }
 
 const steps_per_second = 60
@@ -21,6 +22,7 @@ const steps_per_second = 60
 const most_pixels = 3_000_000
 
 pub var lacks_gpu = false
+pub var has_picture = false
 pub var latest: Reading? = none
 pub var lookback: Lookback? = none
 pub var has_trace = false
@@ -37,7 +39,8 @@ task find_gpu {
       @gpu_painter = Painter()
       await gpu.lost()
       @gpu_painter = none
-      surface.lose_picture()
+      @has_picture = false
+      touching.note_picture_lost()
     }
 
     await sleep(2s)
@@ -89,16 +92,14 @@ fn meteor_aim() -> Vec2? {
 
 fn obey_viewer(edit timeline: Timeline) {
   timeline.set(controls.strength, meteor_aim())
-  for touch in surface.take_touches() { timeline.touch(touch) }
+  for touch in touching.take_touches() { timeline.touch(touch) }
   for request in rewind.take_requests() { carry_out(request, edit timeline) }
 }
 
 fn carry_out(request: Request, edit timeline: Timeline) {
+  was_rewound = timeline.looking_at is not none
   match request {
-    :toggle if timeline.looking_at is none => {
-      timeline.rewind()
-      surface.drop_gesture()
-    }
+    :toggle if not was_rewound => timeline.rewind()
     :toggle => timeline.return_to_now()
     :look_at(moment) => timeline.look_at(moment)
     :go_on => {
@@ -110,9 +111,12 @@ fn carry_out(request: Request, edit timeline: Timeline) {
 
   if request is :toggle | :look_at(_) { controls.take_settings_of(timeline.shown()) }
   @lookback = reading.lookback(timeline)
-  if @lookback is none { surface.forget_tap() }
   @has_trace = not timeline.trace.is_empty()
   @latest = Reading(timeline.shown())
+  if rewind.is_on != was_rewound {
+    touching.note_rewind_switched()
+    surface.forget_tap()
+  }
 }
 
 fn ridge_to_light(moon: Moon) -> LitRidge? {
@@ -127,6 +131,6 @@ fn show(timeline: Timeline, canvas: HTMLCanvasElement, painter: Painter) {
   steering.fit(size, moon.tide().pull())
   @lit = ridge_to_light(moon)
   painter.draw(canvas, moon, timeline.trace, @lit?.id, steering.camera, controls.shows_bonds)
-  surface.gain_picture()
+  @has_picture = true
   @latest = Reading(moon)
 }
