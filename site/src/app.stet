@@ -2,6 +2,7 @@
 import site
 import ./buttons
 import ./controls { Hint, Switches, TideSlider }
+import ./cursor
 import ./gauges { Balance, Dial, Status }
 import ./play
 import ./rewind { TimeControls }
@@ -14,7 +15,7 @@ view Page() {
   <main
     class="dark"
     on.keydown={controls.press(event)}
-    on.pointermove={surface.note_move(event)}
+    on.pointermove={cursor.move_on_page(event)}
     on.pointerup={buttons.note_release(event)}
   >
     <Surface/>

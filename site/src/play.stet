@@ -4,6 +4,7 @@ import gpu
 import graphics
 import shading { Vec2 }
 import ./controls
+import ./cursor
 import ./history
 import ./moon { Moon }
 import ./picture { Painter }
@@ -115,13 +116,13 @@ fn carry_out(request: Request, edit timeline: Timeline) {
   @latest = Reading(timeline.shown())
   if rewind.is_on != was_rewound {
     touching.note_rewind_switched()
-    surface.forget_tap()
+    cursor.forget_tap()
   }
 }
 
 fn ridge_to_light(moon: Moon) -> LitRidge? {
   if not controls.lets_ridges_light { return none }
-  pointing.ridge_at(moon.ledger, try surface.pointed_place())
+  pointing.ridge_at(moon.ledger, try cursor.pointed_place())
 }
 
 fn show(timeline: Timeline, canvas: HTMLCanvasElement, painter: Painter) {
