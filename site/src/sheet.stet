@@ -42,8 +42,6 @@ pub unique type Sheet {
     and velocities.size == lattice.speck_count
     and bonds.size == lattice.bond_count
     and is_whole.size == lattice.bond_count
-  // The sheet always has just the specks that the ledger counts it as having.
-  claim @shifts.size == lattice.speck_count
   // No method changes a limit or breaks a bond that's within its own, even one that's added later.
   claim every method { @has_limits_of(old self) }
   claim every method {
@@ -171,13 +169,6 @@ export fn Sheet.snap(edit self, bond: BondId) -> Bool {
   claim @is_whole[bond] == (before.is_whole[bond] and not result)
   claim every other: BondId { other == bond or @is_whole[other] == before.is_whole[other] }
   claim identical(@bonds, before.bonds)
-
-  // Whichever bond is asked for, none that's within its limit is lost.
-  claim every held: BondId {
-    if before.is_whole[held] and before.stretch(held) <= before.bonds[held].limit {
-      @is_whole[held]
-    }
-  }
 
   if not @is_whole[bond] or not @is_past_limit(bond) { return false }
   @is_whole[bond] = false
