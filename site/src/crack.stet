@@ -4,6 +4,7 @@ import random { Rng }
 import shading { Vec2, direction, mix, noise, smoothstep }
 import ./lattice { BondId }
 import ./ledger { Ledger }
+import ./promised
 import ./route { Route }
 import ./seam { RidgeId, Seam }
 import ./sheet { Obstacle, Sheet, was_overstretched }
@@ -14,6 +15,9 @@ const worked_openings = 34
 
 // An opening lasts for at least this many steps.
 const steps_to_freeze = 70
+
+// An end closes an opening this often, or at every step while it's far behind its tip.
+const steps_between_freezes = 3
 
 // A ridge narrows over this distance from each end of its crack.
 const taper_length: F32 = 5
@@ -27,6 +31,9 @@ const longest_seam: F32 = 3
 // A wedge takes one stride in a step, and a hand takes several. Neither strides past a bond.
 const forced_stride: F32 = 0.5
 const strides_by_hand = 8
+
+// A tip moves by fits and starts, so it counts as running until it has been still for this long.
+const steps_to_rest = 30
 
 // An end that hasn't moved for this long freezes shut.
 const patience = tide.steps_per_day * 3 / 2
@@ -175,7 +182,7 @@ fn End.new(at: Vec2, drive: Drive, nature: Nature, now: Int) -> End {
   End { tip: at, drive, last: Seam { from: at, to: at }, nature, moved_at: now }
 }
 
-pub fn End.is_running(self, now: Int) -> Bool { now - @moved_at < 30 }
+pub fn End.is_running(self, now: Int) -> Bool { now - @moved_at < steps_to_rest }
 
 fn End.is_healed(self) -> Bool { @drive is :spent and @openings.is_empty() }
 
@@ -225,7 +232,7 @@ pub fn End.step(edit self, edit sheet: Sheet, edit ledger: Ledger, tide: Tide, o
 
   // It's spent once its reach is used up, or the tide hasn't moved it for a day and a half.
   claim if @nature.reach <= 0 { @drive is :spent }
-  claim if @drive is :tide(_) { ledger.now - @moved_at <= 1260 }
+  claim if @drive is :tide(_) { ledger.now - @moved_at <= promised.day_and_half }
 
   // From then on it breaks nothing, and while there's water it keeps freezing.
   claim if old @drive is :spent {
@@ -233,7 +240,8 @@ pub fn End.step(edit self, edit sheet: Sheet, edit ledger: Ledger, tide: Tide, o
   }
 
   claim if old @drive is :spent and (old @openings).first() is some(oldest) {
-    is_due = ledger.now % 3 == 0 and ledger.now - oldest.opened_at >= steps_to_freeze
+    is_due = ledger.now % promised.steps_between_freezes == 0
+      and ledger.now - oldest.opened_at >= promised.twelfth_of_day
     if is_due and before.reserve > 0 { @openings.size == old @openings.size - 1 }
   }
 
@@ -248,7 +256,7 @@ pub fn End.step(edit self, edit sheet: Sheet, edit ledger: Ledger, tide: Tide, o
     @drive = :spent
   }
 
-  if ledger.now % 3 == 0 or @openings.size > 2 * worked_openings {
+  if ledger.now % steps_between_freezes == 0 or @openings.size > 2 * worked_openings {
     @freeze_oldest(edit sheet, edit ledger, other)
   }
 }

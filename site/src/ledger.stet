@@ -2,6 +2,7 @@
 // in the reserve below. Other modules can only change a Ledger by these methods, so its rules hold
 // whatever they do.
 import ./lattice
+import ./promised
 import ./seam { Seam }
 import ./thaw { Thaw }
 
@@ -45,7 +46,7 @@ spec fn Ledger.has_only_worn(self, k: Int, before: Ledger, was: Int) -> Bool {
   identical(@ridges[k].seam, before.ridges[was].seam)
     and @ridges[k].frozen_at == before.ridges[was].frozen_at
     and @height(k) <= before.height(was)
-    and (k < @ridges.size - 6000 or @height(k) == before.height(was))
+    and (k < @ridges.size - promised.youngest_specks or @height(k) == before.height(was))
 }
 
 pub fn Ledger.new() -> Ledger {

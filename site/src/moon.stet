@@ -5,6 +5,7 @@ import ./crack { Crack, Drive, End, Nature, tail_reach }
 import ./lattice { BondId }
 import ./ledger { Ledger }
 import ./meteors { Shower }
+import ./promised
 import ./route { Route }
 import ./seam { RidgeId, Seam }
 import ./sheet { Sheet }
@@ -83,7 +84,7 @@ pub fn Moon.step(edit self) {
 
   // The reserve is brought up to its low mark, and then each open end takes at most one speck of
   // it.
-  claim @ledger.reserve >= max(before.reserve, 1000) - (old self).open_end_count()
+  claim @ledger.reserve >= max(before.reserve, promised.low_reserve) - (old self).open_end_count()
 
   // Only the oldest ridge specks sink for that, and whatever freezes goes on top of the rest.
   claim @ledger.now == before.now + 1 and @ledger.ridges.size >= kept

@@ -2,6 +2,7 @@
 // them too, so the two agree on which ridge is on top.
 import shading { Vec2, mix, smoothstep }
 import ./ledger { Ledger, full_height, low_reserve }
+import ./promised
 import ./seam { RidgeId, Seam }
 import ./tide
 
@@ -30,7 +31,8 @@ pub fn pieces(ledger: Ledger) -> List<Piece> {
 
   // Each is drawn at its speck's share of the full height.
   claim every k, piece in result {
-    (F64(piece.height) * 1800 - F64(ledger.height(k))).abs() <= F64(ledger.height(k)) * 1e-6
+    (F64(piece.height) * promised.full_height - F64(ledger.height(k))).abs()
+      <= F64(ledger.height(k)) * 1e-6
   }
 
   List.filled_by(ledger.ridges.size, k => piece_of(ledger, k))
@@ -46,7 +48,7 @@ pub fn piece_of(ledger: Ledger, k: Int) -> Piece {
 
 fn days_in(steps: Int) -> F32 {
   claim if steps >= 0 {
-    (F64(result) * 840 - F64(steps)).abs() <= F64(steps) * 1e-6 + 1e-9
+    (F64(result) * promised.day - F64(steps)).abs() <= F64(steps) * 1e-6 + 1e-9
   }
 
   F32(steps) / tide.steps_per_day

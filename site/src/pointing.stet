@@ -2,6 +2,7 @@
 import shading { Vec2 }
 import ./ledger { Ledger }
 import ./piece { piece_of }
+import ./promised
 import ./seam { RidgeId }
 import ./tide
 
@@ -23,7 +24,7 @@ pub fn ridge_at(ledger: Ledger, place: Vec2) -> LitRidge? {
     any k in 0..specks.size {
       is_in_reach(ledger, k, place)
         and specks[k].seam.ridge == lit.id
-        and 0 <= lit.tenths * 84 <= ledger.now - specks[k].frozen_at < (lit.tenths + 1) * 84
+        and is_in_tenths(ledger.now - specks[k].frozen_at, lit.tenths)
         and every other in 0..specks.size {
           if specks[other].seam.ridge == lit.id { not is_nearer(ledger, other, k, place) }
         }
@@ -92,8 +93,12 @@ fn distance_to(ledger: Ledger, k: Int, place: Vec2) -> F32? {
   if distance <= reach and ledger.height(k) > 0 { distance } else { none }
 }
 
+spec fn is_in_tenths(steps: Int, tenths: Int) -> Bool {
+  0 <= tenths * promised.tenth_of_day <= steps < (tenths + 1) * promised.tenth_of_day
+}
+
 spec fn is_in_reach(ledger: Ledger, k: Int, place: Vec2) -> Bool {
-  ledger.height(k) > 0 and ledger.ridges[k].seam.way_to(place).length() <= 2
+  ledger.height(k) > 0 and ledger.ridges[k].seam.way_to(place).length() <= promised.pointing_reach
 }
 
 spec fn is_under(ledger: Ledger, k: Int, place: Vec2) -> Bool {

@@ -2,6 +2,7 @@
 import ./history
 import ./moon { Moon }
 import ./pointing { LitRidge }
+import ./promised
 import ./tide { Tide }
 import ./timeline { Timeline }
 
@@ -10,7 +11,7 @@ pub data Reading { day: Int, tide: Tide, open: Int, running: Int, ice: Int, rese
 
 pub fn Reading.new(moon: Moon) -> Reading {
   // The two figures that the viewer sees add up too.
-  claim result.ice + result.reserve == 27_000
+  claim result.ice + result.reserve == promised.total
 
   Reading {
     day: moon.ledger.now / tide.steps_per_day - history.days + 1,

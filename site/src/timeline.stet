@@ -2,6 +2,7 @@
 import shading { Vec2 }
 import ./lattice { BondId }
 import ./moon { Moon, Touch }
+import ./promised { twentieth_of_day }
 import ./sheet
 import ./tide { Percent }
 import ./trace { dots_added_since }
@@ -18,9 +19,15 @@ pub type Timeline {
   stops: List<Moon>,
 }
   // There's a stop at every twentieth of a day up to now, for at most ten days.
-  claim 1 <= @stops.size <= 200 and @stops[0].ledger.now >= 0 and @stops[0].ledger.now % 42 == 0
-  claim every k in 0..@stops.size { @stops[k].ledger.now == @stops[0].ledger.now + k * 42 }
-  claim 0 <= @present.ledger.now - (@stops[0].ledger.now + (@stops.size - 1) * 42) < 42
+  claim 1 <= @stops.size <= promised.most_stops
+    and @stops[0].ledger.now >= 0
+    and @stops[0].ledger.now % twentieth_of_day == 0
+  claim every k in 0..@stops.size {
+    @stops[k].ledger.now == @stops[0].ledger.now + k * twentieth_of_day
+  }
+  claim 0
+    <= @present.ledger.now - (@stops[0].ledger.now + (@stops.size - 1) * twentieth_of_day)
+    < twentieth_of_day
   claim if @looking_at is some(moment) { 0 <= moment <= @last_moment() }
   // The past is never rewritten. A new stop is the moon as it's passing that moment.
   claim every method {
@@ -97,7 +104,8 @@ pub fn Timeline.step(edit self) {
 
   // A stop is only forgotten once it's ten days old.
   claim every was in old @stops {
-    @present.ledger.now - was.ledger.now >= 8400 or was.ledger.now >= @stops[0].ledger.now
+    @present.ledger.now - was.ledger.now >= promised.ten_days
+      or was.ledger.now >= @stops[0].ledger.now
   }
 
   if @looking_at is not none { return }
