@@ -1,10 +1,10 @@
 // Which ice a drag on the page works on. Drags that leave the window are in test/outside_window.py.
 import random { Rng }
-import shading { Vec2 }
 import test_tabs { becomes_true, css, wait }
 import ./camera { Camera }
 import ./history
 import ./lattice
+import ./paths { ice_crossed }
 import ./visit { Pixel, Visit, canvas, is_lit }
 
 with test_tabs
@@ -99,28 +99,6 @@ test "a scratch ends at the horizon, and one that comes back is a new crack" {
   for pixel in [(450.0, 211.0), (640, 201), (850, 213)] {
     expect not has_new_ridge_at(visit, pixel)
   }
-}
-
-// A plain model, which creeps along a path of spots. Each time that it's over ice in the window, it
-// lists the places that it passes, about a tenth of a speck apart.
-pub fn ice_crossed(camera: Camera, path: [Vec2]) -> List<List<Vec2>> {
-  var crossed = List<List<Vec2>>(), was_on_ice = false
-  for k in 1..path.size {
-    parts = ((path[k] - path[k - 1]).length() * 100_000).to_int_clamped(1, 10_000_000)
-    for part in 0..=parts {
-      spot = path[k - 1].mix(path[k], F32(part) / F32(parts))
-      is_on_ice = camera.depth(spot) >= 0 and spot.y < 1 and spot.x.abs() < camera.aspect / 2
-      if is_on_ice and not was_on_ice { crossed.push([camera.place_at(spot)]) }
-      was_on_ice = is_on_ice
-      if not is_on_ice { continue }
-
-      edit places = crossed[crossed.size - 1]
-      place = camera.place_at(spot)
-      if (place - places[places.size - 1]).length() > 0.1 { places.push(place) }
-    }
-  }
-
-  crossed
 }
 
 // It begins on the ice, and about half of its corners are in the sky.

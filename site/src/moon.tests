@@ -3,6 +3,7 @@ import shading { vec2 }
 import ./crack { step_head }
 import ./ledger { ledger_with }
 import ./openings
+import ./paths { distance_to_path, distance_to_stroke, places_along }
 import ./sheet { SheetState, broken_bonds, excess_of, sheet_state }
 
 const middle = vec2(90, 50)
@@ -229,36 +230,6 @@ test "at any speed, a scratch's tip stays among the pointer's places, and ends a
   }
 
   expect (moon.cracks[0].head.tip - hand).length() < 0.51
-}
-
-// A plain model, which tries the place on each side of the shell's joins.
-fn distance_to_stroke(place: Vec2, from: Vec2, to: Vec2) -> F32 {
-  var least: F32 = 1000
-  for k in 0..9 {
-    at = place + vec2(F32(k % 3 - 1), F32(k / 3 - 1)) * lattice.size
-    share = if from == to { 0 } else { (at - from).dot(to - from) / (to - from).length_squared() }
-    least = min(least, (at - from.mix(to, share.clamp(0, 1))).length())
-  }
-
-  least
-}
-
-fn distance_to_path(place: Vec2, path: [Vec2]) -> F32 {
-  distances = List.filled_by(path.size - 1, k => distance_to_stroke(place, path[k], path[k + 1]))
-  distances.min() else panic("a path has two places")
-}
-
-// The corners of a path, and places between them that are at most `spacing` apart.
-fn places_along(path: [Vec2], spacing: F32) -> List<Vec2> {
-  var places: List<Vec2> = [path[0]]
-  for k in 1..path.size {
-    parts = ((path[k] - path[k - 1]).length() / spacing).to_int_clamped(0, 10_000) + 1
-    for part in 1..=parts {
-      places.push(path[k - 1].mix(path[k], F32(part) / F32(parts)))
-    }
-  }
-
-  places
 }
 
 // Drags along a path at an even speed, in this many steps, and lifts.

@@ -1,5 +1,5 @@
 import shading { vec2 }
-import ./dragging { ice_crossed }
+import ./paths { ice_crossed, places_along }
 import ./tide { Pull }
 
 // It's anywhere in the window, or up to half of the window outside it.
@@ -7,19 +7,6 @@ data Corner { x: u8, y: u8 }
 
 fn spot_of(corner: Corner, camera: Camera) -> Vec2 {
   vec2((F32(corner.x) / 128 - 0.999) * camera.aspect, F32(corner.y) / 128 - 0.499)
-}
-
-// Places along a line of straight pieces, at most a tenth of a speck apart.
-fn filled_in(corners: [Vec2]) -> List<Vec2> {
-  var places: List<Vec2> = [corners[0]]
-  for k in 1..corners.size {
-    parts = ((corners[k] - corners[k - 1]).length() * 10).to_int_clamped(0, 10_000) + 1
-    for part in 1..=parts {
-      places.push(corners[k - 1].mix(corners[k], F32(part) / F32(parts)))
-    }
-  }
-
-  places
 }
 
 fn keeps_near(places: [Vec2], others: [Vec2]) -> Bool {
@@ -35,7 +22,7 @@ fn expect_to_follow(corners: [Corner], shape: u8, is_zoomed: Bool) {
   if path.all(spot => spot == path[0]) { return }
 
   (all, crossed) = (along(path, camera, camera.aspect), ice_crossed(camera, path))
-  strokes = all.filter(stroke => not stroke.is_empty()).map(stroke => filled_in(stroke))
+  strokes = all.filter(stroke => not stroke.is_empty()).map(stroke => places_along(stroke, 0.1))
   expect strokes.size == crossed.size
   for k, stroke in strokes {
     expect keeps_near(stroke, crossed[k]) and keeps_near(crossed[k], stroke)
