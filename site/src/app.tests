@@ -39,7 +39,7 @@ test "a nick shows dark water, which freezes into a rusty ridge" {
   visit.run(0.2)
   expect is_ice(visit.color_at(clearing))
 
-  visit.touch([clearing])
+  visit.touch_page([clearing])
   visit.run(0.08)
   expect is_water(visit.color_at(clearing))
 
@@ -58,7 +58,7 @@ test "cracks run with glinting tips, and stop when the slider takes the tide awa
   dial = visit.tab.bounding_box(css(".dial ellipse"))
   expect dial.height > dial.width * 1.2
 
-  visit.set_tide(0)
+  visit.set_both_tides(0)
   visit.run(0.1)
   expect visit.tab.is_visible("0%") and visit.report() == "Day 1 · No tide · 3 cracks at rest"
   expect visit.twin.open_ends().all(end => visit.color_at(end.tip).r < 230)
@@ -70,9 +70,9 @@ test "the page opens on three cracks, and a tap makes one, which runs, rests and
   expect visit.crack_words() == "3 cracks running"
 
   visit.tab.set_gpu_drawing(false)
-  visit.set_tide(0)
+  visit.set_both_tides(0)
   expect becomes_true(20s, () => visit.crack_words() == "No open cracks")
-  visit.touch([clearing])
+  visit.touch_page([clearing])
   var said = List<Text>()
   for _ in 0..90 {
     wait(100ms)
@@ -106,7 +106,7 @@ test "a meteor streaks down, lands in a flash, and leaves bright frost" {
   set_time_limit(20m)
   var visit = Visit()
   visit.tab.click("Meteors")
-  visit.twin.meteor_aim = visit.camera.center
+  visit.twin.meteor_aim = visit.camera().center
   visit.run_until(twin => twin.shower.meteors.any(meteor => meteor.age >= -18))
   meteor = visit.twin.shower.meteors[0]
   bare = visit.color_at(meteor.at + vec2(0, 2.6))
@@ -125,7 +125,7 @@ test "a meteor streaks down, lands in a flash, and leaves bright frost" {
 test "up close, a slack bond is blue, one past its limit is gold, and a broken one is gone" {
   set_time_limit(20m)
   var visit = Visit()
-  visit.zoom_in_on(vec2(52, 56))
+  visit.zoom_both_in_on(vec2(52, 56))
   visit.tab.click("Bonds")
   visit.run(0.2)
 
@@ -170,7 +170,7 @@ test "a thaw wets the ice, melts a ridge away, and returns its water" {
   water = visit.figure(".water")
   visit.tab.click("Thaw")
   expect visit.tab.is_visible("Drag over ridges to melt them back into water.")
-  visit.touch([from, to])
+  visit.touch_page([from, to])
   visit.run(0.02)
   expect visit.figure(".water") > water + 30
   expect List
@@ -214,13 +214,13 @@ test "where a scratch crosses an old ridge, its own dark young ridge ends up on 
     speck => lattice.way(speck.seam.to, vec2(86, 66)).length() < 4
   )
   crossing = old_speck?.seam.to else panic("there's no ridge to cross")
-  visit.set_tide(0)
+  visit.set_both_tides(0)
   visit.run(0.02)
   weathered = visit.color_at(crossing)
   expect weathered.r > weathered.b + 25 and 120 < weathered.g < 160
 
-  visit.touch([crossing - vec2(6, 0), crossing + vec2(10, 0), crossing + vec2(30, 0)])
-  visit.zoom_in_on(crossing)
+  visit.touch_page([crossing - vec2(6, 0), crossing + vec2(10, 0), crossing + vec2(30, 0)])
+  visit.zoom_both_in_on(crossing)
   visit.run(0.36)
   expect is_rust(visit.color_at(crossing)) and visit.color_at(crossing).g < 100
 }

@@ -3,12 +3,6 @@ import ./visit { Pixel, Visit, canvas }
 
 with test_tabs
 
-fn undrawn_visit(width: Int, height: Int) -> Visit {
-  visit = Visit(width: width, height: height)
-  visit.tab.set_gpu_drawing(false)
-  visit
-}
-
 // Goes on from Day 1.40 once it's Day 1.70, which leaves a trace, and pauses.
 fn pause_with_trace(visit: Visit) {
   visit.rewind_to(4)
@@ -28,7 +22,7 @@ fn press_ice(visit: Visit, pixel: Pixel, is_finger: Bool = false) {
     visit.tab.finger_down(canvas, pixel.0, pixel.1)
     visit.tab.finger_up()
   } else {
-    visit.drag_through([pixel])
+    visit.drag_on_page([pixel])
   }
 }
 
@@ -48,7 +42,7 @@ fn state_of(visit: Visit) -> (Bool, Text, Int) {
 test "a double click or tap on Clear trace only clears it, and a later or farther one nicks" {
   set_time_limit(20m)
   (width, height, is_finger) = each((1280, 800, false), (390, 780, true))
-  visit = undrawn_visit(width, height)
+  visit = Visit.undrawn(width: width, height: height)
   wait(2400ms)
   var pixel = (0.0, 0.0)
   for _ in 0..2 {
@@ -72,7 +66,7 @@ test "a double click or tap on Clear trace only clears it, and a later or farthe
 
 test "a double click on Go on from here or Back to the ice opens no crack" {
   set_time_limit(20m)
-  visit = undrawn_visit(1280, 800)
+  visit = Visit.undrawn(width: 1280, height: 800)
   visit.tab.press("r")
   press_twice(visit, "Go on from here")
   expect state_of(visit) == (false, "3 cracks running", 21_220)
@@ -104,7 +98,7 @@ fn click_foot(visit: Visit, button: Str) -> Pixel {
 // Any touch of the ice ends a pause. Rewind and About keep the ice from being touched anyway.
 test "after any button, a tap or a drag works unless it's within half a second and 30 pixels" {
   set_time_limit(20m)
-  visit = undrawn_visit(1280, 800)
+  visit = Visit.undrawn(width: 1280, height: 800)
   buttons = visit.tab.texts(css("button")).filter(label => label is not "Rewind" | "About")
   expect buttons.size >= 5
   for b, button in buttons {
@@ -113,7 +107,7 @@ test "after any button, a tap or a drag works unless it's within half a second a
       (x, y) = click_foot(visit, button)
       wait(Duration.from_ms(ms))
       pixel = (x + right, y + down)
-      visit.drag_through(if (b + p) % 2 == 0 { [pixel] } else { [pixel, (x, 600)] })
+      visit.drag_on_page(if (b + p) % 2 == 0 { [pixel] } else { [pixel, (x, 600)] })
       is_ignored = ms <= 500 and right.hypot(down) <= 30
       expect (button, p, visit.is_on("Pause")) == (button, p, is_ignored)
     }
@@ -122,7 +116,7 @@ test "after any button, a tap or a drag works unless it's within half a second a
 
 test "a double click on the ice is two nicks, and ends a pause" {
   set_time_limit(20m)
-  visit = undrawn_visit(1280, 800)
+  visit = Visit.undrawn(width: 1280, height: 800)
   visit.tab.press("p")
   visit.tab.point_at(canvas, 400, 420)
   visit.tab.double_click(canvas)

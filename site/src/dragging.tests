@@ -25,18 +25,11 @@ fn slowly(path: [Pixel], moves: Int) -> List<Pixel> {
   pixels
 }
 
-fn undrawn_visit() -> Visit {
-  visit = Visit(width: 1280, height: 800)
-  visit.tab.set_gpu_drawing(false)
-  wait(100ms)
-  visit
-}
-
 // How many specks a drag melts on the moon that the page opens with.
 fn melted_by(visit: Visit, path: [Pixel]) -> Int {
   visit.rewind_to(0)
   visit.go_on()
-  visit.drag_through(path)
+  visit.drag_on_page(path)
   wait(100ms)
   21_220 - visit.figure(".ice")
 }
@@ -45,7 +38,7 @@ fn is_about(specks: Int, expected: Int) -> Bool { (specks - expected).abs() <= 5
 
 test "a thaw melts up to the horizon, nothing from the sky, and goes on where it comes back" {
   set_time_limit(20m)
-  visit = undrawn_visit()
+  visit = Visit.undrawn(width: 1280, height: 800)
   visit.tab.press("t")
   for moves in [1, 20] {
     [up, across, down] = [2, 3, 4].map(k => melted_by(visit, slowly(by_the_sky[..k], moves)))
@@ -71,10 +64,10 @@ fn has_new_ridge_at(visit: Visit, pixel: Pixel) -> Bool {
 
 test "a scratch ends at the horizon, and one that comes back is a new crack" {
   set_time_limit(20m)
-  var visit = undrawn_visit()
-  visit.set_tide(0)
+  var visit = Visit.undrawn(width: 1280, height: 800)
+  visit.set_both_tides(0)
   expect becomes_true(20s, () => visit.crack_words() == "No open cracks")
-  visit.drag_through(by_the_sky)
+  visit.drag_on_page(by_the_sky)
   wait(100ms)
   expect visit.crack_words() == "2 cracks running"
 
@@ -114,7 +107,7 @@ fn random_path(edit rng: Rng) -> List<Pixel> {
 
 test "any drag melts just what it passes over, or cuts one crack each time that it's on the ice" {
   set_time_limit(20m)
-  visit = undrawn_visit()
+  visit = Visit.undrawn(width: 1280, height: 800)
   moon = history.old_moon()
   camera = Camera { pull: moon.tide().pull() }
   var rng = random.new(1)
@@ -140,7 +133,7 @@ test "any drag melts just what it passes over, or cuts one crack each time that 
 
 test "a scratch starts afresh when the window changes size, and doesn't cut across to the pointer" {
   set_time_limit(20m)
-  visit = undrawn_visit()
+  visit = Visit.undrawn(width: 1280, height: 800)
   visit.tab.point_at(canvas, 600, 400)
   visit.tab.pointer_down()
   visit.tab.point_at(canvas, 700, 400)
@@ -156,7 +149,7 @@ test "a scratch starts afresh when the window changes size, and doesn't cut acro
 test "a drag that comes back from the sky thaws or scratches as Thaw is set then" {
   set_time_limit(20m)
   (is_thawing_first, ice) = each((false, 21_164), (true, 21_174))
-  visit = undrawn_visit()
+  visit = Visit.undrawn(width: 1280, height: 800)
   if is_thawing_first { visit.tab.press("t") }
   for k, (x, y) in by_the_sky {
     visit.tab.point_at(canvas, x, y)
@@ -171,7 +164,7 @@ test "a drag that comes back from the sky thaws or scratches as Thaw is set then
 
 test "lifting a scratch ends a pause, and lifting a thaw doesn't" {
   set_time_limit(20m)
-  visit = undrawn_visit()
+  visit = Visit.undrawn(width: 1280, height: 800)
   for is_thawing in [false, true] {
     if is_thawing { visit.tab.press("t") }
     visit.tab.point_at(canvas, 500, 400)
@@ -187,8 +180,8 @@ test "lifting a scratch ends a pause, and lifting a thaw doesn't" {
 
 test "an arrow key during a scratch cuts across the ice that slides under the pointer" {
   set_time_limit(20m)
-  var visit = undrawn_visit()
-  visit.set_tide(0)
+  var visit = Visit.undrawn(width: 1280, height: 800)
+  visit.set_both_tides(0)
   visit.tab.point_at(canvas, 500, 400)
   visit.tab.pointer_down()
   visit.tab.point_at(canvas, 500, 450)

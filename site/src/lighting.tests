@@ -33,10 +33,8 @@ fn lit_among(visit: Visit, places: [Vec2]) -> List<Vec2> {
 
 test "an old scar lights from end to end, and its age is that of the place that's pointed at" {
   set_time_limit(20m)
-  visit = Visit(width: 1280, height: 800)
-  visit.tab.set_gpu_drawing(false)
-  visit.tab.click("Rewind")
-  visit.tab.type("Time", "0")
+  visit = Visit.undrawn(width: 1280, height: 800)
+  visit.rewind_to(0)
   scars = [vec2(94, 33), vec2(86, 68), vec2(67, 29)]
   for (place, days) in [(scars[0], "18.5"), (scars[1], "20.6")] {
     visit.point_at(place)
@@ -45,16 +43,9 @@ test "an old scar lights from end to end, and its age is that of the place that'
   }
 }
 
-fn roll(edit visit: Visit, from: (F64, F64), to: (F64, F64)) {
-  visit.follow(visit.spot_of(from), visit.spot_of(to), 1)
-  visit.tab.key_down("shift")
-  visit.drag_through([from, to])
-  visit.tab.key_up("shift")
-}
-
 fn on_bare_ice() -> Visit {
   var visit = Visit(width: 1280, height: 800)
-  visit.set_tide(0)
+  visit.set_both_tides(0)
   visit.run_until(twin => twin.cracks.is_empty(), is_drawn: false)
 
   // The window doesn't show the whole shell, so the globe is rolled twice, and then back.
@@ -63,11 +54,11 @@ fn on_bare_ice() -> Visit {
   there = (940.0, 650.0)
   zigzag = List.filled_by(40, k => (1 + F64(k) * 32.7, if k % 2 == 0 { 799.0 } else { 190.0 }))
   for turn in 0..3 {
-    if turn > 0 { roll(edit visit, here, there) }
-    visit.drag_through(zigzag)
+    if turn > 0 { visit.roll_both(here, there) }
+    visit.drag_on_page(zigzag)
   }
 
-  for _ in 0..2 { roll(edit visit, there, here) }
+  for _ in 0..2 { visit.roll_both(there, here) }
   visit.tab.press("t")
   for y in 0..100 by 5 { visit.twin.touch(:thaw(vec2(0, F32(y)), vec2(180, F32(y)))) }
   visit.run(0.02, is_drawn: false)
@@ -146,7 +137,7 @@ fn expect_light_to_go_out(visit: Visit, unlit: List<TestColor>) {
 
 fn expect_parted_ridge_to_light_whole(visit: Visit) {
   visit.tab.press("t")
-  visit.touch([vec2(90, 40)])
+  visit.touch_page([vec2(90, 40)])
   visit.tab.press("t")
   visit.point_at(vec2(90, 40))
   expect hint_of(visit) == usual_hint
@@ -202,7 +193,7 @@ test "in the past a finger lights a ridge until Rewind ends, and a ridge that's 
   rewind_by(visit, 64)
   tap(visit, vec2(90, 40))
   expect is_about(age_of(visit), 6)
-  visit.tab.press_in("Go on from here", "enter")
+  visit.go_on()
   expect hint_of(visit) == usual_hint and visit.crack_words() == "1 crack at rest"
   visit.point_at(vec2(90, 60))
   expect hint_of(visit) == usual_hint and lit_among(visit, both).is_empty()
@@ -218,8 +209,7 @@ fn at_first_stop() -> Visit {
   var visit = Visit()
   visit.run(0.3, is_drawn: false)
   visit.tab.press("p")
-  visit.tab.press("r")
-  visit.tab.type("Time", "0")
+  visit.rewind_to(0)
   visit.twin = history.old_moon()
   visit
 }
@@ -248,8 +238,8 @@ test "a tapped place keeps its light as Time and the view move, until the viewer
 test "in Rewind, Enter points at the middle of the ice, until the mouse moves or Rewind ends" {
   set_time_limit(20m)
   var visit = at_first_stop()
-  (from, to) = (visit.pixel_of(on_scar), visit.pixel_of(visit.camera.center))
-  roll(edit visit, from, to)
+  (from, to) = (visit.pixel_of(on_scar), visit.pixel_of(visit.camera().center))
+  visit.roll_both(from, to)
   visit.point_at_sky()
   expect hint_of(visit) == rewind_hint
   visit.tab.press_in(canvas, "enter")
@@ -286,8 +276,7 @@ test "a tap doesn't point if Rewind interrupts it, nor does a finger outside Rew
 
 // The figures at a stop, and the picture of the ridges and bonds along some places.
 fn looks_at_stop(visit: Visit, stop: Int, places: [Vec2]) -> (List<Text>, List<TestColor>) {
-  visit.tab.press("r")
-  visit.tab.type("Time", "{stop}")
+  visit.rewind_to(stop)
   visit.tab.press("b")
   visit.draw_frame()
   visit.tab.press("b")
@@ -307,14 +296,13 @@ fn frozen_since(visit: Visit, step: Int) -> List<Vec2> {
 test "under a mouse that's left on a nick, the light grows with the ridge, and changes nothing" {
   set_time_limit(20m)
   var visit = on_bare_ice()
-  visit.set_tide(60)
 
-  // This whole pixel is the nearest to (90, 50), and the twin is nicked at just the same place.
+  // This whole pixel is the nearest to (90, 50), and the twin is nicked at just the same place. The
+  // new tide doesn't stretch the page's picture until the next frame.
   pixel = (640.0, 446.0)
-  nick = visit.camera.place_at(visit.spot_of(pixel))
-  visit.tab.point_at(canvas, pixel.0, pixel.1)
-  visit.tab.pointer_down()
-  visit.tab.pointer_up()
+  nick = visit.place_at(pixel)
+  visit.set_both_tides(60)
+  visit.drag_on_page([pixel])
   visit.twin.touch(:nick(nick))
   after_nick = last_stop_of(visit) + 1
 
@@ -352,7 +340,7 @@ test "the mouse keeps to its spot as the view moves, and lights nothing during a
   var visit = at_first_stop()
 
   // The mouse waits where the key will bring the scar, which is a tenth of the window away.
-  visit.follow(vec2(-0.16, 0.5), vec2(0, 0.5), 1)
+  visit.move_twin_view(vec2(-0.16, 0.5), vec2(0, 0.5), 1)
   visit.point_at(on_scar)
   expect age_of(visit) != 185
   visit.tab.press_in(canvas, "left")
@@ -419,9 +407,7 @@ test "on a phone, the words of a lit ridge's age are in full view" {
   set_time_limit(20m)
   (width, height) = each((390, 780), (780, 390))
   var visit = at_first_stop()
-  visit.tab.resize(width, height)
-  (visit.width, visit.height) = (width, height)
-  visit.camera.aspect = F32(width) / F32(height)
+  visit.resize_both(width, height)
   wait(100ms)
   tap(visit, on_scar)
   expect age_of(visit) == 185
@@ -430,8 +416,7 @@ test "on a phone, the words of a lit ridge's age are in full view" {
 
 test "R, Home and Enter light the ridge in the middle, and the arrows still move Time" {
   set_time_limit(20m)
-  visit = Visit(width: 1280, height: 800)
-  visit.tab.set_gpu_drawing(false)
+  visit = Visit.undrawn(width: 1280, height: 800)
   wait(500ms)
   visit.tab.focus(canvas)
   for key in ["r", "home"] { visit.tab.press(key) }
@@ -446,8 +431,7 @@ test "R, Home and Enter light the ridge in the middle, and the arrows still move
 
 test "however Rewind is turned on, Enter then points, but on a button it only presses that" {
   set_time_limit(20m)
-  visit = Visit()
-  visit.tab.set_gpu_drawing(false)
+  visit = Visit.undrawn()
   visit.tab.press("p")
   ways = [
     (canvas, "r"),
@@ -472,8 +456,7 @@ test "however Rewind is turned on, Enter then points, but on a button it only pr
 
 test "Rewind's hint offers a ridge's age just when Enter gives one, and fits a phone" {
   set_time_limit(20m)
-  visit = Visit()
-  visit.tab.set_gpu_drawing(false)
+  visit = Visit.undrawn()
   for key in ["b", "t", "b", "t"] {
     visit.tab.press(key)
     visit.rewind_to(0)
@@ -499,8 +482,7 @@ test "Rewind's hint offers a ridge's age just when Enter gives one, and fits a p
 
 test "after the window is enlarged, the mouse lights nothing until it moves" {
   set_time_limit(20m)
-  visit = Visit(width: 1280, height: 800)
-  visit.tab.set_gpu_drawing(false)
+  visit = Visit.undrawn(width: 1280, height: 800)
   visit.rewind_to(0)
   visit.tab.point_at(canvas, 674, 321)
   expect age_of(visit) == 185
@@ -560,8 +542,7 @@ test "whatever size the window takes, a mouse that's still lights nothing, and a
 
 test "Enter does nothing on the tide slider, and points from Time" {
   set_time_limit(20m)
-  visit = Visit(width: 1280, height: 800)
-  visit.tab.set_gpu_drawing(false)
+  visit = Visit.undrawn(width: 1280, height: 800)
   visit.rewind_to(0)
   visit.tab.press_in("Tide strength", "enter")
   expect hint_of(visit) == rewind_hint

@@ -36,8 +36,7 @@ fn run_between(visit: Visit, from: Int, to: Int) -> (Text, Text, Int) {
 
 test "the same meteors follow a zoom that leaves the view where it was" {
   set_time_limit(20m)
-  visit = Visit(width: 1280, height: 800)
-  visit.tab.set_gpu_drawing(false)
+  visit = Visit.undrawn(width: 1280, height: 800)
   wait(200ms)
   visit.tab.press("r")
   var endings = List<(Text, Text, Int)>()
@@ -54,8 +53,7 @@ test "the same meteors follow a zoom that leaves the view where it was" {
 
 test "Enter's nick takes the same course after a zoom that leaves the view where it was" {
   set_time_limit(20m)
-  visit = Visit(width: 1280, height: 800)
-  visit.tab.set_gpu_drawing(false)
+  visit = Visit.undrawn(width: 1280, height: 800)
   wait(500ms)
   visit.tab.press("r")
   var endings = List<(Text, Text, Int)>()
@@ -73,8 +71,7 @@ test "Enter's nick takes the same course after a zoom that leaves the view where
 
 // Rewinds a page that has just opened to Day 1.20, when Meteors was on.
 fn at_first_stop() -> Visit {
-  visit = Visit(width: 1280, height: 800)
-  visit.tab.set_gpu_drawing(false)
+  visit = Visit.undrawn(width: 1280, height: 800)
   wait(200ms)
   visit.rewind_to(0)
   expect visit.is_on("Meteors")
@@ -85,7 +82,7 @@ test "a drag from the sky rolls the globe in Rewind and moves the meteors, and o
   set_time_limit(20m)
   (top, ice) = each((180.0, 21_866), (220, 21_665))
   visit = at_first_stop()
-  visit.drag_through([(640, top), (640, 400)])
+  visit.drag_on_page([(640, top), (640, 400)])
   visit.go_on()
   ending = run_between(visit, 0, 56)
   expect (ending.0, ending.2) == ("Looking back at Day 4.00", ice)
@@ -118,7 +115,7 @@ test "left alone from Day 1.20, the moon has the same figures and ridges on ever
 test "under the strongest tide, the same days leave more ice and more cracks" {
   set_time_limit(20m)
   var visit = at_first_stop()
-  visit.set_tide(100)
+  visit.set_both_tides(100)
   visit.go_on()
   ending = run_between(visit, 0, 176)
   expect ending == ("Looking back at Day 10.00", "Day 10 · Slack tide · 7 cracks at rest", 25_284)

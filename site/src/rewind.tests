@@ -2,7 +2,6 @@
 // another visit that's never rewound.
 import shading { vec2 }
 import test_tabs { TestColor, becomes_true, css, wait }
-import ./surface { take_picture_away }
 import ./visit { Visit, canvas }
 
 with test_tabs
@@ -23,7 +22,7 @@ fn looks_of(visit: Visit) -> Looks {
 fn with_meteors() -> Visit {
   var visit = Visit()
   visit.tab.click("Meteors")
-  visit.twin.meteor_aim = visit.camera.center
+  visit.twin.meteor_aim = visit.camera().center
   visit
 }
 
@@ -37,10 +36,10 @@ test "Rewind starts at now, and each stop looks as the page did when it first pa
     said[stop] = words_of(visit)
     if stop is 24 | 57 { seen[stop] = looks_of(visit) }
     match stop {
-      6 => visit.touch([vec2(60, 30)])
-      15 => visit.scratch(vec2(60, 50), vec2(120, 50))
-      24 => visit.thaw(vec2(30, 50), vec2(150, 50))
-      36 => visit.set_tide(85)
+      6 => visit.touch_page([vec2(60, 30)])
+      15 => visit.scratch_both(vec2(60, 50), vec2(120, 50))
+      24 => visit.thaw_both(vec2(30, 50), vec2(150, 50))
+      36 => visit.set_both_tides(85)
       48 => visit.tab.click("Meteors")
       else => {}
     }
@@ -76,7 +75,7 @@ test "moving Time sets the tide and Meteors afresh, and changing them doesn't ch
   set_time_limit(20m)
   var visit = Visit()
   visit.run(0.2, is_drawn: false)
-  visit.set_tide(90)
+  visit.set_both_tides(90)
   visit.tab.press("r")
   expect visit.tab.value("Tide strength") == "90"
   visit.tab.type("Time", "2")
@@ -105,7 +104,7 @@ test "in the past, zooming, rolling and Bonds change the picture just as they di
   var first = Visit()
   first.run(0.149, is_drawn: false)
   first.tab.click("Pause")
-  first.zoom_in_on(vec2(90, 48))
+  first.zoom_both_in_on(vec2(90, 48))
   first.tab.click("Bonds")
   first.draw_frame()
   then = looks_of(first)
@@ -114,18 +113,15 @@ test "in the past, zooming, rolling and Bonds change the picture just as they di
   var visit = Visit()
   visit.run(0.149, is_drawn: false)
   wait(2s)
-  visit.tab.click("Rewind")
-  visit.tab.type("Time", "3")
-  wait(100ms)
-  visit.zoom_in_on(vec2(90, 48))
+  visit.rewind_to(3)
+  visit.zoom_both_in_on(vec2(90, 48))
   visit.tab.click("Bonds")
   visit.draw_frame()
   expect looks_of(visit) == then
 }
 
 fn meddle_with_the_past(visit: Visit) {
-  visit.tab.click("Rewind")
-  visit.tab.type("Time", "4")
+  visit.rewind_to(4)
   before = words_of(visit)
   hints = [
     "During Rewind, a tap or Enter only gives a ridge's age.",
@@ -134,8 +130,8 @@ fn meddle_with_the_past(visit: Visit) {
 
   for hint in hints {
     expect visit.tab.is_visible(hint)
-    visit.touch([vec2(70, 50)])
-    visit.touch([vec2(100, 40), vec2(130, 55)])
+    visit.touch_page([vec2(70, 50)])
+    visit.touch_page([vec2(100, 40), vec2(130, 55)])
     visit.tab.press_in(canvas, "enter")
     wait(200ms)
     expect words_of(visit) == before
@@ -146,7 +142,7 @@ fn meddle_with_the_past(visit: Visit) {
   colors = looks_of(visit).colors
   visit.tab.type("Tide strength", "5")
   visit.tab.click("Meteors")
-  take_picture_away(visit)
+  visit.take_picture_away()
 
   // The new GPU has to paint the terrain.
   visit.tab.set_gpu_drawing(true)
@@ -166,7 +162,7 @@ test "whatever is done in the past, a paused Z is finished as if Rewind had neve
   for is_rewound in [false, true] {
     var visit = with_meteors()
     visit.run(0.5, is_drawn: false)
-    visit.touch([vec2(60, 35), vec2(120, 35), vec2(60, 65), vec2(120, 65)])
+    visit.touch_page([vec2(60, 35), vec2(120, 35), vec2(60, 65), vec2(120, 65)])
     visit.run(0.02, is_drawn: false)
     visit.tab.click("Pause")
     if is_rewound { meddle_with_the_past(visit) }
@@ -181,14 +177,12 @@ test "whatever is done in the past, a paused Z is finished as if Rewind had neve
 
 test "Go on from here ends a pause, takes the new tide, and leaves the stop as it first was" {
   set_time_limit(20m)
-  var visit = Visit()
-  visit.tab.set_gpu_drawing(false)
+  var visit = Visit.undrawn()
   wait(2s)
-  visit.touch([vec2(60, 30)])
+  visit.touch_page([vec2(60, 30)])
   wait(2s)
   visit.tab.click("Pause")
-  visit.tab.click("Rewind")
-  visit.tab.type("Time", "3")
+  visit.rewind_to(3)
   then = words_of(visit)
   visit.tab.type("Tide strength", "100")
   visit.tab.click("Go on from here")
@@ -213,8 +207,7 @@ test "each time that the page goes on from a stop, the same meteors and cracks f
   visit.tab.set_gpu_drawing(false)
   for _ in 0..3 {
     wait(8s)
-    visit.tab.press("r")
-    visit.tab.type("Time", "33")
+    visit.rewind_to(33)
     endings.push(words_of(visit))
     visit.tab.type("Time", "1")
     visit.tab.click("Go on from here")
@@ -229,7 +222,7 @@ test "each time that the page goes on from a stop, the same meteors and cracks f
 test "after going on from the middle of a drag, the scratch heals, though the pointer is still down" {
   set_time_limit(20m)
   var visit = Visit()
-  visit.set_tide(0)
+  visit.set_both_tides(0)
   visit.run(0.02, is_drawn: false)
   visit.point_at(vec2(60, 50))
   visit.tab.pointer_down()
@@ -238,9 +231,8 @@ test "after going on from the middle of a drag, the scratch heals, though the po
     wait(100ms)
   }
 
-  visit.tab.press("r")
-  visit.tab.type("Time", "6")
-  visit.tab.press_in("Go on from here", "enter")
+  visit.rewind_to(6)
+  visit.go_on()
   visit.point_at(vec2(120, 30))
   expect becomes_true(14s, () => visit.crack_words() == "No open cracks")
 }
@@ -279,8 +271,7 @@ fn press_until_on(visit: Visit, key: Str, target: Str) {
 test "it all works by keyboard on a phone, where the controls keep low, upright or sideways" {
   set_time_limit(20m)
   phone = each(upright, sideways)
-  var visit = Visit()
-  visit.tab.set_gpu_drawing(false)
+  var visit = Visit.undrawn()
   visit.tab.resize(phone.width, phone.height)
   visit.run(1.3, is_drawn: false)
   expect_to_fit(visit, phone)
@@ -309,8 +300,7 @@ test "it all works by keyboard on a phone, where the controls keep low, upright 
 
 test "a double click on Go on from here doesn't clear the trace" {
   set_time_limit(20m)
-  visit = Visit()
-  visit.tab.set_gpu_drawing(false)
+  visit = Visit.undrawn()
   (width, height) = each((1280, 800), (390, 780), (780, 390))
   visit.tab.resize(width, height)
   for _ in 0..2 {
@@ -327,8 +317,7 @@ test "a double click on Go on from here doesn't clear the trace" {
 
 test "memory stops growing after ten days, and going on gives back what it drops" {
   set_time_limit(20m)
-  visit = Visit()
-  visit.tab.set_gpu_drawing(false)
+  visit = Visit.undrawn()
   at_first = visit.tab.memory()
   wait(50s)
   full = visit.tab.memory()
@@ -336,8 +325,7 @@ test "memory stops growing after ten days, and going on gives back what it drops
 
   wait(15s)
   for _ in 0..3 {
-    visit.tab.press("r")
-    visit.tab.type("Time", "180")
+    visit.rewind_to(180)
     visit.tab.click("Go on from here")
     wait(5s)
   }
@@ -348,8 +336,7 @@ test "memory stops growing after ten days, and going on gives back what it drops
 
 test "the sideways layout starts at 640 wide" {
   set_time_limit(20m)
-  visit = Visit()
-  visit.tab.set_gpu_drawing(false)
+  visit = Visit.undrawn()
   visit.tab.press("r")
   visit.tab.resize(640, 390)
   expect_to_fit(visit, Phone { ..sideways, width: 640 })

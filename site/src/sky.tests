@@ -1,5 +1,4 @@
 import test_tabs { css }
-import ./camera { Camera }
 import ./tide { Tide }
 import ./visit { Visit, canvas }
 
@@ -7,9 +6,8 @@ test "the sun's glare stays off the words at the top left, on a desktop and on a
     with test_tabs {
   set_time_limit(20m)
   (width, height) = each((1280, 800), (390, 780))
-  visit = Visit()
-  visit.tab.set_gpu_drawing(false)
-  visit.tab.resize(width, height)
+  var visit = Visit.undrawn()
+  visit.resize_both(width, height)
 
   // This hint is the longest.
   visit.tab.click("Bonds")
@@ -26,13 +24,10 @@ test "the sun's glare stays off the words at the top left, on a desktop and on a
   )
 
   // At no time of day does enough of it reach them to change a pixel.
-  camera = Camera { aspect: F32(width) / F32(height) }
+  camera = visit.camera()
   for step in 0..tide.steps_per_day {
     scene = Scene(camera, Tide(step, 60), height)
-    for (x, y) in pixels {
-      spot = vec2(F32(x) - F32(width) / 2, F32(y)) / F32(height)
-      expect sunshine(spot, scene).r < 0.0001
-    }
+    for pixel in pixels { expect sunshine(visit.spot_of(pixel), scene).r < 0.0001 }
   }
 
   // In the picture, the sun passes under the hint, and the sky behind that is as it was at noon.

@@ -9,7 +9,7 @@ test "with Thaw on, a pinch over a ridge doesn't melt it" {
   set_time_limit(20m)
   var visit = Visit()
   visit.tab.click("Thaw")
-  (x, y) = visit.pixel_of(visit.camera.center)
+  (x, y) = visit.pixel_of(visit.camera().center)
   visit.tab.set_gpu_drawing(false)
   visit.tab.finger_down(canvas, x, y, finger: 1)
   visit.tab.finger_down(canvas, x + 60, y, finger: 2)
@@ -29,13 +29,13 @@ test "a quick Z on the page leaves a ridge at each corner, and none on the way t
   set_time_limit(20m)
   (corners, next) = ([vec2(120, 35), vec2(60, 65)], vec2(40, 72))
   var visit = Visit()
-  visit.set_tide(0)
+  visit.set_both_tides(0)
   visit.run(0.02)
   between = vec2(120, 65).mix(next, 0.625)
   for place in corners[..] + [between] { expect not shows_rust_near(visit, place) }
 
-  visit.touch([vec2(60, 35), corners[0], corners[1], vec2(120, 65)])
-  visit.touch([next, next + vec2(10, 0)])
+  visit.touch_page([vec2(60, 35), corners[0], corners[1], vec2(120, 65)])
+  visit.touch_page([next, next + vec2(10, 0)])
   visit.run(0.55)
   expect corners.all(corner => shows_rust_near(visit, corner))
   expect not shows_rust_near(visit, between)
@@ -71,8 +71,7 @@ fn is_paused(visit: Visit) -> Bool { visit.is_on("Pause") }
 
 test "no way of looking around touches the ice, with Thaw on or off" {
   set_time_limit(20m)
-  visit = Visit()
-  visit.tab.set_gpu_drawing(false)
+  visit = Visit.undrawn()
   for _ in 0..2 {
     visit.tab.click("Thaw")
     visit.tab.click("Pause")
@@ -103,10 +102,10 @@ type Tap = click | enter | held_enter
 
 // The twin is tapped once too, in the middle of the ice that shows.
 fn tap_middle(edit visit: Visit, way: Tap, is_thawing: Bool) {
-  middle = visit.camera.center
+  middle = visit.camera().center
   visit.tab.set_gpu_drawing(false)
   if way == :click {
-    visit.touch([middle])
+    visit.touch_page([middle])
   } else {
     visit.tab.focus(canvas)
     visit.tab.key_down("enter")
@@ -132,13 +131,6 @@ test "Enter does just what a click does, with Thaw on or off, and however long i
   }
 }
 
-// The page says that it needs WebGPU by the time that this returns.
-pub fn take_picture_away(visit: Visit) {
-  visit.tab.set_gpu_drawing(false)
-  visit.tab.lose_gpu(missing_for: 3s)
-  expect becomes_true(3s, () => visit.tab.is_visible("This page needs WebGPU."))
-}
-
 fn wait_for_picture(visit: Visit) {
   expect becomes_true(5s, () => visit.tab.is_visible(css(".report")))
   wait(300ms)
@@ -149,15 +141,14 @@ fn figures(visit: Visit) -> List<Text> { visit.tab.texts(css(".report, .balance"
 
 test "taps, a drag and Enter do nothing while the GPU is lost, with Thaw on or off" {
   set_time_limit(20m)
-  visit = Visit()
-  visit.tab.set_gpu_drawing(false)
+  visit = Visit.undrawn()
   visit.tab.click("Pause")
   wait(200ms)
   before = figures(visit)
   for _ in 0..2 {
-    take_picture_away(visit)
-    for k in 0..5 { visit.touch([vec2(70 + F32(k) * 10, 50)]) }
-    visit.touch([vec2(100, 60), vec2(112, 72)])
+    visit.take_picture_away()
+    for k in 0..5 { visit.touch_page([vec2(70 + F32(k) * 10, 50)]) }
+    visit.touch_page([vec2(100, 60), vec2(112, 72)])
     visit.tab.press_in(canvas, "enter")
     wait_for_picture(visit)
     expect is_paused(visit) and figures(visit) == before
@@ -185,8 +176,7 @@ const tap_and_drag: List<List<Stroke>> = [[:down, :up], [:down, :move(80), :move
 // A touch ends a pause, and so does one that lands late.
 test "wherever in a gesture the picture goes and returns, the rest of it doesn't touch the ice" {
   set_time_limit(20m)
-  visit = Visit()
-  visit.tab.set_gpu_drawing(false)
+  visit = Visit.undrawn()
   if each(false, true) { visit.tab.click("Thaw") }
   for gesture in tap_and_drag {
     for goes in 0..gesture.size {
@@ -216,11 +206,10 @@ test "wherever in a gesture the picture goes and returns, the rest of it doesn't
 
 test "a scratch that's under way when the picture goes ends there, though the pointer stays down" {
   set_time_limit(20m)
-  var visit = Visit()
-  visit.tab.set_gpu_drawing(false)
-  visit.set_tide(0)
+  var visit = Visit.undrawn()
+  visit.set_both_tides(0)
   make_strokes(visit, [:down, :move(80)])
-  take_picture_away(visit)
+  visit.take_picture_away()
   make_strokes(visit, [:move(100)])
   wait_for_picture(visit)
   make_strokes(visit, [:move(120)])
@@ -233,8 +222,7 @@ test "a scratch that's under way when the picture goes ends there, though the po
 
 fn colors_at_first_stop(visit: Visit) -> List<TestColor> {
   visit.point_at_sky()
-  visit.tab.press("r")
-  visit.tab.type("Time", "0")
+  visit.rewind_to(0)
   visit.draw_frame()
   visit.tab.press("r")
   [vec2(50, 40), vec2(90, 50), vec2(130, 60)].map(place => visit.color_at(place)).list()
@@ -269,6 +257,6 @@ test "wherever in a gesture Rewind goes on and off, the rest of it doesn't touch
 
   // A tip that's still in the viewer's hand never heals.
   visit.tab.press("p")
-  visit.set_tide(0)
+  visit.set_both_tides(0)
   expect becomes_true(20s, () => visit.crack_words() == "No open cracks")
 }

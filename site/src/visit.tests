@@ -1,7 +1,8 @@
 // Helpers for the page's tests. A Visit is the page in a tab that has a GPU, and beside it a twin
-// of the page's moon, which says where in the picture to look for a thing.
+// of the page's moon, which says where in the picture to look for a thing. A step that's done to
+// the twin as well as the page has `both` in its name.
 import shading { Vec2, round, vec2 }
-import test_tabs { BrowserTab, TestColor, css, open_blank_tab, wait }
+import test_tabs { BrowserTab, TestColor, becomes_true, css, open_blank_tab, wait }
 import ./camera { Camera }
 import ./history
 import ./moon { Moon }
@@ -17,13 +18,12 @@ const steps_per_frame = 18
 
 pub type Pixel = (F64, F64)
 
-// The window has to have the shape that the camera expects.
+// `viewpoint` is the twin's.
 pub data Visit {
   tab: BrowserTab,
   width: Int,
   height: Int,
   twin: Moon,
-  camera: Camera = Camera {},
   viewpoint: Viewpoint = Viewpoint(),
 }
 
@@ -41,6 +41,22 @@ pub fn Visit.new(width: Int = 960, height: Int = 600) -> Visit {
   tab.click("Meteors")
   tab.click("Hurry")
   Visit { tab, width, height, twin: history.old_moon() }
+}
+
+// The software GPU is slow, so this is for a test that looks at few frames, or none.
+pub fn Visit.undrawn(width: Int = 960, height: Int = 600) -> Visit {
+  visit = Visit(width: width, height: height)
+  visit.tab.set_gpu_drawing(false)
+  visit
+}
+
+pub fn Visit.camera(self) -> Camera {
+  Camera { ..@viewpoint.camera, aspect: F32(@width) / F32(@height), pull: @twin.tide().pull() }
+}
+
+pub fn Visit.resize_both(edit self, width: Int, height: Int) {
+  @tab.resize(width, height)
+  (@width, @height) = (width, height)
 }
 
 // Lets about this many of the moon's days pass, and draws only the last frame.
@@ -84,14 +100,16 @@ pub fn Visit.wait_for_hour(self, hour: F64) {
   wait(frame)
 }
 
-pub fn Visit.pixel_of(self, place: Vec2) -> (F64, F64) {
-  spot = Camera { ..@camera, pull: @twin.tide().pull() }.spot_of(place)
+pub fn Visit.pixel_of(self, place: Vec2) -> Pixel {
+  spot = @camera().spot_of(place)
   (F64(spot.x) * F64(@height) + F64(@width) / 2, F64(spot.y) * F64(@height))
 }
 
 pub fn Visit.spot_of(self, pixel: Pixel) -> Vec2 {
   vec2(F32(pixel.0) - F32(@width) / 2, F32(pixel.1)) / F32(@height)
 }
+
+pub fn Visit.place_at(self, pixel: Pixel) -> Vec2 { @camera().place_at(@spot_of(pixel)) }
 
 pub fn Visit.color_at(self, place: Vec2) -> TestColor {
   (x, y) = @pixel_of(place)
@@ -106,9 +124,9 @@ pub fn Visit.point_at(self, place: Vec2) {
 // A mouse that was left on the ice would light a ridge.
 pub fn Visit.point_at_sky(self) { @tab.point_at(canvas, 20, 10) }
 
-// Presses at the first place, drags through the others, lets go and leaves. The twin isn't touched.
-// Pointer steps are slow while the GPU draws, so nothing is drawn until the next run.
-pub fn Visit.touch(self, path: [Vec2]) {
+// Presses at the first place, drags through the others, lets go and leaves. Pointer steps are
+// slow while the GPU draws, so nothing is drawn until the next run.
+pub fn Visit.touch_page(self, path: [Vec2]) {
   @tab.set_gpu_drawing(false)
   @point_at(path[0])
   @tab.pointer_down()
@@ -117,7 +135,7 @@ pub fn Visit.touch(self, path: [Vec2]) {
   @point_at_sky()
 }
 
-pub fn Visit.drag_through(self, pixels: [Pixel]) {
+pub fn Visit.drag_on_page(self, pixels: [Pixel]) {
   for k, (x, y) in pixels {
     @tab.point_at(canvas, x, y)
     if k == 0 { @tab.pointer_down() }
@@ -128,57 +146,61 @@ pub fn Visit.drag_through(self, pixels: [Pixel]) {
 
 // Drags between whole pixels, and returns the places that the page finds along the way.
 fn Visit.drag(self, from: Vec2, to: Vec2) -> List<Vec2> {
-  camera = Camera { ..@camera, pull: @twin.tide().pull() }
+  camera = @camera()
   height = F32(@height)
   ends = [from, to].map(place => (camera.spot_of(place) * height).map(round) / height)
-  @touch(ends.map(spot => camera.place_at(spot)))
+  @touch_page(ends.map(spot => camera.place_at(spot)))
   stroke.along(ends, camera, camera.aspect)[0]
 }
 
-// These three do the same to the page and to its twin.
-pub fn Visit.set_tide(edit self, strength: Percent) {
+pub fn Visit.set_both_tides(edit self, strength: Percent) {
   @tab.type("Tide strength", "{strength}")
   @twin.strength = strength
 }
 
-pub fn Visit.scratch(edit self, from: Vec2, to: Vec2) {
+pub fn Visit.scratch_both(edit self, from: Vec2, to: Vec2) {
   places = @drag(from, to)
   @twin.touch(:start_scratch(places[0], places[1]))
   for k in 2..places.size { @twin.touch(:scratch_on(places[k - 1], places[k])) }
   @twin.touch(:let_go)
 }
 
-pub fn Visit.thaw(edit self, from: Vec2, to: Vec2) {
+pub fn Visit.thaw_both(edit self, from: Vec2, to: Vec2) {
   @tab.click("Thaw")
   places = @drag(from, to)
   @tab.click("Thaw")
   for k in 1..places.size { @twin.touch(:thaw(places[k - 1], places[k])) }
 }
 
-// Moves the twin's camera, and not the page's.
-pub fn Visit.follow(edit self, from: Vec2, to: Vec2, factor: F64) {
-  @viewpoint.fit(@camera.aspect, @camera.pull)
+pub fn Visit.move_twin_view(edit self, from: Vec2, to: Vec2, factor: F64) {
+  camera = @camera()
+  @viewpoint.fit(camera.aspect, camera.pull)
   @viewpoint.follow(from, to, factor)
-  @camera = @viewpoint.camera
+}
+
+fn Visit.roll_page(self, from: Pixel, to: Pixel) {
+  @tab.key_down("shift")
+  @drag_on_page([from, to])
+  @tab.key_up("shift")
+}
+
+pub fn Visit.roll_both(edit self, from: Pixel, to: Pixel) {
+  @roll_page(from, to)
+  @move_twin_view(@spot_of(from), @spot_of(to), 1)
 }
 
 // Rolls a place to the middle of the window, and zooms all the way in.
-pub fn Visit.zoom_in_on(edit self, place: Vec2) {
+pub fn Visit.zoom_both_in_on(edit self, place: Vec2) {
   @tab.set_gpu_drawing(false)
-  @camera.pull = @twin.tide().pull()
 
   // The drag is between whole pixels, since the zoom would magnify any rounding by the browser.
   (x, y) = @pixel_of(place)
-  spot = vec2(F32(x.round()) - F32(@width) / 2, F32(y.round())) / F32(@height)
-  @tab.key_down("shift")
-  @tab.point_at(canvas, x.round(), y.round())
-  @tab.pointer_down()
-  @tab.point_at(canvas, F64(@width) / 2, F64(@height) / 2)
-  @tab.pointer_up()
-  @tab.key_up("shift")
+  from = (x.round(), y.round())
+  middle = (F64(@width) / 2, F64(@height) / 2)
+  @roll_page(from, middle)
   for _ in 0..12 { @tab.scroll_by(canvas, 0, -300) }
   @point_at_sky()
-  @follow(spot, vec2(0, 0.5), 100)
+  @move_twin_view(@spot_of(from), @spot_of(middle), 100)
 }
 
 // Turns Rewind on, and shows this stop for a frame.
@@ -189,6 +211,13 @@ pub fn Visit.rewind_to(self, stop: Int) {
 }
 
 pub fn Visit.go_on(self) { @tab.press_in("Go on from here", "enter") }
+
+// The page says that it needs WebGPU by the time that this returns.
+pub fn Visit.take_picture_away(self) {
+  @tab.set_gpu_drawing(false)
+  @tab.lose_gpu(missing_for: 3s)
+  expect becomes_true(3s, () => @tab.is_visible("This page needs WebGPU."))
+}
 
 pub fn Visit.is_on(self, switch: Str) -> Bool {
   @tab.texts(css("[aria-pressed=true]")).any(label => label == switch)
