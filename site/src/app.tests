@@ -86,19 +86,19 @@ test "the page opens on three cracks, and a tap makes one, which runs, rests and
 test "water turns to ice while time runs, and the two always add up to the same total" {
   set_time_limit(20m)
   var visit = Visit()
-  (ice, water) = (visit.figure(".ice"), visit.figure(".water"))
+  (ice, water) = (visit.ice(), visit.water())
   expect ice > water and ice + water == 27_000
 
   visit.tab.click("Pause")
   visit.tab.set_gpu_drawing(false)
   wait(3s)
-  expect visit.figure(".ice") == ice and visit.report().contains("Rising tide")
+  expect visit.ice() == ice and visit.report().contains("Rising tide")
 
   visit.tab.click("Pause")
   visit.run(0.82)
   expect visit.report() == "Day 2 · Slack tide · 3 cracks at rest"
-  expect visit.figure(".ice") - ice == water - visit.figure(".water") > 0
-  expect visit.figure(".water") == visit.twin.ledger.reserve
+  expect visit.ice() - ice == water - visit.water() > 0
+  expect visit.water() == visit.twin.ledger.reserve
   expect visit.tab.has_text(css(".balance"), "= 27,000")
 }
 
@@ -167,12 +167,12 @@ test "a thaw wets the ice, melts a ridge away, and returns its water" {
   visit.run(0.02)
   expect is_rust(visit.color_at(place))
 
-  water = visit.figure(".water")
+  water = visit.water()
   visit.tab.click("Thaw")
   expect visit.tab.is_visible("Drag over ridges to melt them back into water.")
   visit.touch_page([from, to])
   visit.run(0.02)
-  expect visit.figure(".water") > water + 30
+  expect visit.water() > water + 30
   expect List
     .filled_by(20, k => visit.color_at(from.mix(to, F32(k) / 20)))
     .any(color => color.r < 80)

@@ -33,10 +33,11 @@ fn press_twice(visit: Visit, button: Str, is_finger: Bool = false) {
   press_ice(visit, pixel, is_finger: is_finger)
 }
 
-// As they are after the next frame.
-fn state_of(visit: Visit) -> (Bool, Text, Int) {
+// A touch would end a pause, and make a crack or melt some of the ice that the page opens with.
+fn expect_after_frame(visit: Visit, is_paused: Bool, new_cracks: Int) {
   wait(100ms)
-  (visit.is_on("Pause"), visit.crack_words(), visit.figure(".ice"))
+  expect visit.is_on("Pause") == is_paused and visit.ice() == 21_220
+  expect visit.crack_words() == "{3 + new_cracks} cracks running"
 }
 
 test "a double click or tap on Clear trace only clears it, and a later or farther one nicks" {
@@ -50,18 +51,18 @@ test "a double click or tap on Clear trace only clears it, and a later or farthe
     pause_with_trace(visit)
     pixel = middle_of(visit, "Clear trace")
     press_twice(visit, "Clear trace", is_finger: is_finger)
-    expect state_of(visit) == (true, "3 cracks running", 21_220)
+    expect_after_frame(visit, is_paused: true, new_cracks: 0)
     expect not visit.tab.is_visible("Clear trace")
   }
 
   wait(1s)
   press_ice(visit, pixel, is_finger: is_finger)
-  expect state_of(visit) == (false, "4 cracks running", 21_220)
+  expect_after_frame(visit, is_paused: false, new_cracks: 1)
 
   pause_with_trace(visit)
   visit.tab.click("Clear trace")
   press_ice(visit, (F64(width) / 2, 400), is_finger: is_finger)
-  expect state_of(visit) == (false, "4 cracks running", 21_220)
+  expect_after_frame(visit, is_paused: false, new_cracks: 1)
 }
 
 test "a double click on Go on from here or Back to the ice opens no crack" {
@@ -69,14 +70,14 @@ test "a double click on Go on from here or Back to the ice opens no crack" {
   visit = Visit.undrawn(width: 1280, height: 800)
   visit.tab.press("r")
   press_twice(visit, "Go on from here")
-  expect state_of(visit) == (false, "3 cracks running", 21_220)
+  expect_after_frame(visit, is_paused: false, new_cracks: 0)
 
   visit.tab.resize(1920, 1080)
   visit.tab.click("Pause")
   visit.tab.click("About")
   wait(600ms)
   press_twice(visit, "Back to the ice")
-  expect state_of(visit) == (true, "3 cracks running", 21_220)
+  expect_after_frame(visit, is_paused: true, new_cracks: 0)
   expect not visit.tab.is_visible(css(".about"))
 }
 
@@ -120,5 +121,5 @@ test "a double click on the ice is two nicks, and ends a pause" {
   visit.tab.press("p")
   visit.tab.point_at(canvas, 400, 420)
   visit.tab.double_click(canvas)
-  expect state_of(visit) == (false, "5 cracks running", 21_220)
+  expect_after_frame(visit, is_paused: false, new_cracks: 2)
 }

@@ -1,11 +1,11 @@
 // Which ice a drag on the page works on. Drags that leave the window are in test/outside_window.py.
 import random { Rng }
-import test_tabs { becomes_true, css, wait }
+import test_tabs { becomes_true, wait }
 import ./camera { Camera }
 import ./history
 import ./lattice
 import ./paths { ice_crossed }
-import ./visit { Pixel, Visit, canvas, is_lit }
+import ./visit { Pixel, Visit, canvas, is_about }
 
 with test_tabs
 
@@ -31,10 +31,8 @@ fn melted_by(visit: Visit, path: [Pixel]) -> Int {
   visit.go_on()
   visit.drag_on_page(path)
   wait(100ms)
-  21_220 - visit.figure(".ice")
+  21_220 - visit.ice()
 }
-
-fn is_about(specks: Int, expected: Int) -> Bool { (specks - expected).abs() <= 5 }
 
 test "a thaw melts up to the horizon, nothing from the sky, and goes on where it comes back" {
   set_time_limit(20m)
@@ -43,23 +41,14 @@ test "a thaw melts up to the horizon, nothing from the sky, and goes on where it
   for moves in [1, 20] {
     [up, across, down] = [2, 3, 4].map(k => melted_by(visit, slowly(by_the_sky[..k], moves)))
       else panic("there are three")
-    expect is_about(down, 102) and is_about(up, 46) and across == up
+    expect is_about(down, 102, within: 5) and is_about(up, 46, within: 5) and across == up
   }
-}
-
-// Draws a frame, and looks within a speck of the ice at each pixel.
-fn lit_among(visit: Visit, pixels: [Pixel]) -> List<Pixel> {
-  visit.draw_frame()
-  pixels.filter(
-    ((x, y)) => [-6.0, -3, 0, 3, 6].any(off => is_lit(visit.tab.color_at(canvas, x + off, y)))
-  )
 }
 
 // Whether the ridge at a pixel froze during the visit. Every old scar is older than this.
 fn has_new_ridge_at(visit: Visit, pixel: Pixel) -> Bool {
   visit.tab.point_at(canvas, pixel.0, pixel.1)
-  wait(100ms)
-  visit.tab.has_text(css(".hint"), "froze here 0.") or visit.tab.has_text(css(".hint"), "here 1.")
+  visit.next_age() is some(tenths) and tenths < 20
 }
 
 test "a scratch ends at the horizon, and one that comes back is a new crack" {
@@ -83,8 +72,10 @@ test "a scratch ends at the horizon, and one that comes back is a new crack" {
 
   up: List<Pixel> = [(300, 265), (300, 245)]
   down: List<Pixel> = [(1000, 250), (1000, 300), (1000, 390)]
+  places = (up + down).map(pixel => visit.place_at(pixel))
   for crack in [up, down] {
-    expect has_new_ridge_at(visit, crack[0]) and lit_among(visit, up + down) == crack
+    expect has_new_ridge_at(visit, crack[0])
+    expect visit.lit_among(places) == crack.map(pixel => visit.place_at(pixel))
   }
 
   for pixel in [(300.0, 233.0), (1000, 237)] { expect has_new_ridge_at(visit, pixel) }
@@ -159,7 +150,7 @@ test "a drag that comes back from the sky thaws or scratches as Thaw is set then
 
   visit.tab.pointer_up()
   wait(100ms)
-  expect visit.crack_words() == "4 cracks running" and is_about(visit.figure(".ice"), ice)
+  expect visit.crack_words() == "4 cracks running" and is_about(visit.ice(), ice, within: 5)
 }
 
 test "lifting a scratch ends a pause, and lifting a thaw doesn't" {

@@ -2,34 +2,11 @@
 import shading { Vec2, vec2 }
 import test_tabs { TestColor, css, wait }
 import ./history
-import ./visit { Visit, canvas, is_lit, is_rust, is_trace }
+import ./visit {
+  Visit, Words, canvas, idle_rewind_hint, is_about, is_lit, is_trace, rewind_hint, usual_hint,
+}
 
 with test_tabs
-
-const usual_hint = "Tap the ice to nick it, or drag to scratch it."
-const rewind_hint = "During Rewind, a tap or Enter only gives a ridge's age."
-
-// As it is after the next frame.
-fn hint_of(visit: Visit) -> Text {
-  wait(100ms)
-  visit.tab.texts(css(".hint")).join("")
-}
-
-// The age in the hint, in tenths of a day.
-fn age_of(visit: Visit) -> Int? {
-  days = try (try hint_of(visit).strip_prefix("This ridge froze here ")).strip_suffix(" days ago.")
-  days.replace(".", "").to_int()
-}
-
-fn is_about(age: Int?, expected: Int) -> Bool {
-  age is some(tenths) and (tenths - expected).abs() <= 1
-}
-
-// Draws a frame, and looks within half a speck of each place.
-fn lit_among(visit: Visit, places: [Vec2]) -> List<Vec2> {
-  visit.draw_frame()
-  places.filter(place => [-0.5, 0, 0.5].any(off => is_lit(visit.color_at(place + F32(off)))))
-}
 
 test "an old scar lights from end to end, and its age is that of the place that's pointed at" {
   set_time_limit(20m)
@@ -38,8 +15,8 @@ test "an old scar lights from end to end, and its age is that of the place that'
   scars = [vec2(94, 33), vec2(86, 68), vec2(67, 29)]
   for (place, days) in [(scars[0], "18.5"), (scars[1], "20.6")] {
     visit.point_at(place)
-    expect hint_of(visit) == "This ridge froze here {days} days ago."
-    expect lit_among(visit, scars) == scars[..2]
+    expect visit.next_hint() == "This ridge froze here {days} days ago."
+    expect visit.lit_among(scars) == scars[..2]
   }
 }
 
@@ -62,7 +39,7 @@ fn on_bare_ice() -> Visit {
   visit.tab.press("t")
   for y in 0..100 by 5 { visit.twin.touch(:thaw(vec2(0, F32(y)), vec2(180, F32(y)))) }
   visit.run(0.02, is_drawn: false)
-  expect visit.figure(".ice") == 18_000 and visit.crack_words() == "No open cracks"
+  expect visit.ice() == 18_000 and visit.crack_words() == "No open cracks"
   visit
 }
 
@@ -104,34 +81,34 @@ fn colors_of(visit: Visit) -> List<TestColor> {
 
 fn expect_each_ridge_to_light_alone(visit: Visit) {
   visit.point_at(vec2(90, 40))
-  expect is_about(age_of(visit), 38) and lit_among(visit, both) == first
+  expect is_about(visit.next_age(), 38, within: 1) and visit.lit_among(both) == first
   visit.point_at(vec2(115, 40))
-  expect is_about(age_of(visit), 23)
+  expect is_about(visit.next_age(), 23, within: 1)
   visit.point_at(vec2(90, 60))
-  expect is_about(age_of(visit), 28) and lit_among(visit, both) == second
+  expect is_about(visit.next_age(), 28, within: 1) and visit.lit_among(both) == second
   visit.point_at(vec2(90, 41.5))
-  expect is_about(age_of(visit), 38) and lit_among(visit, both) == first
+  expect is_about(visit.next_age(), 38, within: 1) and visit.lit_among(both) == first
 }
 
 fn expect_light_to_go_out(visit: Visit, unlit: List<TestColor>) {
   for elsewhere in 0..3 {
     visit.point_at(vec2(90, 40))
-    expect is_about(age_of(visit), 38)
+    expect is_about(visit.next_age(), 38, within: 1)
     match elsewhere {
       0 => visit.point_at(vec2(90, 44))
       1 => visit.point_at_sky()
       else => visit.tab.hover(css(".balance"))
     }
 
-    expect hint_of(visit) == usual_hint and colors_of(visit) == unlit
+    expect visit.next_hint() == usual_hint and colors_of(visit) == unlit
   }
 
   visit.point_at(vec2(90, 40))
   for key in ["b", "t"] {
     visit.tab.press(key)
-    expect age_of(visit) is none and lit_among(visit, both).is_empty()
+    expect visit.next_age() is none and visit.lit_among(both).is_empty()
     visit.tab.press(key)
-    expect is_about(age_of(visit), 38)
+    expect is_about(visit.next_age(), 38, within: 1)
   }
 }
 
@@ -140,9 +117,9 @@ fn expect_parted_ridge_to_light_whole(visit: Visit) {
   visit.touch_page([vec2(90, 40)])
   visit.tab.press("t")
   visit.point_at(vec2(90, 40))
-  expect hint_of(visit) == usual_hint
+  expect visit.next_hint() == usual_hint
   visit.point_at(vec2(70, 40))
-  expect lit_among(visit, both + [vec2(70, 40), vec2(110, 40)])
+  expect visit.lit_among(both + [vec2(70, 40), vec2(110, 40)])
     == [vec2(65, 40), vec2(115, 40), vec2(70, 40), vec2(110, 40)]
 }
 
@@ -150,10 +127,10 @@ test "of two scratches, the mouse lights just the one that it's at, even when a 
   set_time_limit(20m)
   visit = with_two_ridges()
   visit.point_at_sky()
-  (unlit, figures) = (colors_of(visit), visit.tab.texts(css(".report, .balance")))
+  (unlit, figures) = (colors_of(visit), visit.words())
   expect_each_ridge_to_light_alone(visit)
   expect_light_to_go_out(visit, unlit)
-  expect visit.is_on("Pause") and visit.tab.texts(css(".report, .balance")) == figures
+  expect visit.is_on("Pause") and visit.words() == figures
   expect_parted_ridge_to_light_whole(visit)
 }
 
@@ -177,29 +154,29 @@ test "in the past a finger lights a ridge until Rewind ends, and a ridge that's 
   set_time_limit(20m)
   visit = with_two_ridges()
   visit.point_at(vec2(90, 60))
-  figures = visit.tab.texts(css(".report, .balance"))
+  figures = visit.words()
   rewind_by(visit, 20)
   tap(visit, vec2(90, 60))
-  expect is_about(age_of(visit), 18) and lit_among(visit, both) == second
+  expect is_about(visit.next_age(), 18, within: 1) and visit.lit_among(both) == second
   tap(visit, vec2(90, 50))
-  expect hint_of(visit) == rewind_hint
+  expect visit.next_hint() == rewind_hint
   tap(visit, vec2(90, 60))
-  expect is_about(age_of(visit), 18)
+  expect is_about(visit.next_age(), 18, within: 1)
   visit.tab.press("r")
-  expect hint_of(visit) == usual_hint and lit_among(visit, both).is_empty()
-  expect visit.is_on("Pause") and visit.tab.texts(css(".report, .balance")) == figures
+  expect visit.next_hint() == usual_hint and visit.lit_among(both).is_empty()
+  expect visit.is_on("Pause") and visit.words() == figures
 
   // This is a fifth of a day before the second drag.
   rewind_by(visit, 64)
   tap(visit, vec2(90, 40))
-  expect is_about(age_of(visit), 6)
+  expect is_about(visit.next_age(), 6, within: 1)
   visit.go_on()
-  expect hint_of(visit) == usual_hint and visit.crack_words() == "1 crack at rest"
+  expect visit.next_hint() == usual_hint and visit.crack_words() == "1 crack at rest"
   visit.point_at(vec2(90, 60))
-  expect hint_of(visit) == usual_hint and lit_among(visit, both).is_empty()
+  expect visit.next_hint() == usual_hint and visit.lit_among(both).is_empty()
   expect List.filled_by(9, k => visit.color_at(vec2(90 + F32(k) / 9, 60))).any(is_trace)
   visit.point_at(vec2(90, 40))
-  expect lit_among(visit, [first[1], second[1]]) == [first[1]]
+  expect visit.lit_among([first[1], second[1]]) == [first[1]]
 }
 
 // An old scar passes here, and no other ridge is near.
@@ -218,21 +195,21 @@ test "a tapped place keeps its light as Time and the view move, until the viewer
   set_time_limit(20m)
   visit = at_first_stop()
   tap(visit, on_scar)
-  expect age_of(visit) == 185
+  expect visit.next_age() == 185
   visit.tab.type("Time", "4")
   for key in ["left", "up", "+"] { visit.tab.press_in(canvas, key) }
-  expect age_of(visit) == 187
+  expect visit.next_age() == 187
 
   // A drag only hides it.
   visit.tab.finger_down(canvas, 300, 300)
   visit.tab.finger_move(canvas, 400, 350)
-  expect hint_of(visit) == rewind_hint
+  expect visit.next_hint() == rewind_hint
   visit.tab.finger_up()
-  expect age_of(visit) == 187
+  expect visit.next_age() == 187
 
   visit.tab.finger_down(canvas, 480, 40)
   visit.tab.finger_up()
-  expect hint_of(visit) == rewind_hint
+  expect visit.next_hint() == rewind_hint
 }
 
 test "in Rewind, Enter points at the middle of the ice, until the mouse moves or Rewind ends" {
@@ -241,20 +218,20 @@ test "in Rewind, Enter points at the middle of the ice, until the mouse moves or
   (from, to) = (visit.pixel_of(on_scar), visit.pixel_of(visit.camera().center))
   visit.roll_both(from, to)
   visit.point_at_sky()
-  expect hint_of(visit) == rewind_hint
+  expect visit.next_hint() == rewind_hint
   visit.tab.press_in(canvas, "enter")
   visit.tab.press_in(canvas, "left")
-  expect age_of(visit) == 185
+  expect visit.next_age() == 185
   visit.tab.point_at(canvas, 300, 40)
-  expect hint_of(visit) == rewind_hint
+  expect visit.next_hint() == rewind_hint
 
   visit.tab.press_in(canvas, "right")
   visit.tab.press_in(canvas, "enter")
-  expect age_of(visit) is not none
+  expect visit.next_age() is not none
   visit.tab.press("r")
-  expect hint_of(visit) == usual_hint and visit.is_on("Pause")
+  expect visit.next_hint() == usual_hint and visit.is_on("Pause")
   visit.tab.press("r")
-  expect hint_of(visit) == rewind_hint
+  expect visit.next_hint() == rewind_hint
 }
 
 test "a tap doesn't point if Rewind interrupts it, nor does a finger outside Rewind" {
@@ -264,23 +241,23 @@ test "a tap doesn't point if Rewind interrupts it, nor does a finger outside Rew
     put_finger_on(visit, on_scar)
     for _ in 0..switches { visit.tab.press("r") }
     visit.tab.finger_up()
-    expect age_of(visit) is none and visit.is_on("Pause")
+    expect visit.next_age() is none and visit.is_on("Pause")
   }
 
   tap(visit, on_scar)
-  expect age_of(visit) is not none
+  expect visit.next_age() is not none
   visit.tab.press("r")
   tap(visit, on_scar)
-  expect hint_of(visit) == usual_hint and visit.crack_words().starts_with("4 cracks")
+  expect visit.next_hint() == usual_hint and visit.crack_words().starts_with("4 cracks")
 }
 
 // The figures at a stop, and the picture of the ridges and bonds along some places.
-fn looks_at_stop(visit: Visit, stop: Int, places: [Vec2]) -> (List<Text>, List<TestColor>) {
+fn looks_at_stop(visit: Visit, stop: Int, places: [Vec2]) -> (Text, Words, List<TestColor>) {
   visit.rewind_to(stop)
   visit.tab.press("b")
   visit.draw_frame()
   visit.tab.press("b")
-  (visit.tab.texts(css("h1, .report, .balance")), places.map(place => visit.color_at(place)))
+  (visit.heading(), visit.words(), places.map(place => visit.color_at(place)))
 }
 
 fn last_stop_of(visit: Visit) -> Int {
@@ -309,7 +286,7 @@ test "under a mouse that's left on a nick, the light grows with the ridge, and c
   var ages = List<Int>(), since = 0
   for days in [1.5, 1.0] {
     visit.run(days)
-    expect visit.figure(".water") == visit.twin.ledger.reserve
+    expect visit.water() == visit.twin.ledger.reserve
     fresh = frozen_since(visit, since)
     expect fresh.any(place => place.x < nick.x) and fresh.any(place => place.x > nick.x)
     expect fresh.all(place => is_lit(visit.color_at(place)))
@@ -318,11 +295,11 @@ test "under a mouse that's left on a nick, the light grows with the ridge, and c
     }
 
     since = visit.twin.ledger.now
-    ages.push(age_of(visit) else panic("nothing is lit"))
+    ages.push(visit.next_age() else panic("nothing is lit"))
     for _ in 0..18 { visit.twin.step() }
   }
 
-  expect is_about(ages[1] - ages[0], 10)
+  expect is_about(ages[1] - ages[0], 10, within: 1)
 
   // The same days are run again, with the mouse in the sky.
   places = frozen_since(visit, 0) + visit.twin.open_ends().map(end => end.tip)
@@ -342,17 +319,17 @@ test "the mouse keeps to its spot as the view moves, and lights nothing during a
   // The mouse waits where the key will bring the scar, which is a tenth of the window away.
   visit.move_twin_view(vec2(-0.16, 0.5), vec2(0, 0.5), 1)
   visit.point_at(on_scar)
-  expect age_of(visit) != 185
+  expect visit.next_age() != 185
   visit.tab.press_in(canvas, "left")
-  expect age_of(visit) == 185
+  expect visit.next_age() == 185
 
   // This one began on the controls.
   visit.tab.hover(css(".dial"))
   visit.tab.pointer_down()
   visit.point_at(on_scar)
-  expect age_of(visit) is none
+  expect visit.next_age() is none
   visit.tab.pointer_up()
-  expect age_of(visit) == 185
+  expect visit.next_age() == 185
 
   // In Rewind a plain drag does nothing, and outside it that's a scratch.
   for (is_rolling, is_in_past) in [(false, true), (true, true), (false, false)] {
@@ -361,12 +338,12 @@ test "the mouse keeps to its spot as the view moves, and lights nothing during a
     visit.tab.pointer_down()
     for place in [on_scar + vec2(0, 6), on_scar] {
       visit.point_at(place)
-      expect age_of(visit) is none
+      expect visit.next_age() is none
     }
 
     visit.tab.pointer_up()
     if is_rolling { visit.tab.key_up("shift") }
-    expect age_of(visit) is not none
+    expect visit.next_age() is not none
   }
 }
 
@@ -375,9 +352,9 @@ test "the light goes when the controls or About come between the mouse and the i
   visit = at_first_stop()
   visit.point_at(on_scar)
   visit.tab.press("?")
-  expect age_of(visit) is none
+  expect visit.next_age() is none
   visit.tab.press("escape")
-  expect age_of(visit) == 185
+  expect visit.next_age() == 185
 
   // This scar runs on under the controls.
   hidden = visit.twin.ledger.ridges.last_where(speck => {
@@ -389,11 +366,11 @@ test "the light goes when the controls or About come between the mouse and the i
   visit.tab.pointer_down()
   visit.point_at(place)
   visit.tab.pointer_up()
-  expect age_of(visit) is none
+  expect visit.next_age() is none
   visit.tab.press("r")
-  expect age_of(visit) is not none
+  expect visit.next_age() is not none
   visit.tab.press("r")
-  expect age_of(visit) is none
+  expect visit.next_age() is none
 }
 
 fn expect_hint_in_full_view(visit: Visit, width: Int) {
@@ -410,7 +387,7 @@ test "on a phone, the words of a lit ridge's age are in full view" {
   visit.resize_both(width, height)
   wait(100ms)
   tap(visit, on_scar)
-  expect age_of(visit) == 185
+  expect visit.next_age() == 185
   expect_hint_in_full_view(visit, width)
 }
 
@@ -420,9 +397,9 @@ test "R, Home and Enter light the ridge in the middle, and the arrows still move
   wait(500ms)
   visit.tab.focus(canvas)
   for key in ["r", "home"] { visit.tab.press(key) }
-  unlit = hint_of(visit)
+  unlit = visit.next_hint()
   visit.tab.press("enter")
-  expect hint_of(visit) == "This ridge froze here 19.5 days ago."
+  expect visit.next_hint() == "This ridge froze here 19.5 days ago."
   expect unlit == rewind_hint
   expect visit.heading() == "Looking back at Day 1.20"
   visit.tab.press("right")
@@ -442,15 +419,15 @@ test "however Rewind is turned on, Enter then points, but on a button it only pr
   ]
   for (target, key) in ways {
     visit.tab.press_in(target, key)
-    expect (target, age_of(visit)) == (target, none)
+    expect (target, visit.next_age()) == (target, none)
     visit.tab.press("enter")
-    expect (target, is_about(age_of(visit), 195)) == (target, true)
+    expect (target, is_about(visit.next_age(), 195, within: 1)) == (target, true)
     visit.tab.press("r")
   }
 
   visit.tab.press("r")
   visit.tab.press_in("Hurry", "enter")
-  expect age_of(visit) is none and not visit.is_on("Hurry")
+  expect visit.next_age() is none and not visit.is_on("Hurry")
   expect visit.is_on("Pause") and visit.crack_words() == "3 cracks running"
 }
 
@@ -460,22 +437,16 @@ test "Rewind's hint offers a ridge's age just when Enter gives one, and fits a p
   for key in ["b", "t", "b", "t"] {
     visit.tab.press(key)
     visit.rewind_to(0)
-    hint = hint_of(visit)
+    hint = visit.next_hint()
     visit.tab.press_in(canvas, "enter")
-    expect hint
-      == if age_of(visit) is none {
-        "During Rewind, taps, drags and Enter do nothing to the ice."
-      } else {
-        "During Rewind, a tap or Enter only gives a ridge's age."
-      }
-
+    expect hint == if visit.next_age() is none { idle_rewind_hint } else { rewind_hint }
     visit.tab.press("r")
   }
 
   visit.tab.press("r")
   for (width, height) in [(390, 780), (780, 390)] {
     visit.tab.resize(width, height)
-    expect hint_of(visit) == rewind_hint
+    expect visit.next_hint() == rewind_hint
     expect_hint_in_full_view(visit, width)
   }
 }
@@ -485,12 +456,12 @@ test "after the window is enlarged, the mouse lights nothing until it moves" {
   visit = Visit.undrawn(width: 1280, height: 800)
   visit.rewind_to(0)
   visit.tab.point_at(canvas, 674, 321)
-  expect age_of(visit) == 185
+  expect visit.next_age() == 185
   visit.tab.resize(1920, 1080)
-  expect hint_of(visit) == rewind_hint
+  expect visit.next_hint() == rewind_hint
   visit.tab.point_at(canvas, 700, 400)
   visit.tab.point_at(canvas, 674, 321)
-  expect age_of(visit) == 68
+  expect visit.next_age() == 68
 }
 
 // What may reach the page from a mouse that hasn't moved.
@@ -514,10 +485,10 @@ test "whatever size the window takes, a mouse that's still lights nothing, and a
       visit.point_at(on_scar)
       if way == "finger" { tap(visit, on_scar) }
       if way == "enter" { visit.tab.press_in(canvas, "enter") }
-      age = age_of(visit) else panic("nothing is lit")
+      age = visit.next_age() else panic("nothing is lit")
       for (width, height) in sizes {
         visit.tab.resize(width, height)
-        expect (k, way, age_of(visit)) == (k, way, if way == "mouse" { none } else { some(age) })
+        expect (k, way, visit.next_age()) == (k, way, if way == "mouse" { none } else { some(age) })
       }
 
       if way == "mouse" {
@@ -531,7 +502,7 @@ test "whatever size the window takes, a mouse that's still lights nothing, and a
           :still_move => visit.tab.point_at(canvas, x, y)
         }
 
-        expect (k, age_of(visit)) == (k, none)
+        expect (k, visit.next_age()) == (k, none)
       }
 
       visit.tab.resize(960, 600)
@@ -545,7 +516,7 @@ test "Enter does nothing on the tide slider, and points from Time" {
   visit = Visit.undrawn(width: 1280, height: 800)
   visit.rewind_to(0)
   visit.tab.press_in("Tide strength", "enter")
-  expect hint_of(visit) == rewind_hint
+  expect visit.next_hint() == rewind_hint
   visit.tab.press_in("Time", "enter")
-  expect age_of(visit) == 195
+  expect visit.next_age() == 195
 }

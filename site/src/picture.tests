@@ -1,7 +1,7 @@
 // Which ridge is on top in the page's picture. A ridge is blue slush when it has just frozen, and
 // rusty a fifth of a day later, so one pixel tells the younger from the older.
 import shading { vec2 }
-import test_tabs { css }
+import test_tabs
 import ./history
 import ./trace { dots_added_since }
 import ./visit { Visit, is_lit, is_rust, is_slush, is_trace, is_water }
@@ -34,7 +34,7 @@ fn make_younger_ridge(edit visit: Visit) {
 }
 
 fn expect_younger_on_top(visit: Visit) {
-  expect visit.figure(".water") == visit.twin.ledger.reserve
+  expect visit.water() == visit.twin.ledger.reserve
   expect is_slush(visit.color_at(crossing))
   expect is_rust(visit.color_at(crossing - vec2(2, 0)))
   expect is_rust(visit.color_at(crossing + vec2(2, 0)))
@@ -49,10 +49,10 @@ test "of two ridges that the viewer makes, the younger is on top, and a thaw nea
   expect_younger_on_top(visit)
 
   // This takes a stretch out of the older ridge, so the younger one's specks move down the list.
-  water = visit.figure(".water")
+  water = visit.water()
   visit.thaw_both(crossing + vec2(8, 0), crossing + vec2(9, 0))
   visit.run(0.02)
-  expect visit.figure(".water") > water
+  expect visit.water() > water
   expect_younger_on_top(visit)
 
   // Lighting the older one doesn't lift it, and the crossing itself belongs to the younger.
@@ -78,7 +78,7 @@ test "while the oldest ridges are sinking, the youngest is still on top" {
   visit.run(0.2)
   make_younger_ridge(edit visit)
   expect_younger_on_top(visit)
-  expect visit.figure(".water") <= 1000 and visit.twin.ledger.ridges[0].frozen_at > oldest
+  expect visit.water() <= 1000 and visit.twin.ledger.ridges[0].frozen_at > oldest
 }
 
 // How many of 60 places on a line across the ridge are rusty.
@@ -141,11 +141,11 @@ test "the trace is dotted, shows by day, by night, with Bonds and in the past, a
   expect [-0.9, 0, 0.9].any(along => is_trace(visit.color_at(dot + vec2(F32(along), 0))))
 
   visit.tab.click("Bonds")
-  before = visit.tab.texts(css("h1, .report, .balance"))
+  (heading, words) = (visit.heading(), visit.words())
   visit.tab.click("Clear trace")
   visit.draw_frame()
   expect not is_trace(visit.color_at(dot)) and not visit.tab.is_visible("Clear trace")
-  expect visit.tab.texts(css("h1, .report, .balance")) == before
+  expect visit.heading() == heading and visit.words() == words
 }
 
 test "a crack that opens across the trace covers it, and so does its ridge" {

@@ -1,6 +1,6 @@
 // Zooms that leave the view where it was, and the days that follow them.
 import test_tabs { wait }
-import ./visit { Visit, canvas }
+import ./visit { Visit, Words, canvas, rewind_hint }
 
 with test_tabs
 
@@ -28,10 +28,9 @@ fn zoom(visit: Visit, way: Zoom) {
 }
 
 // Runs on from one stop to another, and leaves Rewind showing that.
-fn run_between(visit: Visit, from: Int, to: Int) -> (Text, Text, Int) {
+fn run_between(visit: Visit, from: Int, to: Int) {
   wait(100ms * ((to - from) * 42 / 18 + 2))
   visit.rewind_to(to)
-  (visit.heading(), visit.report(), visit.figure(".ice"))
 }
 
 test "the same meteors follow a zoom that leaves the view where it was" {
@@ -39,16 +38,17 @@ test "the same meteors follow a zoom that leaves the view where it was" {
   visit = Visit.undrawn(width: 1280, height: 800)
   wait(200ms)
   visit.tab.press("r")
-  var endings = List<(Text, Text, Int)>()
+  var endings = List<(Text, Words)>()
   for way in Zoom.all {
     visit.tab.type("Time", "0")
     zoom(visit, way)
     visit.go_on()
-    endings.push(run_between(visit, 0, 56))
+    run_between(visit, 0, 56)
+    endings.push((visit.heading(), visit.words()))
     expect (way, endings.last()) == (way, endings.first())
   }
 
-  expect endings[0].0 == "Looking back at Day 4.00" and endings[0].2 == 21_665
+  expect visit.heading() == "Looking back at Day 4.00" and visit.ice() == 21_665
 }
 
 test "Enter's nick takes the same course after a zoom that leaves the view where it was" {
@@ -56,17 +56,18 @@ test "Enter's nick takes the same course after a zoom that leaves the view where
   visit = Visit.undrawn(width: 1280, height: 800)
   wait(500ms)
   visit.tab.press("r")
-  var endings = List<(Text, Text, Int)>()
+  var endings = List<(Text, Words)>()
   for way in Zoom.all {
     visit.tab.type("Time", "1")
     zoom(visit, way)
     visit.go_on()
     visit.tab.press_in(canvas, "enter")
-    endings.push(run_between(visit, 1, 46))
+    run_between(visit, 1, 46)
+    endings.push((visit.heading(), visit.words()))
     expect (way, endings.last()) == (way, endings.first())
   }
 
-  expect endings[0].0 == "Looking back at Day 3.50" and endings[0].2 == 21_615
+  expect visit.heading() == "Looking back at Day 3.50" and visit.ice() == 21_615
 }
 
 // Rewinds a page that has just opened to Day 1.20, when Meteors was on.
@@ -84,32 +85,31 @@ test "a drag from the sky rolls the globe in Rewind and moves the meteors, and o
   visit = at_first_stop()
   visit.drag_on_page([(640, top), (640, 400)])
   visit.go_on()
-  ending = run_between(visit, 0, 56)
-  expect (ending.0, ending.2) == ("Looking back at Day 4.00", ice)
+  run_between(visit, 0, 56)
+  expect visit.heading() == "Looking back at Day 4.00" and visit.ice() == ice
 }
 
 test "left alone from Day 1.20, the moon has the same figures and ridges on every visit" {
   set_time_limit(20m)
   visit = at_first_stop()
   visit.go_on()
-  ending = run_between(visit, 0, 176)
-  expect ending == ("Looking back at Day 10.00", "Day 10 · Slack tide · 5 cracks at rest", 23_656)
+  run_between(visit, 0, 176)
+  expect visit.heading() == "Looking back at Day 10.00"
+  expect (visit.ice(), visit.crack_words()) == (23_656, "5 cracks at rest")
 
   // By Day 20.00, the oldest stop is a few stops after Day 10.00.
   visit.tab.press("r")
   wait(100ms * 200 * 42 / 18)
   visit.rewind_to(199)
   while visit.heading() != "Looking back at Day 20.00" { visit.tab.press("left") }
-  expect (visit.figure(".ice"), visit.crack_words()) == (26_000, "5 cracks at rest")
+  expect (visit.ice(), visit.crack_words()) == (26_000, "5 cracks at rest")
   for (x, y, days) in [(606.0, 591.0, "1.6"), (400, 420, "11.4"), (900, 500, "22.4")] {
     visit.tab.point_at(canvas, x, y)
-    wait(100ms)
-    expect visit.tab.is_visible("This ridge froze here {days} days ago.")
+    expect visit.next_hint() == "This ridge froze here {days} days ago."
   }
 
   visit.tab.point_at(canvas, 674, 321)
-  wait(100ms)
-  expect visit.tab.is_visible("During Rewind, a tap or Enter only gives a ridge's age.")
+  expect visit.next_hint() == rewind_hint
 }
 
 test "under the strongest tide, the same days leave more ice and more cracks" {
@@ -117,6 +117,7 @@ test "under the strongest tide, the same days leave more ice and more cracks" {
   var visit = at_first_stop()
   visit.set_both_tides(100)
   visit.go_on()
-  ending = run_between(visit, 0, 176)
-  expect ending == ("Looking back at Day 10.00", "Day 10 · Slack tide · 7 cracks at rest", 25_284)
+  run_between(visit, 0, 176)
+  expect visit.heading() == "Looking back at Day 10.00"
+  expect (visit.ice(), visit.crack_words()) == (25_284, "7 cracks at rest")
 }

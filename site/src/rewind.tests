@@ -2,21 +2,17 @@
 // another visit that's never rewound.
 import shading { vec2 }
 import test_tabs { TestColor, becomes_true, css, wait }
-import ./visit { Visit, canvas }
+import ./visit { Visit, Words, canvas, idle_rewind_hint, rewind_hint }
 
 with test_tabs
 
 // All that the page says of the moon, and the picture at a dozen places on the ice.
-data Looks { words: List<Text>, colors: List<TestColor> }
-
-fn words_of(visit: Visit) -> List<Text> {
-  visit.tab.texts(css(".report, .balance, .tide")) + ["{visit.hour()} {visit.is_on("Meteors")}"]
-}
+data Looks { words: Words, colors: List<TestColor> }
 
 fn looks_of(visit: Visit) -> Looks {
   colors =
     List.filled_by(12, k => visit.tab.color_at(canvas, 100 + F64(k) * 70, 240 + F64(k % 4) * 70))
-  Looks { words: words_of(visit), colors }
+  Looks { words: visit.words(), colors }
 }
 
 fn with_meteors() -> Visit {
@@ -28,12 +24,12 @@ fn with_meteors() -> Visit {
 
 test "Rewind starts at now, and each stop looks as the page did when it first passed that moment" {
   set_time_limit(20m)
-  var visit = with_meteors(), said = Map<Int, List<Text>>(), seen = Map<Int, Looks>()
+  var visit = with_meteors(), said = Map<Int, Words>(), seen = Map<Int, Looks>()
 
   // Every seventh frame falls on a stop, and those are three stops apart.
   for stop in 3..=60 by 3 {
     visit.run(0.149, is_drawn: stop is 24 | 57)
-    said[stop] = words_of(visit)
+    said[stop] = visit.words()
     if stop is 24 | 57 { seen[stop] = looks_of(visit) }
     match stop {
       6 => visit.touch_page([vec2(60, 30)])
@@ -46,18 +42,18 @@ test "Rewind starts at now, and each stop looks as the page did when it first pa
   }
 
   visit.run(0.02, is_drawn: false)
-  now = words_of(visit)
+  now = visit.words()
   expect not visit.tab.is_visible("Time")
   visit.tab.click("Rewind")
   wait(1s)
   expect visit.heading() == "Looking back at Day 4.22" and visit.tab.is_visible("Now")
-  expect visit.tab.value("Time") == "61" and words_of(visit) == now
+  expect visit.tab.value("Time") == "61" and visit.words() == now
 
   for k in 0..20 {
     stop = 3 + k * 7 % 20 * 3
     visit.tab.type("Time", "{stop}")
     expect visit.heading() == "Looking back at Day {(1.2 + F64(stop) / 20).to_fixed(2)}"
-    expect words_of(visit) == said[stop]
+    expect visit.words() == said[stop]
     if seen.get(stop) is some(looks) {
       visit.draw_frame()
       expect looks_of(visit) == looks
@@ -66,7 +62,7 @@ test "Rewind starts at now, and each stop looks as the page did when it first pa
 
   visit.tab.press_in("Time", "home")
   expect visit.heading() == "Looking back at Day 1.20" and visit.is_on("Meteors")
-  expect (visit.figure(".ice"), visit.figure(".water")) == (21_220, 5780)
+  expect (visit.ice(), visit.water()) == (21_220, 5780)
   visit.tab.press("right")
   expect visit.heading() == "Looking back at Day 1.25"
 }
@@ -87,11 +83,11 @@ test "moving Time sets the tide and Meteors afresh, and changing them doesn't ch
   visit.tab.click("Meteors")
   visit.draw_frame()
   expect visit.tab.value("Tide strength") == "0" and visit.is_on("Meteors")
-  expect looks_of(visit).colors == before.colors and visit.report() == before.words[0]
+  expect looks_of(visit).colors == before.colors and visit.report() == before.words.report
 
   visit.tab.type("Time", "1")
   visit.tab.type("Time", "2")
-  expect words_of(visit) == before.words
+  expect visit.words() == before.words
 
   // The slider goes back even while it has the focus.
   visit.tab.press_in("Tide strength", "left")
@@ -122,19 +118,14 @@ test "in the past, zooming, rolling and Bonds change the picture just as they di
 
 fn meddle_with_the_past(visit: Visit) {
   visit.rewind_to(4)
-  before = words_of(visit)
-  hints = [
-    "During Rewind, a tap or Enter only gives a ridge's age.",
-    "During Rewind, taps, drags and Enter do nothing to the ice.",
-  ]
-
-  for hint in hints {
+  before = visit.words()
+  for hint in [rewind_hint, idle_rewind_hint] {
     expect visit.tab.is_visible(hint)
     visit.touch_page([vec2(70, 50)])
     visit.touch_page([vec2(100, 40), vec2(130, 55)])
     visit.tab.press_in(canvas, "enter")
     wait(200ms)
-    expect words_of(visit) == before
+    expect visit.words() == before
     visit.tab.click("Thaw")
   }
 
@@ -183,7 +174,7 @@ test "Go on from here ends a pause, takes the new tide, and leaves the stop as i
   wait(2s)
   visit.tab.click("Pause")
   visit.rewind_to(3)
-  then = words_of(visit)
+  then = visit.words()
   visit.tab.type("Tide strength", "100")
   visit.tab.click("Go on from here")
   expect not visit.is_on("Rewind") and not visit.is_on("Pause") and not visit.tab.is_visible("Time")
@@ -192,30 +183,30 @@ test "Go on from here ends a pause, takes the new tide, and leaves the stop as i
   for _ in 0..3 * 42 { visit.twin.step() }
   visit.twin.strength = 100
   visit.run(0.6, is_drawn: false)
-  expect visit.figure(".water") == visit.twin.ledger.reserve < 5780
+  expect visit.water() == visit.twin.ledger.reserve < 5780
   expect visit.crack_words().starts_with("3 cracks")
 
   visit.tab.click("Rewind")
   expect visit.tab.value("Time") == "15" and visit.tab.value("Tide strength") == "100"
   visit.tab.type("Time", "3")
-  expect words_of(visit) == then
+  expect visit.words() == then
 }
 
 test "each time that the page goes on from a stop, the same meteors and cracks follow" {
   set_time_limit(20m)
-  var visit = with_meteors(), endings = List<List<Text>>()
+  var visit = with_meteors(), endings = List<Words>()
   visit.tab.set_gpu_drawing(false)
   for _ in 0..3 {
     wait(8s)
     visit.rewind_to(33)
-    endings.push(words_of(visit))
+    endings.push(visit.words())
     visit.tab.type("Time", "1")
     visit.tab.click("Go on from here")
   }
 
   for _ in 0..33 * 42 { visit.twin.step() }
   expect visit.twin.shower.meteors.count(meteor => meteor.age < 32 * 42) >= 2
-  expect endings[0][2].contains("{visit.twin.ledger.reserve.with_commas()} water")
+  expect endings[0].balance.contains("{visit.twin.ledger.reserve.with_commas()} water")
   expect endings[1] == endings[0] and endings[2] == endings[0]
 }
 

@@ -17,7 +17,7 @@ test "with Thaw on, a pinch over a ridge doesn't melt it" {
   visit.tab.finger_up(finger: 2)
   visit.tab.finger_up(finger: 1)
   visit.run(0.02)
-  expect visit.figure(".water") == visit.twin.ledger.reserve
+  expect visit.water() == visit.twin.ledger.reserve
 }
 
 // It looks within a speck each way, since one pixel could be in a ridge's dark trough.
@@ -67,8 +67,6 @@ fn look_around(visit: Visit, look: Look) {
 }
 
 // Any touch of the ice ends a pause, even one that finds nothing there to change.
-fn is_paused(visit: Visit) -> Bool { visit.is_on("Pause") }
-
 test "no way of looking around touches the ice, with Thaw on or off" {
   set_time_limit(20m)
   visit = Visit.undrawn()
@@ -78,24 +76,24 @@ test "no way of looking around touches the ice, with Thaw on or off" {
     for look in Look.all {
       look_around(visit, look)
       wait(200ms)
-      expect (look, is_paused(visit)) == (look, true)
+      expect (look, visit.is_on("Pause")) == (look, true)
     }
 
     visit.tab.tap(canvas)
     wait(200ms)
-    expect not is_paused(visit)
+    expect not visit.is_on("Pause")
   }
 }
 
 test "with Thaw on, Enter melts ridges and makes no new crack" {
   set_time_limit(20m)
   var visit = Visit()
-  water = visit.figure(".water")
+  water = visit.water()
   visit.tab.set_gpu_drawing(false)
   visit.tab.click("Thaw")
   visit.tab.press_in(canvas, "enter")
   visit.run(0.02)
-  expect visit.figure(".water") > water and visit.report().contains("3 cracks")
+  expect visit.water() > water and visit.report().contains("3 cracks")
 }
 
 type Tap = click | enter | held_enter
@@ -126,7 +124,7 @@ test "Enter does just what a click does, with Thaw on or off, and however long i
     visit.run(0.02)
 
     // A click lands on a whole pixel, so it may reach a speck more or less.
-    expect (visit.figure(".water") - visit.twin.ledger.reserve).abs() <= 2
+    expect (visit.water() - visit.twin.ledger.reserve).abs() <= 2
     expect visit.report().contains(if is_thawing { " 3 cracks" } else { " 4 cracks" })
   }
 }
@@ -136,22 +134,19 @@ fn wait_for_picture(visit: Visit) {
   wait(300ms)
 }
 
-// All that the page says about its cracks, its ice and its water.
-fn figures(visit: Visit) -> List<Text> { visit.tab.texts(css(".report, .balance")) }
-
 test "taps, a drag and Enter do nothing while the GPU is lost, with Thaw on or off" {
   set_time_limit(20m)
   visit = Visit.undrawn()
   visit.tab.click("Pause")
   wait(200ms)
-  before = figures(visit)
+  before = visit.words()
   for _ in 0..2 {
     visit.take_picture_away()
     for k in 0..5 { visit.touch_page([vec2(70 + F32(k) * 10, 50)]) }
     visit.touch_page([vec2(100, 60), vec2(112, 72)])
     visit.tab.press_in(canvas, "enter")
     wait_for_picture(visit)
-    expect is_paused(visit) and figures(visit) == before
+    expect visit.is_on("Pause") and visit.words() == before
     visit.tab.click("Thaw")
   }
 }
@@ -183,10 +178,10 @@ test "wherever in a gesture the picture goes and returns, the rest of it doesn't
       for returns in max(goes, 1)..=gesture.size {
         make_strokes(visit, gesture[..goes])
         wait(200ms)
-        if not is_paused(visit) { visit.tab.press("p") }
+        if not visit.is_on("Pause") { visit.tab.press("p") }
         wait(200ms)
-        expect is_paused(visit)
-        before = figures(visit)
+        expect visit.is_on("Pause")
+        before = visit.words()
 
         // These come before the page has said anything about it.
         visit.tab.lose_gpu(missing_for: 1s)
@@ -194,14 +189,14 @@ test "wherever in a gesture the picture goes and returns, the rest of it doesn't
         wait(2500ms)
         make_strokes(visit, gesture[returns..])
         wait(200ms)
-        expect (goes, returns, is_paused(visit), figures(visit)) == (goes, returns, true, before)
+        expect (goes, returns, visit.is_on("Pause"), visit.words()) == (goes, returns, true, before)
       }
     }
   }
 
   visit.tab.tap(canvas)
   wait(200ms)
-  expect not is_paused(visit)
+  expect not visit.is_on("Pause")
 }
 
 test "a scratch that's under way when the picture goes ends there, though the pointer stays down" {
@@ -239,16 +234,16 @@ test "wherever in a gesture Rewind goes on and off, the rest of it doesn't touch
       for off in max(on, 1)..=gesture.size {
         make_strokes(visit, gesture[..on], y: 50)
         wait(200ms)
-        if not is_paused(visit) { visit.tab.press("p") }
+        if not visit.is_on("Pause") { visit.tab.press("p") }
         wait(200ms)
-        before = figures(visit)
+        before = visit.words()
 
         visit.tab.press("r")
         make_strokes(visit, gesture[on..off], y: 50)
         visit.tab.press("r")
         make_strokes(visit, gesture[off..], y: 50)
         wait(200ms)
-        expect (on, off, is_paused(visit), figures(visit)) == (on, off, true, before)
+        expect (on, off, visit.is_on("Pause"), visit.words()) == (on, off, true, before)
       }
     }
   }

@@ -223,16 +223,60 @@ pub fn Visit.is_on(self, switch: Str) -> Bool {
   @tab.texts(css("[aria-pressed=true]")).any(label => label == switch)
 }
 
-pub fn Visit.heading(self) -> Text { @tab.texts(css("h1")).join("") }
+fn Visit.text_of(self, selector: Str) -> Text { @tab.texts(css(selector)).join("") }
 
-pub fn Visit.report(self) -> Text { @tab.texts(css(".report")).join("") }
+pub fn Visit.heading(self) -> Text { @text_of("h1") }
+
+pub fn Visit.report(self) -> Text { @text_of(".report") }
 
 pub fn Visit.crack_words(self) -> Text { @report().split_text(" · ").list()[2] }
 
+pub fn Visit.ice(self) -> Int { @figure(".ice") }
+
+pub fn Visit.water(self) -> Int { @figure(".water") }
+
 // The number at the start of an element's text.
-pub fn Visit.figure(self, selector: Str) -> Int {
-  text = @tab.texts(css(selector)).join("")
-  text.cut(' ').0.replace(",", "").to_int() else panic("there's no figure")
+fn Visit.figure(self, selector: Str) -> Int {
+  @text_of(selector).cut(' ').0.replace(",", "").to_int() else panic("there's no figure")
+}
+
+// All that the page says of the moon, whether that's now or in the past.
+pub data Words { report: Text, balance: Text, tide: Text, hour: F64, has_meteors: Bool }
+
+pub fn Visit.words(self) -> Words {
+  Words {
+    report: @report(),
+    balance: @text_of(".balance"),
+    tide: @text_of(".tide"),
+    hour: @hour(),
+    has_meteors: @is_on("Meteors"),
+  }
+}
+
+pub const usual_hint = "Tap the ice to nick it, or drag to scratch it."
+pub const rewind_hint = "During Rewind, a tap or Enter only gives a ridge's age."
+pub const idle_rewind_hint = "During Rewind, taps, drags and Enter do nothing to the ice."
+
+// The hint as it is after the next frame.
+pub fn Visit.next_hint(self) -> Text {
+  wait(frame)
+  @text_of(".hint")
+}
+
+// The age in that hint, in tenths of a day.
+pub fn Visit.next_age(self) -> Int? {
+  days = try (try @next_hint().strip_prefix("This ridge froze here ")).strip_suffix(" days ago.")
+  days.replace(".", "").to_int()
+}
+
+// Draws a frame, and looks within half a speck of each place.
+pub fn Visit.lit_among(self, places: [Vec2]) -> List<Vec2> {
+  @draw_frame()
+  places.filter(place => [-0.5, 0, 0.5].any(off => is_lit(@color_at(place + F32(off)))))
+}
+
+pub fn is_about(figure: Int?, expected: Int, within: Int) -> Bool {
+  figure is some(found) and (found - expected).abs() <= within
 }
 
 pub fn is_ice(color: TestColor) -> Bool { 130 < color.r < 235 and color.b > color.r - 25 }
