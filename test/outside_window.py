@@ -3,6 +3,9 @@
 so quick that the browser merges their moves into one event, and those with the right button."""
 import functools, http.server, json, os, shutil, signal, subprocess, sys, tempfile, threading, time
 
+# What every visit opens on, at Day 1.20.
+FIRST_ICE, FIRST_CRACKS = 21_220, 3
+
 # Nothing is drawn, and frames come only when they're asked for, so every run is the same.
 PRELUDE = """
 for (const name of ['draw', 'drawIndexed']) GPURenderPassEncoder.prototype[name] = () => {};
@@ -112,7 +115,7 @@ class Page:
         return self.melted()
 
     def melted(self):
-        return 21_220 - int(self.text(".ice").split()[0].replace(",", ""))
+        return FIRST_ICE - int(self.text(".ice").split()[0].replace(",", ""))
 
     def has_new_ridge_at(self, pixel):
         """Every old scar is more than two days old."""
@@ -148,7 +151,7 @@ def roll_with_right_button(page):
         expect(page.text(".hint") == "This ridge froze here 18.5 days ago.", "then the scar is lit")
         is_paused = page.run("""[...document.querySelectorAll('[aria-pressed=true]')]
           .some(button => button.textContent.trim() == 'Pause')""")
-        expect(is_paused and page.text(".report").endswith(" 3 cracks running")
+        expect(is_paused and page.text(".report").endswith(f" {FIRST_CRACKS} cracks running")
                and page.melted() == 0, "and the pause and the ice are as they were")
 
     page.press("p")

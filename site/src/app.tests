@@ -1,5 +1,6 @@
 import shading { vec2 }
 import test_tabs { becomes_true, css, open_tab, wait }
+import ./first_day
 import ./geysers
 import ./lattice
 import ./visit { Visit, canvas, is_ice, is_rust, is_water }
@@ -51,7 +52,7 @@ test "cracks run with glinting tips, and stop when the slider takes the tide awa
   set_time_limit(20m)
   var visit = Visit()
   visit.run(0.25)
-  expect visit.report() == "Day 1 · High tide · 3 cracks running"
+  expect visit.report() == "Day 1 · High tide · {first_day.cracks} cracks running"
   expect visit.twin.open_ends().all(end => visit.color_at(end.tip).r > 240)
 
   // The dial's moon is stretched the way that the ice is, which is nearly up and down.
@@ -60,14 +61,15 @@ test "cracks run with glinting tips, and stop when the slider takes the tide awa
 
   visit.set_both_tides(0)
   visit.run(0.1)
-  expect visit.tab.is_visible("0%") and visit.report() == "Day 1 · No tide · 3 cracks at rest"
+  expect visit.tab.is_visible("0%")
+    and visit.report() == "Day 1 · No tide · {first_day.cracks} cracks at rest"
   expect visit.twin.open_ends().all(end => visit.color_at(end.tip).r < 230)
 }
 
 test "the page opens on three cracks, and a tap makes one, which runs, rests and heals" {
   set_time_limit(20m)
   var visit = Visit()
-  expect visit.crack_words() == "3 cracks running"
+  expect visit.crack_words() == "{first_day.cracks} cracks running"
 
   visit.tab.set_gpu_drawing(false)
   visit.set_both_tides(0)
@@ -96,7 +98,7 @@ test "water turns to ice while time runs, and the two always add up to the same 
 
   visit.tab.click("Pause")
   visit.run(0.82)
-  expect visit.report() == "Day 2 · Slack tide · 3 cracks at rest"
+  expect visit.report() == "Day 2 · Slack tide · {first_day.cracks} cracks at rest"
   expect visit.ice() - ice == water - visit.water() > 0
   expect visit.water() == visit.twin.ledger.reserve
   expect visit.tab.has_text(css(".balance"), "= 27,000")
@@ -178,7 +180,8 @@ test "a thaw wets the ice, melts a ridge away, and returns its water" {
     .any(color => color.r < 80)
 
   visit.run(0.25)
-  expect is_ice(visit.color_at(place)) and visit.report().contains("3 cracks")
+  expect is_ice(visit.color_at(place))
+    and visit.crack_words().starts_with("{first_day.cracks} cracks")
 }
 
 test "the keys work the switches, and the page fits a phone" {
@@ -236,14 +239,14 @@ test "two fingers zoom without cutting the ice, and Enter nicks it" {
   tab.finger_move(canvas, 430, 400, finger: 1)
   tab.finger_up(finger: 1)
   visit.run(0.2)
-  expect visit.report().contains("3 cracks")
+  expect visit.crack_words().starts_with("{first_day.cracks} cracks")
 
   // The zoom has carried every glint away from where it would have been.
   expect visit.twin.open_ends().all(end => visit.color_at(end.tip).r < 240)
 
   tab.press_in(canvas, "enter")
   visit.run(0.02)
-  expect visit.report().contains("4 cracks")
+  expect visit.crack_words().starts_with("{first_day.cracks + 1} cracks")
 }
 
 test "the moon outlasts the loss of the GPU" {

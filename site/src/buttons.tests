@@ -1,4 +1,5 @@
 import test_tabs { css, wait }
+import ./first_day
 import ./visit { Pixel, Visit, canvas }
 
 with test_tabs
@@ -36,8 +37,8 @@ fn press_twice(visit: Visit, button: Str, is_finger: Bool = false) {
 // A touch would end a pause, and make a crack or melt some of the ice that the page opens with.
 fn expect_after_frame(visit: Visit, is_paused: Bool, new_cracks: Int) {
   wait(100ms)
-  expect visit.is_on("Pause") == is_paused and visit.ice() == 21_220
-  expect visit.crack_words() == "{3 + new_cracks} cracks running"
+  expect visit.is_on("Pause") == is_paused and visit.ice() == first_day.ice
+  expect visit.crack_words() == "{first_day.cracks + new_cracks} cracks running"
 }
 
 test "a double click or tap on Clear trace only clears it, and a later or farther one nicks" {

@@ -2,6 +2,7 @@
 import random { Rng }
 import test_tabs { becomes_true, wait }
 import ./camera { Camera }
+import ./first_day
 import ./history
 import ./lattice
 import ./paths { ice_crossed }
@@ -31,7 +32,7 @@ fn melted_by(visit: Visit, path: [Pixel]) -> Int {
   visit.go_on()
   visit.drag_on_page(path)
   wait(100ms)
-  21_220 - visit.ice()
+  first_day.ice - visit.ice()
 }
 
 test "a thaw melts up to the horizon, nothing from the sky, and goes on where it comes back" {
@@ -115,10 +116,9 @@ test "any drag melts just what it passes over, or cuts one crack each time that 
     melted = melted_by(visit, path)
     expect distances.count(it => it < 4.5) <= melted <= distances.count(it => it < 5.5)
 
-    // The page opens on three cracks.
     visit.tab.press("t")
     expect melted_by(visit, path) == 0
-    expect visit.crack_words() == "{3 + crossed.size} cracks running"
+    expect visit.crack_words() == "{first_day.cracks + crossed.size} cracks running"
   }
 }
 
@@ -134,7 +134,7 @@ test "a scratch starts afresh when the window changes size, and doesn't cut acro
   expect visit.is_on("Pause")
   visit.tab.point_at(canvas, 750, 400)
   wait(100ms)
-  expect visit.crack_words() == "5 cracks running"
+  expect visit.crack_words() == "{first_day.cracks + 2} cracks running"
 }
 
 test "a drag that comes back from the sky thaws or scratches as Thaw is set then" {
@@ -150,7 +150,8 @@ test "a drag that comes back from the sky thaws or scratches as Thaw is set then
 
   visit.tab.pointer_up()
   wait(100ms)
-  expect visit.crack_words() == "4 cracks running" and is_about(visit.ice(), ice, within: 5)
+  expect visit.crack_words() == "{first_day.cracks + 1} cracks running"
+    and is_about(visit.ice(), ice, within: 5)
 }
 
 test "lifting a scratch ends a pause, and lifting a thaw doesn't" {

@@ -1,10 +1,11 @@
+import ./first_day
 import ./piece { pieces }
 import ./thaw { Thaw }
 
 test "the viewer arrives to old scars, fresh nicks and water to spare" {
   moon = old_moon()
   expect moon.ledger.ridges.size > 2000 and moon.ledger.reserve > 4000
-  expect moon.cracks.size == 3 and 0.1 < moon.tide().hour < 0.3
+  expect moon.cracks.size == first_day.cracks and 0.1 < moon.tide().hour < 0.3
 }
 
 test "each old scar is one unbroken ridge" {

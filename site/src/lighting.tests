@@ -1,6 +1,7 @@
 // What pointing lights up on the page, and what the hint says of it.
 import shading { Vec2, vec2 }
 import test_tabs { TestColor, css, wait }
+import ./first_day { on_scar }
 import ./history
 import ./visit {
   Visit, Words, canvas, idle_rewind_hint, is_about, is_lit, is_trace, rewind_hint, usual_hint,
@@ -179,9 +180,6 @@ test "in the past a finger lights a ridge until Rewind ends, and a ridge that's 
   expect visit.lit_among([first[1], second[1]]) == [first[1]]
 }
 
-// An old scar passes here, and no other ridge is near.
-const on_scar = vec2(94, 33)
-
 fn at_first_stop() -> Visit {
   var visit = Visit()
   visit.run(0.3, is_drawn: false)
@@ -248,7 +246,8 @@ test "a tap doesn't point if Rewind interrupts it, nor does a finger outside Rew
   expect visit.next_age() is not none
   visit.tab.press("r")
   tap(visit, on_scar)
-  expect visit.next_hint() == usual_hint and visit.crack_words().starts_with("4 cracks")
+  expect visit.next_hint() == usual_hint
+    and visit.crack_words().starts_with("{first_day.cracks + 1} cracks")
 }
 
 // The figures at a stop, and the picture of the ridges and bonds along some places.
@@ -428,7 +427,7 @@ test "however Rewind is turned on, Enter then points, but on a button it only pr
   visit.tab.press("r")
   visit.tab.press_in("Hurry", "enter")
   expect visit.next_age() is none and not visit.is_on("Hurry")
-  expect visit.is_on("Pause") and visit.crack_words() == "3 cracks running"
+  expect visit.is_on("Pause") and visit.crack_words() == "{first_day.cracks} cracks running"
 }
 
 test "Rewind's hint offers a ridge's age just when Enter gives one, and fits a phone" {

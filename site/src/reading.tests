@@ -1,4 +1,5 @@
 import shading { vec2 }
+import ./first_day
 import ./lattice
 import ./moon { skip }
 import ./sheet { broken_bonds }
@@ -24,7 +25,7 @@ expect reading_at(0).crack_words() == "No open cracks"
 expect reading_at(0, open: 3).crack_words() == "3 cracks at rest"
 expect reading_at(0, open: 3, running: 1).crack_words() == "1 crack running"
 
-expect Reading(history.old_moon()).crack_words() == "3 cracks running"
+expect Reading(history.old_moon()).crack_words() == "{first_day.cracks} cracks running"
 
 test "a crack is running while either one of its tips moves" {
   var moon = Moon(1)

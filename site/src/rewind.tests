@@ -2,6 +2,7 @@
 // another visit that's never rewound.
 import shading { vec2 }
 import test_tabs { TestColor, becomes_true, css, wait }
+import ./first_day
 import ./visit { Visit, Words, canvas, idle_rewind_hint, rewind_hint }
 
 with test_tabs
@@ -62,7 +63,7 @@ test "Rewind starts at now, and each stop looks as the page did when it first pa
 
   visit.tab.press_in("Time", "home")
   expect visit.heading() == "Looking back at Day 1.20" and visit.is_on("Meteors")
-  expect (visit.ice(), visit.water()) == (21_220, 5780)
+  expect (visit.ice(), visit.water()) == (first_day.ice, first_day.water)
   visit.tab.press("right")
   expect visit.heading() == "Looking back at Day 1.25"
 }
@@ -183,8 +184,8 @@ test "Go on from here ends a pause, takes the new tide, and leaves the stop as i
   for _ in 0..3 * 42 { visit.twin.step() }
   visit.twin.strength = 100
   visit.run(0.6, is_drawn: false)
-  expect visit.water() == visit.twin.ledger.reserve < 5780
-  expect visit.crack_words().starts_with("3 cracks")
+  expect visit.water() == visit.twin.ledger.reserve < first_day.water
+  expect visit.crack_words().starts_with("{first_day.cracks} cracks")
 
   visit.tab.click("Rewind")
   expect visit.tab.value("Time") == "15" and visit.tab.value("Tide strength") == "100"

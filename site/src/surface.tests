@@ -1,6 +1,7 @@
 // What each gesture does to the ice.
 import shading { Vec2, vec2 }
 import test_tabs { TestColor, becomes_true, css, wait }
+import ./first_day
 import ./visit { Visit, canvas, is_rust }
 
 with test_tabs
@@ -93,7 +94,7 @@ test "with Thaw on, Enter melts ridges and makes no new crack" {
   visit.tab.click("Thaw")
   visit.tab.press_in(canvas, "enter")
   visit.run(0.02)
-  expect visit.water() > water and visit.report().contains("3 cracks")
+  expect visit.water() > water and visit.crack_words().starts_with("{first_day.cracks} cracks")
 }
 
 type Tap = click | enter | held_enter
@@ -125,7 +126,8 @@ test "Enter does just what a click does, with Thaw on or off, and however long i
 
     // A click lands on a whole pixel, so it may reach a speck more or less.
     expect (visit.water() - visit.twin.ledger.reserve).abs() <= 2
-    expect visit.report().contains(if is_thawing { " 3 cracks" } else { " 4 cracks" })
+    cracks = first_day.cracks + if is_thawing { 0 } else { 1 }
+    expect visit.crack_words().starts_with("{cracks} cracks")
   }
 }
 

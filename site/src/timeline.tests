@@ -1,5 +1,6 @@
 // The ticket's cases, without the page. Each is checked against a plain moon that's never rewound.
 import shading { vec2 }
+import ./first_day
 import ./history
 import ./lattice
 import ./moon { MoonState, is_in_state, state_of }
@@ -89,7 +90,8 @@ test "in any order, each stop is the moon as it first passed that moment" {
   }
 
   timeline.look_at(0)
-  expect (timeline.shown().ledger.ice(), timeline.shown().ledger.reserve) == (21_220, 5780)
+  expect (timeline.shown().ledger.ice(), timeline.shown().ledger.reserve)
+    == (first_day.ice, first_day.water)
 }
 
 test "as the visit begins, now is the only moment, and the first stop is a step away" {
