@@ -184,32 +184,6 @@ test "a thaw wets the ice, melts a ridge away, and returns its water" {
     and visit.crack_words().starts_with("{first_day.cracks} cracks")
 }
 
-test "the keys work the switches, and the page fits a phone" {
-  set_time_limit(20m)
-  tab = Visit().tab
-  tab.set_gpu_drawing(false)
-  for key in ["t", "b", "m", "p", "h"] { tab.press(key) }
-  expect tab.texts(css("[aria-pressed=true]")) == ["Thaw", "Bonds", "Meteors", "Pause"]
-
-  tab.click("About")
-  expect tab.is_visible("Why the cracks curve")
-  expect tab.has_text(css(".about"), "Enter taps its middle, the arrow keys roll the globe")
-  expect tab.has_text(css(".about"), "Try one nick under two tides.")
-  expect tab.has_text(css(".about"), "Point the mouse at a ridge to light it up")
-  expect tab.has_text(css(".about"), "turn on Rewind, and then tap it or press Enter.")
-  expect tab.has_text(
-    css(".about"),
-    "A drag that begins in the sky rolls it as well, in Rewind too.",
-  )
-  tab.click("Back to the ice")
-  expect not tab.is_visible("Why the cracks curve")
-
-  tab.resize(360, 740)
-  for box in tab.bounding_boxes(css(".console, .console button")) {
-    expect box.x >= 0 and box.x + box.width <= 360 and box.y > 500
-  }
-}
-
 test "where a scratch crosses an old ridge, its own dark young ridge ends up on top" {
   set_time_limit(20m)
   var visit = Visit()

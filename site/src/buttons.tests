@@ -1,3 +1,4 @@
+// Double clicks, and other presses that come just after a click.
 import test_tabs { css, wait }
 import ./first_day
 import ./visit { Pixel, Visit, canvas }
@@ -82,6 +83,32 @@ test "a double click on Go on from here or Back to the ice opens no crack" {
   expect not visit.tab.is_visible(css(".about"))
 }
 
+test "a double click on Go on from here doesn't clear the trace" {
+  set_time_limit(20m)
+  visit = Visit.undrawn()
+  (width, height) = each((1280, 800), (390, 780), (780, 390))
+  visit.tab.resize(width, height)
+  for _ in 0..2 {
+    wait(1s)
+    visit.tab.press("r")
+    visit.tab.press("left")
+    visit.tab.press("left")
+    go_on = visit.tab.bounding_box("Go on from here")
+    visit.tab.click("Go on from here")
+    clear = visit.tab.bounding_box("Clear trace")
+    expect clear.x + clear.width < go_on.x
+  }
+}
+
+test "a double click on the ice is two nicks, and ends a pause" {
+  set_time_limit(20m)
+  visit = Visit.undrawn(width: 1280, height: 800)
+  visit.tab.press("p")
+  visit.tab.point_at(canvas, 400, 420)
+  visit.tab.double_click(canvas)
+  expect_after_frame(visit, is_paused: false, new_cracks: 2)
+}
+
 // How long after a click a press comes, and how far to the right of it and below it.
 const presses: List<(Int, F64, F64)> = [
   (0, 0, 20), (490, 20, 21), (510, 0, 20), (0, 22, 22), (300, -15, 25), (300, -25, 18),
@@ -114,13 +141,4 @@ test "after any button, a tap or a drag works unless it's within half a second a
       expect (button, p, visit.is_on("Pause")) == (button, p, is_ignored)
     }
   }
-}
-
-test "a double click on the ice is two nicks, and ends a pause" {
-  set_time_limit(20m)
-  visit = Visit.undrawn(width: 1280, height: 800)
-  visit.tab.press("p")
-  visit.tab.point_at(canvas, 400, 420)
-  visit.tab.double_click(canvas)
-  expect_after_frame(visit, is_paused: false, new_cracks: 2)
 }

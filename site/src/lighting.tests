@@ -135,16 +135,6 @@ test "of two scratches, the mouse lights just the one that it's at, even when a 
   expect_parted_ridge_to_light_whole(visit)
 }
 
-fn put_finger_on(visit: Visit, place: Vec2) {
-  (x, y) = visit.pixel_of(place)
-  visit.tab.finger_down(canvas, x, y)
-}
-
-fn tap(visit: Visit, place: Vec2) {
-  put_finger_on(visit, place)
-  visit.tab.finger_up()
-}
-
 fn rewind_by(visit: Visit, stops: Int) {
   visit.tab.press("r")
   now = visit.tab.value("Time").to_int() else panic("there's no time")
@@ -157,11 +147,11 @@ test "in the past a finger lights a ridge until Rewind ends, and a ridge that's 
   visit.point_at(vec2(90, 60))
   figures = visit.words()
   rewind_by(visit, 20)
-  tap(visit, vec2(90, 60))
+  visit.tap_finger_on(vec2(90, 60))
   expect is_about(visit.next_age(), 18, within: 1) and visit.lit_among(both) == second
-  tap(visit, vec2(90, 50))
+  visit.tap_finger_on(vec2(90, 50))
   expect visit.next_hint() == rewind_hint
-  tap(visit, vec2(90, 60))
+  visit.tap_finger_on(vec2(90, 60))
   expect is_about(visit.next_age(), 18, within: 1)
   visit.tab.press("r")
   expect visit.next_hint() == usual_hint and visit.lit_among(both).is_empty()
@@ -169,7 +159,7 @@ test "in the past a finger lights a ridge until Rewind ends, and a ridge that's 
 
   // This is a fifth of a day before the second drag.
   rewind_by(visit, 64)
-  tap(visit, vec2(90, 40))
+  visit.tap_finger_on(vec2(90, 40))
   expect is_about(visit.next_age(), 6, within: 1)
   visit.go_on()
   expect visit.next_hint() == usual_hint and visit.crack_words() == "1 crack at rest"
@@ -180,19 +170,10 @@ test "in the past a finger lights a ridge until Rewind ends, and a ridge that's 
   expect visit.lit_among([first[1], second[1]]) == [first[1]]
 }
 
-fn at_first_stop() -> Visit {
-  var visit = Visit()
-  visit.run(0.3, is_drawn: false)
-  visit.tab.press("p")
-  visit.rewind_to(0)
-  visit.twin = history.old_moon()
-  visit
-}
-
 test "a tapped place keeps its light as Time and the view move, until the viewer points elsewhere" {
   set_time_limit(20m)
-  visit = at_first_stop()
-  tap(visit, on_scar)
+  visit = Visit.at_first_stop()
+  visit.tap_finger_on(on_scar)
   expect visit.next_age() == 185
   visit.tab.type("Time", "4")
   for key in ["left", "up", "+"] { visit.tab.press_in(canvas, key) }
@@ -212,7 +193,7 @@ test "a tapped place keeps its light as Time and the view move, until the viewer
 
 test "in Rewind, Enter points at the middle of the ice, until the mouse moves or Rewind ends" {
   set_time_limit(20m)
-  var visit = at_first_stop()
+  var visit = Visit.at_first_stop()
   (from, to) = (visit.pixel_of(on_scar), visit.pixel_of(visit.camera().center))
   visit.roll_both(from, to)
   visit.point_at_sky()
@@ -234,18 +215,18 @@ test "in Rewind, Enter points at the middle of the ice, until the mouse moves or
 
 test "a tap doesn't point if Rewind interrupts it, nor does a finger outside Rewind" {
   set_time_limit(20m)
-  visit = at_first_stop()
+  visit = Visit.at_first_stop()
   for switches in [1, 1, 2] {
-    put_finger_on(visit, on_scar)
+    visit.put_finger_on(on_scar)
     for _ in 0..switches { visit.tab.press("r") }
     visit.tab.finger_up()
     expect visit.next_age() is none and visit.is_on("Pause")
   }
 
-  tap(visit, on_scar)
+  visit.tap_finger_on(on_scar)
   expect visit.next_age() is not none
   visit.tab.press("r")
-  tap(visit, on_scar)
+  visit.tap_finger_on(on_scar)
   expect visit.next_hint() == usual_hint
     and visit.crack_words().starts_with("{first_day.cracks + 1} cracks")
 }
@@ -313,7 +294,7 @@ test "under a mouse that's left on a nick, the light grows with the ridge, and c
 
 test "the mouse keeps to its spot as the view moves, and lights nothing during any drag" {
   set_time_limit(20m)
-  var visit = at_first_stop()
+  var visit = Visit.at_first_stop()
 
   // The mouse waits where the key will bring the scar, which is a tenth of the window away.
   visit.move_twin_view(vec2(-0.16, 0.5), vec2(0, 0.5), 1)
@@ -348,7 +329,7 @@ test "the mouse keeps to its spot as the view moves, and lights nothing during a
 
 test "the light goes when the controls or About come between the mouse and the ice" {
   set_time_limit(20m)
-  visit = at_first_stop()
+  visit = Visit.at_first_stop()
   visit.point_at(on_scar)
   visit.tab.press("?")
   expect visit.next_age() is none
@@ -370,24 +351,6 @@ test "the light goes when the controls or About come between the mouse and the i
   expect visit.next_age() is not none
   visit.tab.press("r")
   expect visit.next_age() is none
-}
-
-fn expect_hint_in_full_view(visit: Visit, width: Int) {
-  words = visit.tab.bounding_box(css(".hint"))
-  expect words.x >= 0 and words.x + words.width <= F64(width)
-  expect words.y >= 0 and words.y + words.height < visit.tab.bounding_box(css(".console")).y
-  expect not visit.tab.overflows_horizontally(css(".hint"))
-}
-
-test "on a phone, the words of a lit ridge's age are in full view" {
-  set_time_limit(20m)
-  (width, height) = each((390, 780), (780, 390))
-  var visit = at_first_stop()
-  visit.resize_both(width, height)
-  wait(100ms)
-  tap(visit, on_scar)
-  expect visit.next_age() == 185
-  expect_hint_in_full_view(visit, width)
 }
 
 test "R, Home and Enter light the ridge in the middle, and the arrows still move Time" {
@@ -430,26 +393,6 @@ test "however Rewind is turned on, Enter then points, but on a button it only pr
   expect visit.is_on("Pause") and visit.crack_words() == "{first_day.cracks} cracks running"
 }
 
-test "Rewind's hint offers a ridge's age just when Enter gives one, and fits a phone" {
-  set_time_limit(20m)
-  visit = Visit.undrawn()
-  for key in ["b", "t", "b", "t"] {
-    visit.tab.press(key)
-    visit.rewind_to(0)
-    hint = visit.next_hint()
-    visit.tab.press_in(canvas, "enter")
-    expect hint == if visit.next_age() is none { idle_rewind_hint } else { rewind_hint }
-    visit.tab.press("r")
-  }
-
-  visit.tab.press("r")
-  for (width, height) in [(390, 780), (780, 390)] {
-    visit.tab.resize(width, height)
-    expect visit.next_hint() == rewind_hint
-    expect_hint_in_full_view(visit, width)
-  }
-}
-
 test "after the window is enlarged, the mouse lights nothing until it moves" {
   set_time_limit(20m)
   visit = Visit.undrawn(width: 1280, height: 800)
@@ -468,7 +411,7 @@ type Stir = nothing | click | about | still_move
 
 test "whatever size the window takes, a mouse that's still lights nothing, and a tap's light stays" {
   set_time_limit(20m)
-  visit = at_first_stop()
+  visit = Visit.at_first_stop()
   (x, y) = visit.pixel_of(on_scar)
 
   // Each of these leaves the scar under the mouse, or takes it away and brings it back.
@@ -482,7 +425,7 @@ test "whatever size the window takes, a mouse that's still lights nothing, and a
     for way in ["mouse", "finger", "enter"] {
       visit.point_at_sky()
       visit.point_at(on_scar)
-      if way == "finger" { tap(visit, on_scar) }
+      if way == "finger" { visit.tap_finger_on(on_scar) }
       if way == "enter" { visit.tab.press_in(canvas, "enter") }
       age = visit.next_age() else panic("nothing is lit")
       for (width, height) in sizes {

@@ -1,4 +1,5 @@
-// Zooms that leave the view where it was, and the days that follow them.
+// The days that follow going on from a stop, which are the same unless the view or the tide has
+// changed. Meteors is on at Day 1.20.
 import test_tabs { wait }
 import ./visit { Visit, Words, canvas, rewind_hint }
 
@@ -70,19 +71,10 @@ test "Enter's nick takes the same course after a zoom that leaves the view where
   expect visit.heading() == "Looking back at Day 3.50" and visit.ice() == 21_615
 }
 
-// Rewinds a page that has just opened to Day 1.20, when Meteors was on.
-fn at_first_stop() -> Visit {
-  visit = Visit.undrawn(width: 1280, height: 800)
-  wait(200ms)
-  visit.rewind_to(0)
-  expect visit.is_on("Meteors")
-  visit
-}
-
 test "a drag from the sky rolls the globe in Rewind and moves the meteors, and one on the ice doesn't" {
   set_time_limit(20m)
   (top, ice) = each((180.0, 21_866), (220, 21_665))
-  visit = at_first_stop()
+  visit = Visit.at_first_stop(width: 1280, height: 800)
   visit.drag_on_page([(640, top), (640, 400)])
   visit.go_on()
   run_between(visit, 0, 56)
@@ -91,7 +83,7 @@ test "a drag from the sky rolls the globe in Rewind and moves the meteors, and o
 
 test "left alone from Day 1.20, the moon has the same figures and ridges on every visit" {
   set_time_limit(20m)
-  visit = at_first_stop()
+  visit = Visit.at_first_stop(width: 1280, height: 800)
   visit.go_on()
   run_between(visit, 0, 176)
   expect visit.heading() == "Looking back at Day 10.00"
@@ -114,7 +106,7 @@ test "left alone from Day 1.20, the moon has the same figures and ridges on ever
 
 test "under the strongest tide, the same days leave more ice and more cracks" {
   set_time_limit(20m)
-  var visit = at_first_stop()
+  var visit = Visit.at_first_stop(width: 1280, height: 800)
   visit.set_both_tides(100)
   visit.go_on()
   run_between(visit, 0, 176)

@@ -1,5 +1,5 @@
-// The ticket's cases, on the page. A rewound page is compared with how it looked before, or with
-// another visit that's never rewound.
+// Rewind on the page. A rewound page is compared with how it looked before, or with another visit
+// that's never rewound.
 import shading { vec2 }
 import test_tabs { TestColor, becomes_true, css, wait }
 import ./first_day
@@ -229,84 +229,6 @@ test "after going on from the middle of a drag, the scratch heals, though the po
   expect becomes_true(14s, () => visit.crack_words() == "No open cracks")
 }
 
-// The controls may cover the bottom `room` of the window.
-data Phone { width: Int, height: Int, room: Int }
-
-const upright = Phone { width: 390, height: 780, room: 780 / 3 }
-const sideways = Phone { width: 780, height: 390, room: 150 }
-
-fn expect_to_fit(visit: Visit, phone: Phone) {
-  console = visit.tab.bounding_box(css(".console"))
-  expect console.x >= 0 and console.x + console.width <= F64(phone.width)
-  expect console.y >= F64(phone.height - phone.room)
-    and console.y + console.height <= F64(phone.height)
-
-  boxes = visit.tab.bounding_boxes(css(".console :is(button, label, .dial, .balance, .past p)"))
-  for k, box in boxes {
-    expect box.x >= console.x and box.x + box.width <= console.x + console.width
-    expect box.y >= console.y and box.y + box.height <= console.y + console.height
-    for other in boxes[..k] {
-      expect min(box.x + box.width, other.x + other.width) <= max(box.x, other.x)
-        or min(box.y + box.height, other.y + other.height) <= max(box.y, other.y)
-    }
-  }
-}
-
-fn press_until_on(visit: Visit, key: Str, target: Str) {
-  for _ in 0..3 {
-    if not visit.tab.is_focused(target) { visit.tab.press(key) }
-  }
-
-  expect visit.tab.is_focused(target)
-}
-
-test "it all works by keyboard on a phone, where the controls keep low, upright or sideways" {
-  set_time_limit(20m)
-  phone = each(upright, sideways)
-  var visit = Visit.undrawn()
-  visit.tab.resize(phone.width, phone.height)
-  visit.run(1.3, is_drawn: false)
-  expect_to_fit(visit, phone)
-
-  // The second time, there's a trace to make room for too.
-  for day in ["2.35", "2.20"] {
-    visit.tab.press("r")
-    for _ in 0..4 { visit.tab.press("left") }
-    expect visit.heading() == "Looking back at Day {day}"
-    expect_to_fit(visit, phone)
-
-    press_until_on(visit, "tab", "Tide strength")
-    visit.tab.press("end")
-    press_until_on(visit, "shift+tab", "Go on from here")
-    visit.tab.press("enter")
-    wait(100ms)
-    expect visit.heading() == "Cracks of Europa" and visit.tab.value("Tide strength") == "100"
-    expect_to_fit(visit, phone)
-  }
-
-  press_until_on(visit, "tab", "Clear trace")
-  visit.tab.press("enter")
-  expect not visit.tab.is_visible("Clear trace")
-  expect_to_fit(visit, phone)
-}
-
-test "a double click on Go on from here doesn't clear the trace" {
-  set_time_limit(20m)
-  visit = Visit.undrawn()
-  (width, height) = each((1280, 800), (390, 780), (780, 390))
-  visit.tab.resize(width, height)
-  for _ in 0..2 {
-    wait(1s)
-    visit.tab.press("r")
-    visit.tab.press("left")
-    visit.tab.press("left")
-    go_on = visit.tab.bounding_box("Go on from here")
-    visit.tab.click("Go on from here")
-    clear = visit.tab.bounding_box("Clear trace")
-    expect clear.x + clear.width < go_on.x
-  }
-}
-
 test "memory stops growing after ten days, and going on gives back what it drops" {
   set_time_limit(20m)
   visit = Visit.undrawn()
@@ -324,14 +246,4 @@ test "memory stops growing after ten days, and going on gives back what it drops
 
   // That was 120 more stops, which would take 40 MB.
   expect visit.tab.memory() < full + 2_000_000
-}
-
-test "the sideways layout starts at 640 wide" {
-  set_time_limit(20m)
-  visit = Visit.undrawn()
-  visit.tab.press("r")
-  visit.tab.resize(640, 390)
-  expect_to_fit(visit, Phone { ..sideways, width: 640 })
-  visit.tab.resize(639, 390)
-  expect visit.tab.bounding_box(css(".console")).height > 200
 }

@@ -1,4 +1,4 @@
-// The ticket's cases, without the page. Each is checked against a plain moon that's never rewound.
+// Rewind without the page. A timeline is checked against a plain moon that's never rewound.
 import shading { vec2 }
 import ./first_day
 import ./history

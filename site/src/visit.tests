@@ -50,6 +50,16 @@ pub fn Visit.undrawn(width: Int = 960, height: Int = 600) -> Visit {
   visit
 }
 
+// It has run a little and been paused, and now looks back at Day 1.20, as does its twin.
+pub fn Visit.at_first_stop(width: Int = 960, height: Int = 600) -> Visit {
+  var visit = Visit(width: width, height: height)
+  visit.run(0.3, is_drawn: false)
+  visit.tab.press("p")
+  visit.rewind_to(0)
+  visit.twin = history.old_moon()
+  visit
+}
+
 pub fn Visit.camera(self) -> Camera {
   Camera { ..@viewpoint.camera, aspect: F32(@width) / F32(@height), pull: @twin.tide().pull() }
 }
@@ -123,6 +133,16 @@ pub fn Visit.point_at(self, place: Vec2) {
 
 // A mouse that was left on the ice would light a ridge.
 pub fn Visit.point_at_sky(self) { @tab.point_at(canvas, 20, 10) }
+
+pub fn Visit.put_finger_on(self, place: Vec2) {
+  (x, y) = @pixel_of(place)
+  @tab.finger_down(canvas, x, y)
+}
+
+pub fn Visit.tap_finger_on(self, place: Vec2) {
+  @put_finger_on(place)
+  @tab.finger_up()
+}
 
 // Presses at the first place, drags through the others, lets go and leaves. Pointer steps are
 // slow while the GPU draws, so nothing is drawn until the next run.
