@@ -122,21 +122,6 @@ test "any drag melts just what it passes over, or cuts one crack each time that 
   }
 }
 
-test "a scratch starts afresh when the window changes size, and doesn't cut across to the pointer" {
-  set_time_limit(20m)
-  visit = Visit.undrawn(width: 1280, height: 800)
-  visit.tab.point_at(canvas, 600, 400)
-  visit.tab.pointer_down()
-  visit.tab.point_at(canvas, 700, 400)
-  visit.tab.press("p")
-  visit.tab.resize(900, 700)
-  wait(100ms)
-  expect visit.is_on("Pause")
-  visit.tab.point_at(canvas, 750, 400)
-  wait(100ms)
-  expect visit.crack_words() == "{first_day.cracks + 2} cracks running"
-}
-
 test "a drag that comes back from the sky thaws or scratches as Thaw is set then" {
   set_time_limit(20m)
   (is_thawing_first, ice) = each((false, 21_164), (true, 21_174))

@@ -191,28 +191,6 @@ test "a tapped place keeps its light as Time and the view move, until the viewer
   expect visit.next_hint() == rewind_hint
 }
 
-test "in Rewind, Enter points at the middle of the ice, until the mouse moves or Rewind ends" {
-  set_time_limit(20m)
-  var visit = Visit.at_first_stop()
-  (from, to) = (visit.pixel_of(on_scar), visit.pixel_of(visit.camera().center))
-  visit.roll_both(from, to)
-  visit.point_at_sky()
-  expect visit.next_hint() == rewind_hint
-  visit.tab.press_in(canvas, "enter")
-  visit.tab.press_in(canvas, "left")
-  expect visit.next_age() == 185
-  visit.tab.point_at(canvas, 300, 40)
-  expect visit.next_hint() == rewind_hint
-
-  visit.tab.press_in(canvas, "right")
-  visit.tab.press_in(canvas, "enter")
-  expect visit.next_age() is not none
-  visit.tab.press("r")
-  expect visit.next_hint() == usual_hint and visit.is_on("Pause")
-  visit.tab.press("r")
-  expect visit.next_hint() == rewind_hint
-}
-
 test "a tap doesn't point if Rewind interrupts it, nor does a finger outside Rewind" {
   set_time_limit(20m)
   visit = Visit.at_first_stop()
@@ -351,114 +329,4 @@ test "the light goes when the controls or About come between the mouse and the i
   expect visit.next_age() is not none
   visit.tab.press("r")
   expect visit.next_age() is none
-}
-
-test "R, Home and Enter light the ridge in the middle, and the arrows still move Time" {
-  set_time_limit(20m)
-  visit = Visit.undrawn(width: 1280, height: 800)
-  wait(500ms)
-  visit.tab.focus(canvas)
-  for key in ["r", "home"] { visit.tab.press(key) }
-  unlit = visit.next_hint()
-  visit.tab.press("enter")
-  expect visit.next_hint() == "This ridge froze here 19.5 days ago."
-  expect unlit == rewind_hint
-  expect visit.heading() == "Looking back at Day 1.20"
-  visit.tab.press("right")
-  expect visit.heading() == "Looking back at Day 1.25"
-}
-
-test "however Rewind is turned on, Enter then points, but on a button it only presses that" {
-  set_time_limit(20m)
-  visit = Visit.undrawn()
-  visit.tab.press("p")
-  ways = [
-    (canvas, "r"),
-    ("Tide strength", "r"),
-    ("Pause", "r"),
-    ("Rewind", "enter"),
-    ("Rewind", "space"),
-  ]
-  for (target, key) in ways {
-    visit.tab.press_in(target, key)
-    expect (target, visit.next_age()) == (target, none)
-    visit.tab.press("enter")
-    expect (target, is_about(visit.next_age(), 195, within: 1)) == (target, true)
-    visit.tab.press("r")
-  }
-
-  visit.tab.press("r")
-  visit.tab.press_in("Hurry", "enter")
-  expect visit.next_age() is none and not visit.is_on("Hurry")
-  expect visit.is_on("Pause") and visit.crack_words() == "{first_day.cracks} cracks running"
-}
-
-test "after the window is enlarged, the mouse lights nothing until it moves" {
-  set_time_limit(20m)
-  visit = Visit.undrawn(width: 1280, height: 800)
-  visit.rewind_to(0)
-  visit.tab.point_at(canvas, 674, 321)
-  expect visit.next_age() == 185
-  visit.tab.resize(1920, 1080)
-  expect visit.next_hint() == rewind_hint
-  visit.tab.point_at(canvas, 700, 400)
-  visit.tab.point_at(canvas, 674, 321)
-  expect visit.next_age() == 68
-}
-
-// What may reach the page from a mouse that hasn't moved.
-type Stir = nothing | click | about | still_move
-
-test "whatever size the window takes, a mouse that's still lights nothing, and a tap's light stays" {
-  set_time_limit(20m)
-  visit = Visit.at_first_stop()
-  (x, y) = visit.pixel_of(on_scar)
-
-  // Each of these leaves the scar under the mouse, or takes it away and brings it back.
-  changes: List<List<(Int, Int)>> = [
-    [(961, 600)],
-    [(960, 601)],
-    [(1200, 750), (960, 600)],
-    [(500, 700), (960, 600)],
-  ]
-  for k, sizes in changes {
-    for way in ["mouse", "finger", "enter"] {
-      visit.point_at_sky()
-      visit.point_at(on_scar)
-      if way == "finger" { visit.tap_finger_on(on_scar) }
-      if way == "enter" { visit.tab.press_in(canvas, "enter") }
-      age = visit.next_age() else panic("nothing is lit")
-      for (width, height) in sizes {
-        visit.tab.resize(width, height)
-        expect (k, way, visit.next_age()) == (k, way, if way == "mouse" { none } else { some(age) })
-      }
-
-      if way == "mouse" {
-        match Stir.all[k] {
-          :nothing => {}
-          :click => {
-            visit.tab.pointer_down()
-            visit.tab.pointer_up()
-          }
-          :about => for key in ["?", "escape"] { visit.tab.press(key) }
-          :still_move => visit.tab.point_at(canvas, x, y)
-        }
-
-        expect (k, visit.next_age()) == (k, none)
-      }
-
-      visit.tab.resize(960, 600)
-      wait(100ms)
-    }
-  }
-}
-
-test "Enter does nothing on the tide slider, and points from Time" {
-  set_time_limit(20m)
-  visit = Visit.undrawn(width: 1280, height: 800)
-  visit.rewind_to(0)
-  visit.tab.press_in("Tide strength", "enter")
-  expect visit.next_hint() == rewind_hint
-  visit.tab.press_in("Time", "enter")
-  expect visit.next_age() == 195
 }

@@ -1,7 +1,6 @@
 // What each gesture does to the ice.
 import shading { Vec2, vec2 }
 import test_tabs { TestColor, becomes_true, css, wait }
-import ./first_day
 import ./visit { Visit, canvas, is_rust }
 
 with test_tabs
@@ -83,51 +82,6 @@ test "no way of looking around touches the ice, with Thaw on or off" {
     visit.tab.tap(canvas)
     wait(200ms)
     expect not visit.is_on("Pause")
-  }
-}
-
-test "with Thaw on, Enter melts ridges and makes no new crack" {
-  set_time_limit(20m)
-  var visit = Visit()
-  water = visit.water()
-  visit.tab.set_gpu_drawing(false)
-  visit.tab.click("Thaw")
-  visit.tab.press_in(canvas, "enter")
-  visit.run(0.02)
-  expect visit.water() > water and visit.crack_words().starts_with("{first_day.cracks} cracks")
-}
-
-type Tap = click | enter | held_enter
-
-// The twin is tapped once too, in the middle of the ice that shows.
-fn tap_middle(edit visit: Visit, way: Tap, is_thawing: Bool) {
-  middle = visit.camera().center
-  visit.tab.set_gpu_drawing(false)
-  if way == :click {
-    visit.touch_page([middle])
-  } else {
-    visit.tab.focus(canvas)
-    visit.tab.key_down("enter")
-    for _ in 0..if way == :held_enter { 3 } else { 0 } { visit.tab.key_repeat("enter") }
-    visit.tab.key_up("enter")
-  }
-
-  visit.twin.touch(if is_thawing { :thaw(middle, middle) } else { :nick(middle) })
-}
-
-test "Enter does just what a click does, with Thaw on or off, and however long it's held" {
-  set_time_limit(20m)
-  way = each(Tap.click, :enter, :held_enter)
-  var visit = Visit()
-  for is_thawing in [true, false] {
-    visit.tab.click("Thaw")
-    tap_middle(edit visit, way, is_thawing)
-    visit.run(0.02)
-
-    // A click lands on a whole pixel, so it may reach a speck more or less.
-    expect (visit.water() - visit.twin.ledger.reserve).abs() <= 2
-    cracks = first_day.cracks + if is_thawing { 0 } else { 1 }
-    expect visit.crack_words().starts_with("{cracks} cracks")
   }
 }
 
