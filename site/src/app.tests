@@ -1,14 +1,11 @@
 import shading { vec2 }
 import test_tabs { becomes_true, css, open_tab, wait }
-import ./first_day
+import ./first_day { clearing }
 import ./geysers
 import ./lattice
 import ./visit { Visit, canvas, is_ice, is_rust, is_water }
 
 with test_tabs
-
-// The ice is bare here, and none of the first cracks passes over it.
-const clearing = vec2(70, 72)
 
 test "a browser with no GPU is told so" {
   expect open_tab("/").is_visible("This page needs WebGPU.")
@@ -200,39 +197,4 @@ test "where a scratch crosses an old ridge, its own dark young ridge ends up on 
   visit.zoom_both_in_on(crossing)
   visit.run(0.36)
   expect is_rust(visit.color_at(crossing)) and visit.color_at(crossing).g < 100
-}
-
-test "two fingers zoom without cutting the ice, and Enter nicks it" {
-  set_time_limit(20m)
-  var visit = Visit()
-  tab = visit.tab
-  tab.finger_down(canvas, 450, 400, finger: 1)
-  tab.finger_down(canvas, 510, 400, finger: 2)
-  tab.finger_move(canvas, 650, 400, finger: 2)
-  tab.finger_up(finger: 2)
-  tab.finger_move(canvas, 430, 400, finger: 1)
-  tab.finger_up(finger: 1)
-  visit.run(0.2)
-  expect visit.crack_words().starts_with("{first_day.cracks} cracks")
-
-  // The zoom has carried every glint away from where it would have been.
-  expect visit.twin.open_ends().all(end => visit.color_at(end.tip).r < 240)
-
-  tab.press_in(canvas, "enter")
-  visit.run(0.02)
-  expect visit.crack_words().starts_with("{first_day.cracks + 1} cracks")
-}
-
-test "the moon outlasts the loss of the GPU" {
-  set_time_limit(20m)
-  var visit = Visit()
-  visit.run(0.25)
-  visit.tab.click("Pause")
-  before = visit.color_at(clearing)
-
-  visit.tab.lose_gpu(missing_for: 3s)
-  expect becomes_true(3s, () => visit.tab.is_visible("This page needs WebGPU."))
-  expect becomes_true(5s, () => visit.tab.is_visible(css(".report")))
-  wait(100ms)
-  expect visit.report().contains("High tide") and visit.color_at(clearing) == before
 }

@@ -1,4 +1,5 @@
-// Which ice a drag on the page works on. Drags that leave the window are in test/outside_window.py.
+// Which ice a drag on the page works on. Drags that leave the window, or use the right button, are
+// in test/outside_window.py.
 import random { Rng }
 import test_tabs { becomes_true, wait }
 import ./camera { Camera }

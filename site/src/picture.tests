@@ -2,14 +2,14 @@
 // rusty a fifth of a day later, so one pixel tells the younger from the older.
 import shading { vec2 }
 import test_tabs
+import ./first_day
 import ./history
 import ./trace { dots_added_since }
 import ./visit { Visit, is_lit, is_rust, is_slush, is_trace, is_water }
 
 with test_tabs
 
-// The ice is bare here, and none of the first cracks passes over it.
-const crossing = vec2(70, 72)
+const crossing = first_day.clearing
 
 fn has_frozen(moon: Moon, place: Vec2, since: Int) -> Bool {
   moon.ledger.ridges.any(

@@ -1,6 +1,6 @@
 // Helpers for the page's tests. A Visit is the page in a tab that has a GPU, and beside it a twin
-// of the page's moon, which says where in the picture to look for a thing. A step that's done to
-// the twin as well as the page has `both` in its name.
+// of the page's moon, which says where in the picture to look for a thing. Time runs for the two
+// together, and any other step that's done to the twin as well as the page has `both` in its name.
 import shading { Vec2, round, vec2 }
 import test_tabs { BrowserTab, TestColor, becomes_true, css, open_blank_tab, wait }
 import ./camera { Camera }
@@ -124,6 +124,11 @@ pub fn Visit.place_at(self, pixel: Pixel) -> Vec2 { @camera().place_at(@spot_of(
 pub fn Visit.color_at(self, place: Vec2) -> TestColor {
   (x, y) = @pixel_of(place)
   @tab.color_at(canvas, x, y)
+}
+
+// It looks within a speck each way, since one pixel could be in a ridge's dark trough.
+pub fn Visit.shows_rust_near(self, place: Vec2) -> Bool {
+  List.filled_by(9, k => @color_at(place + vec2(F32(k % 3 - 1), F32(k / 3 - 1)))).any(is_rust)
 }
 
 pub fn Visit.point_at(self, place: Vec2) {

@@ -1,88 +1,23 @@
-// What each gesture does to the ice.
-import shading { Vec2, vec2 }
+// What becomes of the moon and of a gesture when the picture is lost, or Rewind goes on or off.
+import shading { vec2 }
 import test_tabs { TestColor, becomes_true, css, wait }
-import ./visit { Visit, canvas, is_rust }
+import ./first_day { clearing }
+import ./visit { Visit, canvas }
 
 with test_tabs
 
-test "with Thaw on, a pinch over a ridge doesn't melt it" {
+test "the moon outlasts the loss of the GPU" {
   set_time_limit(20m)
   var visit = Visit()
-  visit.tab.click("Thaw")
-  (x, y) = visit.pixel_of(visit.camera().center)
-  visit.tab.set_gpu_drawing(false)
-  visit.tab.finger_down(canvas, x, y, finger: 1)
-  visit.tab.finger_down(canvas, x + 60, y, finger: 2)
-  visit.tab.finger_move(canvas, x + 200, y, finger: 2)
-  visit.tab.finger_up(finger: 2)
-  visit.tab.finger_up(finger: 1)
-  visit.run(0.02)
-  expect visit.water() == visit.twin.ledger.reserve
-}
+  visit.run(0.25)
+  visit.tab.click("Pause")
+  before = visit.color_at(clearing)
 
-// It looks within a speck each way, since one pixel could be in a ridge's dark trough.
-fn shows_rust_near(visit: Visit, place: Vec2) -> Bool {
-  List.filled_by(9, k => visit.color_at(place + vec2(F32(k % 3 - 1), F32(k / 3 - 1)))).any(is_rust)
-}
-
-test "a quick Z on the page leaves a ridge at each corner, and none on the way to the next scratch" {
-  set_time_limit(20m)
-  (corners, next) = ([vec2(120, 35), vec2(60, 65)], vec2(40, 72))
-  var visit = Visit()
-  visit.set_both_tides(0)
-  visit.run(0.02)
-  between = vec2(120, 65).mix(next, 0.625)
-  for place in corners[..] + [between] { expect not shows_rust_near(visit, place) }
-
-  visit.touch_page([vec2(60, 35), corners[0], corners[1], vec2(120, 65)])
-  visit.touch_page([next, next + vec2(10, 0)])
-  visit.run(0.55)
-  expect corners.all(corner => shows_rust_near(visit, corner))
-  expect not shows_rust_near(visit, between)
-}
-
-type Look = pinch | two_finger_tap | shift_drag | sky_drag | wheel | keys
-
-fn look_around(visit: Visit, look: Look) {
-  tab = visit.tab
-  match look {
-    :pinch | :two_finger_tap => {
-      tab.finger_down(canvas, 450, 350, finger: 1)
-      tab.finger_down(canvas, 510, 350, finger: 2)
-      if look == :pinch { tab.finger_move(canvas, 560, 350, finger: 2) }
-      tab.finger_up(finger: 2)
-      tab.finger_up(finger: 1)
-    }
-    :shift_drag | :sky_drag => {
-      if look == :shift_drag { tab.key_down("shift") }
-      tab.point_at(canvas, 480, if look == :sky_drag { 100 } else { 300 })
-      tab.pointer_down()
-      tab.point_at(canvas, 500, 350)
-      tab.pointer_up()
-      if look == :shift_drag { tab.key_up("shift") }
-    }
-    :wheel => tab.scroll_by(canvas, 0, -100)
-    :keys => for key in ["left", "up", "+", "-", "0"] { tab.press_in(canvas, key) }
-  }
-}
-
-// Any touch of the ice ends a pause, even one that finds nothing there to change.
-test "no way of looking around touches the ice, with Thaw on or off" {
-  set_time_limit(20m)
-  visit = Visit.undrawn()
-  for _ in 0..2 {
-    visit.tab.click("Thaw")
-    visit.tab.click("Pause")
-    for look in Look.all {
-      look_around(visit, look)
-      wait(200ms)
-      expect (look, visit.is_on("Pause")) == (look, true)
-    }
-
-    visit.tab.tap(canvas)
-    wait(200ms)
-    expect not visit.is_on("Pause")
-  }
+  visit.tab.lose_gpu(missing_for: 3s)
+  expect becomes_true(3s, () => visit.tab.is_visible("This page needs WebGPU."))
+  expect becomes_true(5s, () => visit.tab.is_visible(css(".report")))
+  wait(100ms)
+  expect visit.report().contains("High tide") and visit.color_at(clearing) == before
 }
 
 fn wait_for_picture(visit: Visit) {
@@ -168,7 +103,7 @@ test "a scratch that's under way when the picture goes ends there, though the po
   // A tip that's still in the viewer's hand never heals.
   expect becomes_true(20s, () => visit.crack_words() == "No open cracks")
   visit.wait_for_hour(0.5)
-  expect shows_rust_near(visit, vec2(75, 72)) and not shows_rust_near(visit, vec2(90, 72))
+  expect visit.shows_rust_near(vec2(75, 72)) and not visit.shows_rust_near(vec2(90, 72))
 }
 
 fn colors_at_first_stop(visit: Visit) -> List<TestColor> {

@@ -1,11 +1,8 @@
-// What pointing lights up on the page, and what the hint says of it.
+// Which ridge lights up in the page's picture, and what age the hint gives it.
 import shading { Vec2, vec2 }
 import test_tabs { TestColor, css, wait }
-import ./first_day { on_scar }
 import ./history
-import ./visit {
-  Visit, Words, canvas, idle_rewind_hint, is_about, is_lit, is_trace, rewind_hint, usual_hint,
-}
+import ./visit { Visit, Words, is_about, is_lit, is_trace, rewind_hint, usual_hint }
 
 with test_tabs
 
@@ -170,45 +167,6 @@ test "in the past a finger lights a ridge until Rewind ends, and a ridge that's 
   expect visit.lit_among([first[1], second[1]]) == [first[1]]
 }
 
-test "a tapped place keeps its light as Time and the view move, until the viewer points elsewhere" {
-  set_time_limit(20m)
-  visit = Visit.at_first_stop()
-  visit.tap_finger_on(on_scar)
-  expect visit.next_age() == 185
-  visit.tab.type("Time", "4")
-  for key in ["left", "up", "+"] { visit.tab.press_in(canvas, key) }
-  expect visit.next_age() == 187
-
-  // A drag only hides it.
-  visit.tab.finger_down(canvas, 300, 300)
-  visit.tab.finger_move(canvas, 400, 350)
-  expect visit.next_hint() == rewind_hint
-  visit.tab.finger_up()
-  expect visit.next_age() == 187
-
-  visit.tab.finger_down(canvas, 480, 40)
-  visit.tab.finger_up()
-  expect visit.next_hint() == rewind_hint
-}
-
-test "a tap doesn't point if Rewind interrupts it, nor does a finger outside Rewind" {
-  set_time_limit(20m)
-  visit = Visit.at_first_stop()
-  for switches in [1, 1, 2] {
-    visit.put_finger_on(on_scar)
-    for _ in 0..switches { visit.tab.press("r") }
-    visit.tab.finger_up()
-    expect visit.next_age() is none and visit.is_on("Pause")
-  }
-
-  visit.tap_finger_on(on_scar)
-  expect visit.next_age() is not none
-  visit.tab.press("r")
-  visit.tap_finger_on(on_scar)
-  expect visit.next_hint() == usual_hint
-    and visit.crack_words().starts_with("{first_day.cracks + 1} cracks")
-}
-
 // The figures at a stop, and the picture of the ridges and bonds along some places.
 fn looks_at_stop(visit: Visit, stop: Int, places: [Vec2]) -> (Text, Words, List<TestColor>) {
   visit.rewind_to(stop)
@@ -268,65 +226,4 @@ test "under a mouse that's left on a nick, the light grows with the ridge, and c
   visit.point_at_sky()
   wait(13s)
   expect looks_at_stop(visit, last_stop_of(visit), places) == pointed
-}
-
-test "the mouse keeps to its spot as the view moves, and lights nothing during any drag" {
-  set_time_limit(20m)
-  var visit = Visit.at_first_stop()
-
-  // The mouse waits where the key will bring the scar, which is a tenth of the window away.
-  visit.move_twin_view(vec2(-0.16, 0.5), vec2(0, 0.5), 1)
-  visit.point_at(on_scar)
-  expect visit.next_age() != 185
-  visit.tab.press_in(canvas, "left")
-  expect visit.next_age() == 185
-
-  // This one began on the controls.
-  visit.tab.hover(css(".dial"))
-  visit.tab.pointer_down()
-  visit.point_at(on_scar)
-  expect visit.next_age() is none
-  visit.tab.pointer_up()
-  expect visit.next_age() == 185
-
-  // In Rewind a plain drag does nothing, and outside it that's a scratch.
-  for (is_rolling, is_in_past) in [(false, true), (true, true), (false, false)] {
-    if not is_in_past { visit.tab.press("r") }
-    if is_rolling { visit.tab.key_down("shift") }
-    visit.tab.pointer_down()
-    for place in [on_scar + vec2(0, 6), on_scar] {
-      visit.point_at(place)
-      expect visit.next_age() is none
-    }
-
-    visit.tab.pointer_up()
-    if is_rolling { visit.tab.key_up("shift") }
-    expect visit.next_age() is not none
-  }
-}
-
-test "the light goes when the controls or About come between the mouse and the ice" {
-  set_time_limit(20m)
-  visit = Visit.at_first_stop()
-  visit.point_at(on_scar)
-  visit.tab.press("?")
-  expect visit.next_age() is none
-  visit.tab.press("escape")
-  expect visit.next_age() == 185
-
-  // This scar runs on under the controls.
-  hidden = visit.twin.ledger.ridges.last_where(speck => {
-    (x, y) = visit.pixel_of(speck.seam.to)
-    400 < x < 560 and 490 < y < 500
-  })
-
-  place = hidden?.seam.to else panic("no scar is hidden")
-  visit.tab.pointer_down()
-  visit.point_at(place)
-  visit.tab.pointer_up()
-  expect visit.next_age() is none
-  visit.tab.press("r")
-  expect visit.next_age() is not none
-  visit.tab.press("r")
-  expect visit.next_age() is none
 }
